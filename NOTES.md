@@ -1,0 +1,36 @@
+# Notes
+
+## Open questions
+1. **Must two characters be in the same place for an object to change hands?** The brief doesn't
+   say so, so they needn't be. It can be thrown, posted or stolen, and the writer explains how.
+2. **May nothing change between two panels?** "Only one" is read as "at most one", so a strip with
+   room to spare can have a pause, or a detour that a later panel undoes.
+3. **How long does a claim last?** The brief doesn't say. A writer who walks away mustn't stall the
+   strip, so a claim is safe for 30 minutes after its writer last worked on it.
+
+## Rules that always hold
+- Between one panel and the next, at most one character moves or one object changes hands.
+- A panel is accepted only if the gaps on both sides can still be bridged in the panels left,
+  counting any that someone else has just added. So a strip can always be finished.
+- No object is ever in two places. In every panel each object has exactly one holder, and each
+  character is in exactly one place.
+- Only one writer holds a panel. Nobody can take it over before their time is up.
+- Only the writer who holds a panel can write it, and it's credited to them.
+- A strip's length, cast, opening and ending never change. Nor does how things stand in a written
+  panel, for as long as it's there. Only its writer can change its words.
+- Nobody but its writer sees a draft.
+
+## Who may do what
+- **A visitor** can only join or sign in.
+- **Anyone who is signed in** can read every strip, host one, and claim an empty panel in any.
+- **A writer** can give back their claim, reword their panel, or take it out again.
+- **A strip's host** can also change its title and premise, free anyone's claim, take out any panel
+  between the first and the last, and delete the strip. They can write panels like anyone else.
+- **Staff and admins** can do all that a host can in every strip, and look after the accounts.
+
+## Other rules
+- A strip has 3 to 12 panels, 2 to 4 characters, 2 to 4 places and 1 to 3 objects.
+- A writer holds one panel of a strip at a time.
+- When a claim's time is up, anyone may take the panel over. Until someone does, its writer can
+  still hand it in.
+- A panel needs a caption or a line of dialogue, and has at most four lines.
