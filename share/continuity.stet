@@ -1,0 +1,147 @@
+// Whether a strip can still be finished. The page and the server both go by these functions, so
+// what a writer is told as they work is what the server then decides.
+//
+// Each takes a strip's scenes in order, with none for a panel that isn't written. A panel's
+// position counts from 0.
+import ./scene { Change, Scene, changes, distance, no_shortcut }
+
+// Whether the strip has both its ends, and there are enough panels between any two that are
+// written for all that has to change.
+pub fn is_bridgeable(scenes: [Scene?]) -> Bool {
+  scenes.size >= 2
+    and scenes[0] is not none
+    and scenes[scenes.size - 1] is not none
+    and every later in 0..scenes.size {
+      every earlier in 0..later { can_reach(scenes[earlier], scenes[later], later - earlier) }
+    }
+}
+
+fn can_reach(from: Scene?, to: Scene?, steps: Int) -> Bool {
+  (some(start), some(end)) = (from, to) else return true
+  start.is_like(end) and distance(start, end) <= steps
+}
+
+// What's unexplained between the panels at two positions.
+pub data Gap { from: Size, to: Size, changes: List<Change> }
+
+// How many changes there's room for, at one from each panel to the next.
+pub fn Gap.room(self) -> Int { @to - @from }
+
+// This is negative if the gap can't be bridged.
+pub fn Gap.spare(self) -> Int { @room() - @changes.size }
+
+// The gaps that a new panel would leave, back to the nearest written panel and on to the next.
+pub data Fit { before: Gap, after: Gap }
+
+pub fn Fit.is_good(self) -> Bool { @before.spare() >= 0 and @after.spare() >= 0 }
+
+// Whether `position` is an empty panel of a strip that can be finished.
+pub fn is_open(scenes: [Scene?], position: Size) -> Bool {
+  is_bridgeable(scenes) and position < scenes.size and scenes[position] is none
+}
+
+// A written panel's position and scene.
+data Anchor { position: Size, scene: Scene }
+
+fn anchor_before(scenes: [Scene?], position: Size) -> Anchor {
+  require is_open(scenes, position)
+  claim result.position < position and scenes[result.position] == result.scene
+  claim every between in result.position + 1..position { scenes[between] is none }
+
+  for earlier in reverse 0..position {
+    if scenes[earlier] is some(scene) { return Anchor { position: earlier, scene } }
+  }
+
+  panic("the first panel is written")
+}
+
+fn anchor_after(scenes: [Scene?], position: Size) -> Anchor {
+  require is_open(scenes, position)
+  claim position < result.position < scenes.size and scenes[result.position] == result.scene
+  claim every between in position..result.position { scenes[between] is none }
+
+  for later in position..scenes.size {
+    if scenes[later] is some(scene) { return Anchor { position: later, scene } }
+  }
+
+  panic("the last panel is written")
+}
+
+// Checks a scene against the nearest written panel on each side.
+pub fn fit(scenes: [Scene?], position: Size, scene: Scene) -> Fit {
+  require is_open(scenes, position), scenes[0] is some(opening) and scene.is_like(opening)
+
+  // Those two are enough to tell whether the whole strip could still be finished.
+  claim result.is_good() == is_bridgeable(scenes.with_item_at(position, scene))
+
+  (previous, next) = (anchor_before(scenes, position), anchor_after(scenes, position))
+  proof nearest_are_enough(scenes, position, scene)
+  Fit {
+    before: Gap { from: previous.position, to: position, changes: changes(previous.scene, scene) },
+    after: Gap { from: position, to: next.position, changes: changes(scene, next.scene) },
+  }
+}
+
+// A scene for a writer to start from. It's the previous panel's, with only as many changes as it
+// takes to fit.
+pub fn suggest(scenes: [Scene?], position: Size) -> Scene {
+  require is_open(scenes, position)
+
+  // So no writer is ever handed a panel that can't be written.
+  claim is_bridgeable(scenes.with_item_at(position, result))
+
+  (previous, next) = (anchor_before(scenes, position), anchor_after(scenes, position))
+  var scene = copy previous.scene
+  while distance(scene, next.scene) > next.position - position {
+    invariant scene.is_like(next.scene)
+    invariant distance(previous.scene, scene) <= position - previous.position
+    invariant distance(previous.scene, scene) + distance(scene, next.scene)
+      <= next.position - previous.position
+
+    closer = scene.step_toward(next.scene)
+    proof no_shortcut(previous.scene, scene, closer)
+    scene = closer
+  }
+
+  proof nearest_are_enough(scenes, position, scene)
+  scene
+}
+
+// The stretches of panels that aren't written yet, in order.
+pub fn gaps(scenes: [Scene?]) -> List<Gap> {
+  require is_bridgeable(scenes)
+
+  var found = List<Gap>()
+  for position in 1..scenes.size {
+    if scenes[position - 1] is some(start) and scenes[position] is none {
+      next = anchor_after(scenes, position)
+      found.push(Gap { from: position - 1, to: next.position, changes: changes(start, next.scene) })
+    }
+  }
+
+  found
+}
+
+// A scene that's within reach of its nearest neighbors is within reach of every written panel,
+// since the others can be reached from those.
+proof fn nearest_are_enough(scenes: [Scene?], position: Size, scene: Scene) {
+  require is_open(scenes, position), scenes[0] is some(opening) and scene.is_like(opening)
+
+  spec previous = anchor_before(scenes, position)
+  spec next = anchor_after(scenes, position)
+  claim is_bridgeable(scenes.with_item_at(position, scene))
+    == (distance(previous.scene, scene) <= position - previous.position
+      and distance(scene, next.scene) <= next.position - position)
+
+  prove every other in scenes {
+    if other is some(far) {
+      distance(far, scene) <= distance(far, previous.scene) + distance(previous.scene, scene)
+        and distance(scene, far) <= distance(scene, next.scene) + distance(next.scene, far)
+    }
+  } by {
+    if other is some(far) {
+      no_shortcut(far, previous.scene, scene)
+      no_shortcut(scene, next.scene, far)
+    }
+  }
+}
