@@ -3,10 +3,13 @@
 //
 // Each takes a strip's scenes in order, with none for a panel that isn't written. A panel's
 // position counts from 0.
-import ./scene { Change, Scene, changes, distance, no_shortcut }
+part continuity_proofs
+
+import ./scene { Change, Scene, changes, distance, no_shortcut, one_change_apart }
 
 // Whether the strip has both its ends, and there are enough panels between any two that are
-// written for all that has to change.
+// written for all that has to change. continuity_proofs.stet shows that this is just when it can be
+// finished.
 pub fn is_bridgeable(scenes: [Scene?]) -> Bool {
   scenes.size >= 2
     and scenes[0] is not none
@@ -120,28 +123,4 @@ pub fn gaps(scenes: [Scene?]) -> List<Gap> {
   }
 
   found
-}
-
-// A scene that's within reach of its nearest neighbors is within reach of every written panel,
-// since the others can be reached from those.
-proof fn nearest_are_enough(scenes: [Scene?], position: Size, scene: Scene) {
-  require is_open(scenes, position), scenes[0] is some(opening) and scene.is_like(opening)
-
-  spec previous = anchor_before(scenes, position)
-  spec next = anchor_after(scenes, position)
-  claim is_bridgeable(scenes.with_item_at(position, scene))
-    == (distance(previous.scene, scene) <= position - previous.position
-      and distance(scene, next.scene) <= next.position - position)
-
-  prove every other in scenes {
-    if other is some(far) {
-      distance(far, scene) <= distance(far, previous.scene) + distance(previous.scene, scene)
-        and distance(scene, far) <= distance(scene, next.scene) + distance(next.scene, far)
-    }
-  } by {
-    if other is some(far) {
-      no_shortcut(far, previous.scene, scene)
-      no_shortcut(scene, next.scene, far)
-    }
-  }
 }
