@@ -1,0 +1,33 @@
+// The cast of most of the tests.
+pub fn sample_cast() -> Cast {
+  Cast {
+    characters: [Character { name: "Fox", figure: :fox }, Character { name: "Owl", figure: :bird }],
+    places: [
+      Place { name: "the den", backdrop: :room },
+      Place { name: "the wood", backdrop: :forest },
+      Place { name: "the quay", backdrop: :harbor },
+    ],
+    objects: [Object { name: "the key", shape: :key }],
+  }
+}
+
+test "a scene has to place every character and object, once, within the cast" {
+  cast = sample_cast()
+  expect cast.can_play(Scene { places: [0, 2], holders: [1] })
+  expect not cast.can_play(Scene { places: [0, 3], holders: [1] })
+  expect not cast.can_play(Scene { places: [0, 2], holders: [2] })
+  expect not cast.can_play(Scene { places: [0], holders: [0] })
+  expect not cast.can_play(Scene { places: [0, 2], holders: [] })
+  expect not cast.can_play(Scene { places: [0, 2], holders: [0, 1] })
+}
+
+test "names can't be blank, or the same but for their case" {
+  var cast = sample_cast()
+  expect cast.problem() is none
+  cast.objects[0].name = each("", " ", "\u{3000}")
+  expect cast.problem() == "Give every object a name."
+  cast.places[2].name = "The Den "
+  expect cast.problem() == "Two places are called “The Den”."
+  cast.characters[1].name = "FOX"
+  expect cast.problem() == "Two characters are called “FOX”."
+}
