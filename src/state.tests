@@ -1,6 +1,7 @@
 // These tests break each rule in `State.rules` on purpose. The mutations never do, so nothing else
 // would notice if a rule were weakened or removed.
 import ../share/heading { Heading }
+import ../share/setup { sample_setup }
 
 // Returns whether the rules let `user_id` make this edit.
 fn is_allowed(user_id: Str, role: Int = 0, make_edit: fn(edit State)) -> Bool {
@@ -18,7 +19,7 @@ test "only staff can set someone else's name" {
 }
 
 test "nobody hosts a strip in someone else's name" {
-  anns_strip = Strip { host_id: "ann", heading: Heading { title: "Tea" } }
+  anns_strip = Strip("ann", Heading { title: "Tea" }, sample_setup(), Moment.epoch())
   expect is_allowed("ann", current => current.strips.put("2", anns_strip))
   expect not is_allowed("bo", current => current.strips.put("2", anns_strip))
 }

@@ -1,0 +1,35 @@
+import ./cast { sample_cast }
+import ./panel { Line, Words }
+import ./scene { Scene }
+
+// A panel with Fox and Owl in these places, and the key held by `holder`.
+pub fn sample_panel(fox: Size, owl: Size, holder: Size, text: Str = "Well?") -> Panel {
+  Panel {
+    scene: Scene { places: [fox, owl], holders: [holder] },
+    words: Words { lines: [Line { speaker: 0, text }] },
+  }
+}
+
+// Three things change: Fox goes from the den to the wood, Owl goes from the wood to the quay, and
+// Owl gets the key.
+pub fn sample_setup(length: Length = 6) -> Setup {
+  Setup {
+    length,
+    cast: sample_cast(),
+    opening: sample_panel(0, 1, 0, "Mine at last."),
+    ending: sample_panel(1, 2, 1, "Come back!"),
+  }
+}
+
+test "a strip has to be long enough for all that changes" {
+  expect sample_setup(length: 4).problem() is none
+  expect sample_setup(length: 3).problem()
+    == "3 things would have to change between panels 1 and 3, and there's only room for 2. Add panels, or bring the ending closer to the opening."
+}
+
+test "the opening and the ending have to use the cast" {
+  stray = each(sample_panel(3, 0, 0), sample_panel(0, 0, 2))
+  setup =
+    each(Setup { ..sample_setup(), opening: stray }, Setup { ..sample_setup(), ending: stray })
+  expect setup.problem() == "The opening and the ending have to use this strip's cast."
+}

@@ -1,0 +1,58 @@
+import server/scenarios { TestClient, anonymous, kill, start }
+import ../share/setup { Length, sample_setup }
+import ./account { joined }
+import ./main { play }
+import ./shelves
+
+with scenarios
+
+// Starts the sample strip, and returns its id.
+pub fn hosted(by_whom: TestClient, length: Length = 6, title: Str = "The Key") -> Text {
+  by_whom.send(Server.strips.host(Heading { title }, sample_setup(length)))
+}
+
+// Gives a word or two for each panel, as this person is shown it.
+pub fn outline(reader: TestClient, id: Str) -> List<Text> {
+  reader.send(Server.strips.get(id)).slots.map(slot => match slot {
+    :open => "open"
+    :written(written) => "by {written.writer}"
+  })
+}
+
+test "a new strip has its opening and its ending, with empty panels between" {
+  play(() => {
+    (id, bo) = (hosted(joined("ann"), length: 4), joined("bo"))
+    expect outline(bo, id) == ["by ann", "open", "open", "by ann"]
+    strip = bo.send(Server.strips.get(id))
+    expect strip.slots[0] is :written(first) and first.panel == sample_setup().opening
+    expect strip.slots[3] is :written(last) and last.panel == sample_setup().ending
+  })
+}
+
+test "a strip that could never be finished isn't started" {
+  play(() => {
+    ann = joined("ann")
+    expect hosted(ann, length: 3) fails e and e.message.contains("there's only room for 2")
+    expect ann.send(Server.shelves.list(none)).items.is_empty()
+  })
+}
+
+test "a strip is started once, even if it's sent again after the server is killed" {
+  play(() => {
+    ann = joined("ann")
+    same_call = ann.with_header("idempotency-key", "k1")
+    id = hosted(same_call)
+    kill()
+    start([])
+    expect hosted(same_call) == id
+    expect ann.send(Server.shelves.list(none)).items.size == 1
+  })
+}
+
+test "a visitor can't read a strip or host one" {
+  play(() => {
+    id = hosted(joined("ann"))
+    expect anonymous().send(Server.strips.get(id)) fails e and e.kind is :signed_out
+    expect hosted(anonymous()) fails e and e.kind is :signed_out
+  })
+}
