@@ -3,6 +3,8 @@
 import calls
 import server/backend { User }
 import server/store
+import ./roles { Role }
+import ./slot { Slot }
 import ./state { State }
 import ./strip { Strip }
 
@@ -15,4 +17,21 @@ pub fn strips(db: State, _user: User) -> store.Iter<Text, Strip> {
 
 pub fn strip(db: State, _user: User, id: Str) -> Strip {
   db.strips.get(id) else fail calls.not_found("There's no such strip. It may have been deleted.")
+}
+
+pub fn may_manage(user: User, saved: Strip) -> Bool {
+  saved.host_id == user.id or user.role >= Role.staff.rank()
+}
+
+pub fn is_own(user: User, slot: Slot) -> Bool { slot.writer_id() == user.id }
+
+// Whether they may end the claim on a panel, or take it out if it's written.
+pub fn may_clear(user: User, saved: Strip, position: Size) -> Bool {
+  is_own(user, saved.slots[position]) or may_manage(user, saved)
+}
+
+pub fn check_may_clear(user: User, saved: Strip, position: Size) {
+  if not may_clear(user, saved, position) {
+    fail calls.forbidden("That panel is another writer's. Only they or the host can do that.")
+  }
 }

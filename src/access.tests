@@ -5,6 +5,7 @@ import ./account { joined, signed_in }
 import ./main { play }
 import ./people { invited }
 import ./strips { hosted }
+import ./panels
 
 // This fails if a user can see or change what's another's, or use what's only for staff. It finds
 // each export by itself. What the app is meant to share is listed here.
@@ -15,6 +16,10 @@ test "each route keeps users apart" with scenarios {
     :shared("/_calls/reset/*"),
     :shared("/_calls/shelves/list"),
     :shared("/_calls/strips/get"),
+    // Anyone may write in any strip. panels.tests has what one writer can't do to another.
+    :shared("/_calls/panels/reserve"),
+    :shared_input("/_calls/panels/renew", "id"),
+    :shared_input("/_calls/panels/clear", "strip_id"),
   ])
 }
 
@@ -46,7 +51,7 @@ fn set_up_users(name: Str) -> Customer {
   expect signed_out.post("/_calls/sign_out", "").status() == 204
   ((clerk, _), (leaver, leaver_id)) =
     (invited("clerk-{name}", :staff), invited("left-{name}", :staff))
-  _ = hosted(user, title: name)
+  user.send(Server.panels.reserve(hosted(user, title: name), 1))
   Customer {
     people: [user],
     staff: [copy admin, copy clerk],  // They may see every user's data.

@@ -4,6 +4,8 @@ import server/members
 import server/saved_state
 import server/store
 import ./roles { Role }
+import ./slot_rules
+import ./slot_rules { all_slots }
 import ./strip { Strip }
 
 // A form shows the message that follows each `where`.
@@ -40,14 +42,38 @@ pub State is saved_state.Stored {
   // nothing is saved.
   fn rules(before: State, after: State, edit tx: saved_state.Tx) {
     State { names, strips } = after
+    is_staff = tx.role >= Role.staff.rank()
 
     only_own_name = names.all_changes(before.names, (member_id, _, _) => member_id == tx.user_id)
-    tx.guard_rule(
-      "only staff can set someone else's name",
-      only_own_name or tx.role >= Role.staff.rank(),
-    )
+    tx.guard_rule("only staff can set someone else's name", only_own_name or is_staff)
 
     is_host = strips.all_new_values(before.strips, strip => strip.host_id, id => id == tx.user_id)
-    tx.guard_rule("nobody hosts a strip in someone else's name", is_host)
+    kept_is_host = tx.keeps_rule("nobody hosts a strip in someone else's name", is_host)
+    proved require kept_is_host
+
+    fair_claims = strips.all_changes(before.strips, (_, was, is_now) => {
+      all_slots(was, is_now, (from, to) => slot_rules.is_fair_claim(from, to, tx.user_id, tx.now))
+    })
+
+    kept_fair_claims = tx.keeps_rule(
+      "a writer claims only for themselves, and only a panel that's free",
+      fair_claims,
+    )
+    proved require kept_fair_claims
+
+    own_clearing = strips.all_changes(before.strips, (_, was, is_now) => {
+      was?.host_id == tx.user_id
+        or all_slots(
+          was,
+          is_now,
+          (from, to) => slot_rules.is_cleared_by_its_writer(from, to, tx.user_id),
+        )
+    })
+
+    kept_own_clearing = tx.keeps_rule(
+      "only its writer, the host or staff can clear a panel",
+      own_clearing or is_staff,
+    )
+    proved require kept_own_clearing
   }
 }

@@ -1,15 +1,35 @@
 // These tests break each rule in `State.rules` on purpose. The mutations never do, so nothing else
 // would notice if a rule were weakened or removed.
+import ./slot { Hold, Slot }
 import ../share/heading { Heading }
 import ../share/setup { sample_setup }
 
+const now = Moment.epoch() + 24h
+
+// Ann hosts it. Bo holds the second panel, and Cy's claim on the third has just run out.
+fn sample_strip() -> Strip {
+  var strip = Strip("ann", Heading { title: "The Key" }, sample_setup(), now)
+  strip.slots[1] = held("bo", now + 1ms)
+  strip.slots[2] = held("cy", now)
+  strip
+}
+
+fn held(writer_id: Str, until: Moment = now + 1h) -> Slot { :held(Hold { writer_id, until }) }
+
 // Returns whether the rules let `user_id` make this edit.
 fn is_allowed(user_id: Str, role: Int = 0, make_edit: fn(edit State)) -> Bool {
-  before = State {}
-  var after = copy before, tx = saved_state.fake_tx(user_id, Moment.epoch(), role)
+  var before = State {}
+  before.strips.insert("1", sample_strip())
+  var after = copy before, tx = saved_state.fake_tx(user_id, now, role)
   make_edit(edit after)
   saved_state.run_rules(before, after, edit tx)
   tx.broken_rule is none  // It's an Error, whose text() is the rule's message, or else its name.
+}
+
+fn may_set(user_id: Str, position: Size, slot: Slot, role: Int = 0) -> Bool {
+  var strip = sample_strip()
+  strip.slots[position] = slot
+  is_allowed(user_id, role, current => current.strips.put("1", strip))
 }
 
 test "only staff can set someone else's name" {
@@ -19,7 +39,20 @@ test "only staff can set someone else's name" {
 }
 
 test "nobody hosts a strip in someone else's name" {
-  anns_strip = Strip("ann", Heading { title: "Tea" }, sample_setup(), Moment.epoch())
+  anns_strip = Strip("ann", Heading { title: "Tea" }, sample_setup(), now)
   expect is_allowed("ann", current => current.strips.put("2", anns_strip))
   expect not is_allowed("bo", current => current.strips.put("2", anns_strip))
+}
+
+test "a writer claims only for themselves, and only a panel that's free" {
+  expect may_set("di", 3, held("di")) and may_set("di", 2, held("di"))
+  expect may_set("bo", 1, held("bo"))
+  expect not may_set("di", 3, held("ed"))
+  taker = each("di", "ann")
+  expect not may_set(taker, 1, held(taker), role: each(0, Role.admin.rank()))
+}
+
+test "only its writer, the host or staff can clear a panel" {
+  expect may_set(each("bo", "ann"), 1, :empty) and may_set("di", 1, :empty, Role.staff.rank())
+  expect not may_set("cy", 1, :empty)
 }

@@ -1,37 +1,77 @@
 // Hosting a strip, and reading one.
-import server/backend { Tx, User }
+import server/backend { Now, Tx, User }
 import ../share/cast { Cast }
 import ../share/heading { Heading }
 import ../share/panel { Panel }
 import ../share/setup { Setup }
 import ./access
 import ./account
+import ./slot { Slot }
 import ./state { State }
-import ./strip { Slot, Strip }
-
-pub data ShownPanel { panel: Panel, writer: Text }
-
-pub type ShownSlot = open | written(ShownPanel)
+import ./strip { Strip }
 
 // A strip as one person sees it.
-pub data ShownStrip { id: Text, heading: Heading, host: Text, cast: Cast, slots: List<ShownSlot> }
+pub data ShownStrip {
+  id: Text,
+  heading: Heading,
+  host: Text,
+  cast: Cast,
+  slots: List<ShownSlot>,
+  may_manage: Bool,
+}
 
-export query get(user: User, db: State, id: Text) -> ShownStrip {
+// `clearable` is what to pass to panels.clear, or none if they may not.
+pub data ShownSlot { key position: Size, status: Status, is_mine: Bool, clearable: Occupant? }
+
+pub type Status = open | claimed(ShownClaim) | written(ShownPanel)
+
+pub data ShownClaim { writer: Text, until: Moment }
+pub data ShownPanel { writer: Text, panel: Panel }
+
+// What someone saw in a slot when they chose to clear it. If a claim has become a written panel
+// since, or gone to another writer, that's left alone.
+pub data Occupant { strip_id: Text, position: Size, writer_id: Text, panel: Panel? }
+
+pub fn occupant(strip_id: Str, strip: Strip, position: Size) -> Occupant? {
+  slot = strip.slot(position)
+  panel = if slot is :written(written) { some(written.panel) } else { none }
+  Occupant { strip_id, position, writer_id: try slot.writer_id(), panel }
+}
+
+export query get(user: User, db: State, now: Now, id: Text) -> ShownStrip {
   strip = access.strip(db, user, id)
+  var slots = List<ShownSlot>()
+  for position, slot in strip.slots {
+    status = status_of(db, user, now, slot)
+    may_clear =
+      status is not :open and not strip.is_end(position) and access.may_clear(user, strip, position)
+
+    slots.push(ShownSlot {
+      position,
+      status,
+      is_mine: access.is_own(user, slot),
+      clearable: if may_clear { occupant(id, strip, position) } else { none },
+    })
+  }
+
   ShownStrip {
     id,
     heading: strip.heading,
     host: account.name_of(db, strip.host_id),
     cast: strip.cast,
-    slots: strip.slots.map(slot => shown_slot(db, slot)),
+    slots,
+    may_manage: access.may_manage(user, strip),
   }
 }
 
-fn shown_slot(db: State, slot: Slot) -> ShownSlot {
+// A claim whose time is up looks open to everyone but its writer.
+fn status_of(db: State, user: User, now: Moment, slot: Slot) -> Status {
+  writer = account.name_of(db, slot.writer_id() else "")
   match slot {
-    :empty => :open
-    :written(written) =>
-      :written(ShownPanel { panel: written.panel, writer: account.name_of(db, written.writer_id) })
+    :written(written) => :written(ShownPanel { writer, panel: written.panel })
+    :held(hold) if access.is_own(user, slot) or not slot.is_free(now) =>
+      :claimed(ShownClaim { writer, until: hold.until })
+    else => :open
   }
 }
 

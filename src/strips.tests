@@ -13,8 +13,9 @@ pub fn hosted(by_whom: TestClient, length: Length = 6, title: Str = "The Key") -
 
 // Gives a word or two for each panel, as this person is shown it.
 pub fn outline(reader: TestClient, id: Str) -> List<Text> {
-  reader.send(Server.strips.get(id)).slots.map(slot => match slot {
+  reader.send(Server.strips.get(id)).slots.map(slot => match slot.status {
     :open => "open"
+    :claimed(held) => "held by {held.writer}"
     :written(written) => "by {written.writer}"
   })
 }
@@ -24,8 +25,8 @@ test "a new strip has its opening and its ending, with empty panels between" {
     (id, bo) = (hosted(joined("ann"), length: 4), joined("bo"))
     expect outline(bo, id) == ["by ann", "open", "open", "by ann"]
     strip = bo.send(Server.strips.get(id))
-    expect strip.slots[0] is :written(first) and first.panel == sample_setup().opening
-    expect strip.slots[3] is :written(last) and last.panel == sample_setup().ending
+    expect strip.slots[0].status is :written(first) and first.panel == sample_setup().opening
+    expect strip.slots[3].status is :written(last) and last.panel == sample_setup().ending
   })
 }
 

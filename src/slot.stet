@@ -1,0 +1,40 @@
+// One of a strip's places for a panel. It goes from empty, to held, to written.
+import ../share/panel { Panel }
+import ../share/scene { Scene }
+
+// A writer's claim on a panel. After `until` anyone may take it over, but until someone does, it's
+// still theirs.
+pub data Hold { writer_id: Text, until: Moment }
+
+pub data Written { writer_id: Text, panel: Panel, at: Moment }
+
+// A slot has room for one Hold, so two writers can't hold a panel.
+pub type Slot = empty | held(Hold) | written(Written)
+
+pub fn Slot.scene(self) -> Scene? {
+  if self is :written(written) { written.panel.scene } else { none }
+}
+
+// Who holds it, or wrote it.
+pub fn Slot.writer_id(self) -> Text? {
+  match self {
+    :empty => none
+    :held(hold) => hold.writer_id
+    :written(written) => written.writer_id
+  }
+}
+
+pub fn Slot.is_held_by(self, writer_id: Str) -> Bool {
+  self is :held(hold) and hold.writer_id == writer_id
+}
+
+// Whether anyone may claim it.
+pub fn Slot.is_free(self, now: Moment) -> Bool {
+  claim result == (self is :empty or (self is :held(hold) and hold.until <= now))
+
+  match self {
+    :empty => true
+    :held(hold) => now >= hold.until
+    :written(_) => false
+  }
+}
