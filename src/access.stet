@@ -35,3 +35,10 @@ pub fn check_may_clear(user: User, saved: Strip, position: Size) {
     fail calls.forbidden("That panel is another writer's. Only they or the host can do that.")
   }
 }
+
+// Not even the host can put words in a writer's mouth.
+pub fn check_may_reword(user: User, saved: Strip, position: Size) {
+  if not is_own(user, saved.slots[position]) {
+    fail calls.forbidden("Only its writer can change a panel's words.")
+  }
+}

@@ -1,11 +1,14 @@
+import calls { Edit }
 import server/access_test { Customer }
 import server/scenarios { anonymous }
 import server/two_worlds
+import ../share/setup { sample_panel }
 import ./account { joined, signed_in }
 import ./main { play }
 import ./people { invited }
 import ./strips { hosted }
 import ./panels
+import ./panels { write }
 
 // This fails if a user can see or change what's another's, or use what's only for staff. It finds
 // each export by itself. What the app is meant to share is listed here.
@@ -51,7 +54,11 @@ fn set_up_users(name: Str) -> Customer {
   expect signed_out.post("/_calls/sign_out", "").status() == 204
   ((clerk, _), (leaver, leaver_id)) =
     (invited("clerk-{name}", :staff), invited("left-{name}", :staff))
-  user.send(Server.panels.reserve(hosted(user, title: name), 1))
+  id = hosted(user, title: name)
+  panel = sample_panel(0, 1, 0, name)
+  write(user, id, 1, panel)
+  _ = user.send(Server.panels.reword(id, 1, Edit.of(panel.words, panel.words)))
+  user.send(Server.panels.reserve(id, 2))
   Customer {
     people: [user],
     staff: [copy admin, copy clerk],  // They may see every user's data.

@@ -1,7 +1,8 @@
 // What writers do to a strip's panels. Each mutation reads the strip inside its own transaction, so
 // it counts whatever anyone else has just done, however old the caller's screen is.
-import calls { Seen }
+import calls { Edit, Seen }
 import server/backend { Tx, User }
+import ../share/panel { Panel, Words }
 import ./access
 import ./state { State }
 import ./strips { Occupant }
@@ -20,7 +21,35 @@ export mutation renew(user: User, edit db: State, edit tx: Tx, id: Text, positio
   db.strips.put(id, strip)
 }
 
-// Gives back a claim, or frees someone else's. `seen` comes from the browser, so it's only
+export mutation hand_in(
+  user: User,
+  edit db: State,
+  edit tx: Tx,
+  id: Text,
+  position: Size,
+  panel: Panel,
+) {
+  var strip = access.strip(db, user, id)
+  strip.write(user.id, position, panel, tx.now)
+  db.strips.put(id, strip)
+}
+
+export mutation reword(
+  user: User,
+  edit db: State,
+  id: Text,
+  position: Size,
+  words: Edit<Words>,
+) -> Words {
+  var strip = access.strip(db, user, id)
+  saved = strip.written(position).panel.words
+  access.check_may_reword(user, strip, position)
+  strip.reword(position, words.over(saved))
+  db.strips.put(id, strip)
+  strip.written(position).panel.words
+}
+
+// Ends a claim, or takes out a written panel. `seen` comes from the browser, so it's only
 // compared.
 export mutation clear(user: User, edit db: State, seen: Seen<Occupant>) {
   (id, position) = (seen.value.strip_id, seen.value.position)

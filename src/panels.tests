@@ -1,6 +1,8 @@
 import calls { ExportCall }
 import tasks
 import server/scenarios { TestClient, anonymous, kill, start, wait }
+import ../share/panel { Line }
+import ../share/setup { sample_panel }
 import ./account { joined, signed_in }
 import ./main { play }
 import ./strips { hosted, outline }
@@ -11,6 +13,12 @@ with scenarios
 fn clearing(by_whom: TestClient, id: Str, position: Size) -> ExportCall<()> {
   slot = copy by_whom.send(Server.strips.get(id)).slots[position]
   Server.panels.clear(Seen.of(slot.clearable else panic("they aren't offered that")))
+}
+
+// Claims a panel and hands it in.
+pub fn write(writer: TestClient, id: Str, position: Size, panel: Panel) {
+  writer.send(Server.panels.reserve(id, position))
+  writer.send(Server.panels.hand_in(id, position, panel))
 }
 
 // ## Claims
@@ -108,5 +116,150 @@ test "freeing a claim from an old screen doesn't free the next writer's" {
     cy.send(Server.panels.reserve(id, 1))
     expect ann.send(late) fails e and e.code == "changed_elsewhere"
     expect outline(ann, id)[1] == "held by cy"
+  })
+}
+
+// ## Handing in
+// The sample strip goes from sample_panel(0, 1, 0) to sample_panel(1, 2, 1).
+
+test "three writers finish a strip, in any order" {
+  play(() => {
+    (ann, bo, cy) = (joined("ann"), joined("bo"), joined("cy"))
+    id = hosted(ann, length: 5)
+    write(bo, id, 3, sample_panel(1, 1, 1))
+    write(cy, id, 1, sample_panel(0, 1, 0))
+    write(ann, id, 2, sample_panel(1, 1, 0))
+    expect outline(bo, id) == ["by ann", "by cy", "by ann", "by bo", "by ann"]
+  })
+}
+
+test "a panel is refused if the gap on either side couldn't be bridged, and stays claimed" {
+  play(() => {
+    bo = joined("bo")
+    id = hosted(bo, length: 4)
+    expect write(bo, id, 1, sample_panel(1, 2, 0)) fails e
+      and e.message.contains("2 things would have to change between panels 1 and 2")
+    expect write(bo, id, 1, sample_panel(0, 1, 0)) fails e
+      and e.message.contains("3 things would have to change between panels 2 and 4")
+    expect outline(bo, id)[1] == "held by bo"
+  })
+}
+
+test "of two panels that each fit, but not together, only the first to arrive is accepted" {
+  play(() => {
+    simulate(only: [], () => {
+      writers = [joined("ann"), joined("bo")]
+      id = hosted(writers[0], length: 4)
+      panels = [sample_panel(1, 1, 0), sample_panel(0, 2, 1)]
+      for i, writer in writers { writer.send(Server.panels.reserve(id, i + 1)) }
+      replies =
+        tasks.map_index(2, i => writers[i].post_call(Server.panels.hand_in(id, i + 1, panels[i])))
+      expect replies.count(reply => reply.status() == 200) == 1
+      expect replies.count(reply => reply.contains("between panels 2 and 3")) == 1
+    })
+  })
+}
+
+test "only its holder can hand in a panel, and only once" {
+  play(() => {
+    (ann, bo) = (joined("ann"), joined("bo"))
+    id = hosted(ann)
+    handing_in = Server.panels.hand_in(id, 1, sample_panel(0, 1, 0))
+    expect bo.send(handing_in) fails e and e.message.starts_with("You don't hold panel 2")
+    bo.send(Server.panels.reserve(id, 1))
+    expect ann.send(handing_in) fails e and e.kind is :forbidden
+    bo.send(handing_in)
+    expect bo.send(handing_in) fails e and e.message == "Panel 2 has already been written."
+  })
+}
+
+test "a late panel is accepted unless someone has taken it over" {
+  play(() => {
+    (ann, bo, is_taken) = (joined("ann"), joined("bo"), each(false, true))
+    id = hosted(ann)
+    bo.send(Server.panels.reserve(id, 1))
+    wait(3h)
+    if is_taken { ann.send(Server.panels.reserve(id, 1)) }
+    expect (bo.send(Server.panels.hand_in(id, 1, sample_panel(0, 1, 0))) fails _) == is_taken
+  })
+}
+
+test "a panel needs words, and can't put an object in two places or add to the cast" {
+  play(() => {
+    bo = joined("bo")
+    id = hosted(bo)
+    expect write(bo, id, 1, sample_panel(0, 1, 0, " ")) fails e
+      and e.message == "Add a line of dialogue or a caption first."
+
+    var two_holders = sample_panel(0, 1, 0), stranger_speaks = sample_panel(0, 1, 0)
+    two_holders.scene.holders.push(1)
+    stranger_speaks.words.lines.push(Line { speaker: 2, text: "Hello!" })
+    for panel in [two_holders, stranger_speaks, sample_panel(3, 1, 0), sample_panel(0, 1, 2)] {
+      expect write(bo, id, 1, panel) fails e
+        and e.message == "A panel has to use this strip's cast."
+    }
+  })
+}
+
+test "a panel is saved once, even if the server crashes or its disk fails" {
+  play(() => {
+    bo = joined("bo")
+    id = hosted(bo, length: 4)
+    bo.send(Server.panels.reserve(id, 1))
+    same_call = bo.with_header("idempotency-key", "k1")
+    handing_in = Server.panels.hand_in(id, 1, sample_panel(1, 1, 0))
+    _ = simulate(() => same_call.post_call(handing_in))
+    same_call.send(handing_in)
+    expect outline(bo, id) == ["by bo", "by bo", "open", "by bo"]
+  })
+}
+
+// ## Afterwards
+
+test "only its writer can reword a panel, and not to nothing or from an old screen" {
+  play(() => {
+    (ann, bo, panel) = (joined("ann"), joined("bo"), sample_panel(0, 1, 0))
+    (id, better) = (hosted(ann), Words { caption: "Meanwhile…" })
+    write(bo, id, 1, panel)
+    rewording = Server.panels.reword(id, 1, Edit.of(panel.words, better))
+    expect ann.send(rewording) fails e and e.kind is :forbidden
+    expect bo.send(rewording) == better
+    expect bo.send(Server.panels.reword(id, 1, Edit.of(better, Words {}))) fails e
+      and e.message.starts_with("Add a line")
+    expect bo.send(Server.panels.reword(id, 1, Edit.of(panel.words, Words {
+      caption: "Or…",
+    }))) fails e and e.code == "changed_elsewhere"
+  })
+}
+
+test "a panel can be taken out by its writer or the host, but an end can't" {
+  play(() => {
+    (ann, bo, cy) = (joined("ann"), joined("bo"), joined("cy"))
+    id = hosted(ann)
+    for remover in [copy bo, copy ann] {
+      write(bo, id, 2, sample_panel(0, 1, 0))
+      expect cy.send(clearing(bo, id, 2)) fails e and e.kind is :forbidden
+      remover.send(clearing(remover, id, 2))
+      expect outline(cy, id)[2] == "open"
+    }
+
+    // The page isn't given this, so it's made from the record of another of Ann's panels.
+    write(ann, id, 1, sample_panel(0, 1, 0, "Mine at last."))
+    slots = copy ann.send(Server.strips.get(id)).slots
+    expect slots[0].clearable is none and slots[5].clearable is none
+    opening = Occupant { ..(slots[1].clearable else panic("it's hers")), position: 0 }
+    expect ann.send(Server.panels.clear(Seen.of(opening))) fails e
+      and e.message == "The opening and the ending can't be taken out."
+  })
+}
+
+test "freeing a claim from an old screen doesn't take out the panel that it has become" {
+  play(() => {
+    (ann, bo) = (joined("ann"), joined("bo"))
+    id = hosted(ann)
+    bo.send(Server.panels.reserve(id, 1))
+    late = clearing(ann, id, 1)
+    write(bo, id, 1, sample_panel(0, 1, 0))
+    expect ann.send(late) fails e and e.code == "changed_elsewhere"
   })
 }

@@ -27,3 +27,12 @@ pub fn is_cleared_by_its_writer(before: Slot, after: Slot, user_id: Str) -> Bool
     else => true
   }
 }
+
+pub fn is_written_by_its_holder(before: Slot, after: Slot, user_id: Str) -> Bool {
+  :written(written) = after else return true
+  written.writer_id == user_id and match before {
+    :empty => false
+    :held(hold) => hold.writer_id == user_id
+    :written(earlier) => earlier.writer_id == user_id and earlier.panel.scene == written.panel.scene
+  }
+}

@@ -61,6 +61,18 @@ pub State is saved_state.Stored {
     )
     proved require kept_fair_claims
 
+    own_writing = strips.all_changes(before.strips, (_, was, is_now) => {
+      all_slots(
+        was,
+        is_now,
+        (from, to) => slot_rules.is_written_by_its_holder(from, to, tx.user_id),
+      )
+    })
+
+    kept_own_writing =
+      tx.keeps_rule("only its holder writes a panel, and then only they reword it", own_writing)
+    proved require kept_own_writing
+
     own_clearing = strips.all_changes(before.strips, (_, was, is_now) => {
       was?.host_id == tx.user_id
         or all_slots(

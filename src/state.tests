@@ -1,20 +1,25 @@
 // These tests break each rule in `State.rules` on purpose. The mutations never do, so nothing else
 // would notice if a rule were weakened or removed.
-import ./slot { Hold, Slot }
+import ./slot { Hold, Slot, Written }
 import ../share/heading { Heading }
-import ../share/setup { sample_setup }
+import ../share/panel { Panel }
+import ../share/setup { sample_panel, sample_setup }
 
 const now = Moment.epoch() + 24h
 
-// Ann hosts it. Bo holds the second panel, and Cy's claim on the third has just run out.
+// Ann hosts it. Bo holds the second panel, and Cy's claim on the third has just run out. Di wrote
+// the fifth.
 fn sample_strip() -> Strip {
   var strip = Strip("ann", Heading { title: "The Key" }, sample_setup(), now)
   strip.slots[1] = held("bo", now + 1ms)
   strip.slots[2] = held("cy", now)
+  strip.slots[4] = written("di", sample_panel(1, 1, 1))
   strip
 }
 
 fn held(writer_id: Str, until: Moment = now + 1h) -> Slot { :held(Hold { writer_id, until }) }
+
+fn written(writer_id: Str, panel: Panel) -> Slot { :written(Written { writer_id, panel, at: now }) }
 
 // Returns whether the rules let `user_id` make this edit.
 fn is_allowed(user_id: Str, role: Int = 0, make_edit: fn(edit State)) -> Bool {
@@ -48,11 +53,24 @@ test "a writer claims only for themselves, and only a panel that's free" {
   expect may_set("di", 3, held("di")) and may_set("di", 2, held("di"))
   expect may_set("bo", 1, held("bo"))
   expect not may_set("di", 3, held("ed"))
+  expect not may_set("di", 4, held("di"))
   taker = each("di", "ann")
   expect not may_set(taker, 1, held(taker), role: each(0, Role.admin.rank()))
 }
 
 test "only its writer, the host or staff can clear a panel" {
   expect may_set(each("bo", "ann"), 1, :empty) and may_set("di", 1, :empty, Role.staff.rank())
-  expect not may_set("cy", 1, :empty)
+  expect may_set("di", 4, :empty) and not may_set("cy", each(1, 4), :empty)
+}
+
+test "only its holder writes a panel, and then only they reword it" {
+  panel = sample_panel(0, 1, 1)
+  expect may_set("bo", 1, written("bo", panel))
+  expect not may_set("bo", 1, written("cy", panel))
+  expect not may_set("ann", each(1, 3), written("ann", panel))
+
+  reworded = sample_panel(1, 1, 1, "On second thought…")
+  expect may_set("di", 4, written("di", reworded))
+  expect not may_set("ann", 4, written(each("ann", "di"), reworded))
+  expect not may_set("di", 4, written("di", sample_panel(1, 2, 1)))
 }

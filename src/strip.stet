@@ -2,12 +2,12 @@
 import calls
 import ../share/cast { Cast }
 import ../share/claims { claim_minutes }
-import ../share/continuity { is_bridgeable }
+import ../share/continuity { Fit, fit, is_bridgeable }
 import ../share/heading { Heading }
-import ../share/panel { Panel }
+import ../share/panel { Panel, Words }
 import ../share/scene { Scene }
 import ../share/setup { Setup, max_length, min_length }
-import ../share/wording { number }
+import ../share/wording { number, shortfall }
 import ./slot { Hold, Slot, Written }
 
 // A strip that can't be finished can't be made, let alone saved.
@@ -73,6 +73,55 @@ pub fn Strip.hold(edit self, writer_id: Str, position: Size, now: Moment) {
 
 fn already_written(position: Size) -> calls.CallError {
   calls.invalid("Panel {number(position)} has already been written.")
+}
+
+// Puts a panel in the slot that its writer holds.
+pub fn Strip.write(edit self, writer_id: Str, position: Size, panel: Panel, now: Moment) {
+  spec before = old self
+  claim succeeds
+    == (position < before.slots.size
+      and before.slots[position].is_held_by(writer_id)
+      and panel.keeps_to(before.cast)
+      and not panel.words.is_silent()
+      and is_bridgeable(before.scenes().with_item_at(position, panel.scene)))
+
+  slot = @slot(position)
+  if slot is :written(_) { fail already_written(position) }
+  if not slot.is_held_by(writer_id) {
+    fail calls.forbidden("You don't hold panel {number(position)}, so you can't hand it in.")
+  }
+
+  @check_contents(position, panel)
+  check_fit(fit(@scenes(), position, panel.scene))
+  @slots[position] = written_by(writer_id, panel, now)
+}
+
+// The opening and the ending may be silent, since a host only has to say how things stand.
+fn Strip.check_contents(self, position: Size, panel: Panel) {
+  if not panel.keeps_to(@cast) { fail calls.invalid("A panel has to use this strip's cast.") }
+  if panel.words.is_silent() and not @is_end(position) {
+    fail calls.invalid("Add a line of dialogue or a caption first.")
+  }
+}
+
+fn check_fit(result: Fit) {
+  if result.is_good() { return }
+  gap = if result.before.spare() < 0 { result.before } else { result.after }
+  fail calls.invalid("This doesn't fit the strip as it is now: {shortfall(gap)}.")
+}
+
+pub fn Strip.written(self, position: Size) -> Written {
+  :written(written) =
+    @slot(position) else fail calls.not_found("Panel {number(position)} has been taken out.")
+  written
+}
+
+// How things stand can't change, since the panels on either side may have been written to fit.
+pub fn Strip.reword(edit self, position: Size, words: Words) {
+  var written = @written(position)
+  written.panel.words = words.tidied()
+  @check_contents(position, written.panel)
+  @slots[position] = :written(written)
 }
 
 pub fn Strip.clear(edit self, position: Size) {
