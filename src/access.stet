@@ -23,6 +23,12 @@ pub fn may_manage(user: User, saved: Strip) -> Bool {
   saved.host_id == user.id or user.role >= Role.staff.rank()
 }
 
+pub fn strip_to_manage(db: State, user: User, id: Str) -> Strip {
+  saved = strip(db, user, id)
+  if not may_manage(user, saved) { fail calls.forbidden("Only the strip's host can do that.") }
+  saved
+}
+
 pub fn is_own(user: User, slot: Slot) -> Bool { slot.writer_id() == user.id }
 
 // Whether they may end the claim on a panel, or take it out if it's written.

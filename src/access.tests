@@ -2,6 +2,7 @@ import calls { Edit }
 import server/access_test { Customer }
 import server/scenarios { anonymous }
 import server/two_worlds
+import ../share/panel { Words }
 import ../share/setup { sample_panel }
 import ./account { joined, signed_in }
 import ./main { play }
@@ -32,6 +33,7 @@ test "only staff can tell what a member's email address is" with scenarios {
   set_time_limit(5m)
   two_worlds.run(play, worlds => {
     (admin, (bo, _)) = (signed_in("admin"), invited("bo"))
+    _ = hosted(bo)
     _ = worlds.secretly_either(
       owner: admin,
       outsiders: [bo, anonymous()],
@@ -57,7 +59,7 @@ fn set_up_users(name: Str) -> Customer {
   id = hosted(user, title: name)
   panel = sample_panel(0, 1, 0, name)
   write(user, id, 1, panel)
-  _ = user.send(Server.panels.reword(id, 1, Edit.of(panel.words, panel.words)))
+  _ = user.send(Server.panels.reword(id, 1, Edit.of(panel.words, Words { caption: name })))
   user.send(Server.panels.reserve(id, 2))
   Customer {
     people: [user],

@@ -4,8 +4,9 @@ import server/members
 import server/saved_state
 import server/store
 import ./roles { Role }
-import ./slot_rules
-import ./slot_rules { all_slots }
+import ./strip_rules {
+  claims_fairly, clears_own, keeps_frame, manages_own, starts_as_own, writes_own,
+}
 import ./strip { Strip }
 
 // A form shows the message that follows each `where`.
@@ -47,45 +48,28 @@ pub State is saved_state.Stored {
     only_own_name = names.all_changes(before.names, (member_id, _, _) => member_id == tx.user_id)
     tx.guard_rule("only staff can set someone else's name", only_own_name or is_staff)
 
-    is_host = strips.all_new_values(before.strips, strip => strip.host_id, id => id == tx.user_id)
-    kept_is_host = tx.keeps_rule("nobody hosts a strip in someone else's name", is_host)
-    proved require kept_is_host
+    start = strips.all_changes(before.strips, (_, was, strip) => starts_as_own(was, strip, tx))
+    kept_start = tx.keeps_rule("nobody starts a strip in someone else's name", start)
+    proved require kept_start
 
-    fair_claims = strips.all_changes(before.strips, (_, was, is_now) => {
-      all_slots(was, is_now, (from, to) => slot_rules.is_fair_claim(from, to, tx.user_id, tx.now))
-    })
+    frame = strips.all_changes(before.strips, (_, was, strip) => keeps_frame(was, strip))
+    kept_frame = tx.keeps_rule("a strip's host, cast, length and ends never change", frame)
+    proved require kept_frame
 
-    kept_fair_claims = tx.keeps_rule(
-      "a writer claims only for themselves, and only a panel that's free",
-      fair_claims,
-    )
-    proved require kept_fair_claims
+    managing = strips.all_changes(before.strips, (_, was, strip) => manages_own(was, strip, tx))
+    kept_managing = tx.keeps_rule("only the host or staff retitle or delete", managing)
+    proved require kept_managing
 
-    own_writing = strips.all_changes(before.strips, (_, was, is_now) => {
-      all_slots(
-        was,
-        is_now,
-        (from, to) => slot_rules.is_written_by_its_holder(from, to, tx.user_id),
-      )
-    })
+    claiming = strips.all_changes(before.strips, (_, was, strip) => claims_fairly(was, strip, tx))
+    kept_claiming = tx.keeps_rule("a writer claims only a free panel, for themselves", claiming)
+    proved require kept_claiming
 
-    kept_own_writing =
-      tx.keeps_rule("only its holder writes a panel, and then only they reword it", own_writing)
-    proved require kept_own_writing
+    writing = strips.all_changes(before.strips, (_, was, strip) => writes_own(was, strip, tx))
+    kept_writing = tx.keeps_rule("only its holder writes a panel, or rewords it", writing)
+    proved require kept_writing
 
-    own_clearing = strips.all_changes(before.strips, (_, was, is_now) => {
-      was?.host_id == tx.user_id
-        or all_slots(
-          was,
-          is_now,
-          (from, to) => slot_rules.is_cleared_by_its_writer(from, to, tx.user_id),
-        )
-    })
-
-    kept_own_clearing = tx.keeps_rule(
-      "only its writer, the host or staff can clear a panel",
-      own_clearing or is_staff,
-    )
-    proved require kept_own_clearing
+    clearing = strips.all_changes(before.strips, (_, was, strip) => clears_own(was, strip, tx))
+    kept_clearing = tx.keeps_rule("only its writer, the host or staff clear a panel", clearing)
+    proved require kept_clearing
   }
 }

@@ -43,13 +43,35 @@ test "only staff can set someone else's name" {
   expect is_allowed("bo", Role.staff.rank(), current => current.names.put("ann", "Ann"))
 }
 
-test "nobody hosts a strip in someone else's name" {
-  anns_strip = Strip("ann", Heading { title: "Tea" }, sample_setup(), now)
-  expect is_allowed("ann", current => current.strips.put("2", anns_strip))
-  expect not is_allowed("bo", current => current.strips.put("2", anns_strip))
+test "nobody starts a strip in someone else's name" {
+  var strip = Strip("ann", Heading { title: "Tea" }, sample_setup(), now)
+  expect is_allowed("ann", current => current.strips.put("2", strip))
+  expect not is_allowed("bo", current => current.strips.put("2", strip))
+  strip.slots[1] = each(held("bo"), written("bo", sample_panel(0, 1, 0)))
+  expect not is_allowed("ann", current => current.strips.put("2", strip))
 }
 
-test "a writer claims only for themselves, and only a panel that's free" {
+test "a strip's host, cast, length and ends never change" {
+  var strip = sample_strip()
+  match each(0..5) {
+    0 => strip.host_id = "bo"
+    1 => strip.cast.characters[0].name = "Wolf"
+    2 => strip.slots.push(written("ann", sample_panel(1, 2, 1)))
+    3 => strip.slots[0] = written("ann", sample_panel(1, 1, 0))
+    else => strip.slots[5] = written("ann", sample_panel(1, 1, 1))
+  }
+
+  expect not is_allowed("ann", Role.admin.rank(), current => current.strips.put("1", strip))
+}
+
+test "only the host or staff retitle or delete" {
+  retitled = Strip { ..sample_strip(), heading: Heading { title: "Mine" } }
+  (user_id, role, may) = each(("ann", 0, true), ("ed", Role.staff.rank(), true), ("bo", 0, false))
+  expect is_allowed(user_id, role, current => current.strips.put("1", retitled)) == may
+  expect is_allowed(user_id, role, current => current.strips.remove("1")) == may
+}
+
+test "a writer claims only a free panel, for themselves" {
   expect may_set("di", 3, held("di")) and may_set("di", 2, held("di"))
   expect may_set("bo", 1, held("bo"))
   expect not may_set("di", 3, held("ed"))
@@ -58,12 +80,12 @@ test "a writer claims only for themselves, and only a panel that's free" {
   expect not may_set(taker, 1, held(taker), role: each(0, Role.admin.rank()))
 }
 
-test "only its writer, the host or staff can clear a panel" {
+test "only its writer, the host or staff clear a panel" {
   expect may_set(each("bo", "ann"), 1, :empty) and may_set("di", 1, :empty, Role.staff.rank())
   expect may_set("di", 4, :empty) and not may_set("cy", each(1, 4), :empty)
 }
 
-test "only its holder writes a panel, and then only they reword it" {
+test "only its holder writes a panel, or rewords it" {
   panel = sample_panel(0, 1, 1)
   expect may_set("bo", 1, written("bo", panel))
   expect not may_set("bo", 1, written("cy", panel))

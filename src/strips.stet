@@ -1,4 +1,5 @@
-// Hosting a strip, and reading one.
+// Reading a strip, and what its host does.
+import calls { Edit, Seen }
 import server/backend { Now, Tx, User }
 import ../share/cast { Cast }
 import ../share/heading { Heading }
@@ -18,6 +19,7 @@ pub data ShownStrip {
   cast: Cast,
   slots: List<ShownSlot>,
   may_manage: Bool,
+  loss: Loss,
 }
 
 // `clearable` is what to pass to panels.clear, or none if they may not.
@@ -61,6 +63,7 @@ export query get(user: User, db: State, now: Now, id: Text) -> ShownStrip {
     cast: strip.cast,
     slots,
     may_manage: access.may_manage(user, strip),
+    loss: Loss(id, strip),
   }
 }
 
@@ -86,4 +89,25 @@ export mutation host(
   id = tx.new_id()
   db.strips.insert(id, Strip(user.id, heading, setup, tx.now))
   id
+}
+
+export mutation retitle(user: User, edit db: State, id: Text, heading: Edit<Heading>) -> Heading {
+  var strip = access.strip_to_manage(db, user, id)
+  strip.heading = heading.over(strip.heading)
+  db.strips.put(id, strip)
+  strip.heading
+}
+
+// What someone knew they were deleting. They're stopped if a panel has been added since.
+pub data Loss { id: Text, written_count: Int }
+
+fn Loss.new(id: Str, strip: Strip) -> Loss {
+  Loss { id, written_count: strip.slots.count(slot => slot is :written(_)) }
+}
+
+export mutation delete(user: User, edit db: State, seen: Seen<Loss>) {
+  id = seen.value.id
+  strip = access.strip_to_manage(db, user, id)
+  seen.check_unchanged(Loss(id, strip))
+  db.strips.remove(id)
 }

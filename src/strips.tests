@@ -1,7 +1,9 @@
 import server/scenarios { TestClient, anonymous, kill, start }
-import ../share/setup { Length, sample_setup }
-import ./account { joined }
+import ../share/setup { Length, sample_panel, sample_setup }
+import ./account { joined, signed_in }
 import ./main { play }
+import ./panels
+import ./panels { write }
 import ./shelves
 
 with scenarios
@@ -55,5 +57,32 @@ test "a visitor can't read a strip or host one" {
     id = hosted(joined("ann"))
     expect anonymous().send(Server.strips.get(id)) fails e and e.kind is :signed_out
     expect hosted(anonymous()) fails e and e.kind is :signed_out
+  })
+}
+
+test "only the host or staff can retitle a strip, or delete it" {
+  play(() => {
+    (ann, bo) = (joined("ann"), joined("bo"))
+    (id, manager) = (hosted(ann), if each(true, false) { ann } else { signed_in("admin") })
+    better = Heading { title: "Locked Out", premise: "It's late." }
+    retitling = Server.strips.retitle(id, Edit.of(Heading { title: "The Key" }, better))
+    deleting = Server.strips.delete(Seen.of(Loss { id, written_count: 2 }))
+    expect not bo.send(Server.strips.get(id)).may_manage
+    expect bo.send(retitling) fails e and e.message == "Only the strip's host can do that."
+    expect bo.send(deleting) fails e and e.kind is :forbidden
+
+    expect manager.send(retitling) == better and bo.send(Server.strips.get(id)).heading == better
+    manager.send(deleting)
+    expect bo.send(Server.panels.reserve(id, 1)) fails e and e.message.contains("been deleted")
+  })
+}
+
+test "a strip isn't deleted from a screen that doesn't show its newest panel" {
+  play(() => {
+    ann = joined("ann")
+    id = hosted(ann)
+    write(joined("bo"), id, 1, sample_panel(0, 1, 0))
+    expect ann.send(Server.strips.delete(Seen.of(Loss { id, written_count: 2 }))) fails e
+      and e.code == "changed_elsewhere"
   })
 }

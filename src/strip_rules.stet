@@ -1,0 +1,73 @@
+// How a strip may change, whichever mutation changes it. `State.rules` holds every save to these.
+// `before` is none for a new strip, and `after` is none for one that's deleted. They decide for
+// themselves who may do what, so that a slip in access.stet can't loosen them.
+import server/saved_state { Tx }
+import ./roles { Role }
+import ./slot { Slot }
+import ./strip { Strip }
+
+pub fn starts_as_own(before: Strip?, after: Strip?, tx: Tx) -> Bool {
+  (none, some(strip)) = (before, after) else return true
+  strip.host_id == tx.user_id and strip.slots.all(slot => match slot {
+    :empty => true
+    :held(_) => false
+    :written(written) => written.writer_id == tx.user_id
+  })
+}
+
+pub fn keeps_frame(before: Strip?, after: Strip?) -> Bool {
+  (some(was), some(strip)) = (before, after) else return true
+  last = was.slots.size - 1
+  strip.host_id == was.host_id
+    and strip.cast == was.cast
+    and strip.slots.size == was.slots.size
+    and strip.slots[0].scene() == was.slots[0].scene()
+    and strip.slots[last].scene() == was.slots[last].scene()
+}
+
+pub fn manages_own(before: Strip?, after: Strip?, tx: Tx) -> Bool {
+  was = before else return true
+  after?.heading == was.heading or is_in_charge(was, tx)
+}
+
+pub fn claims_fairly(before: Strip?, after: Strip?, tx: Tx) -> Bool {
+  all_changed_slots(before, after, (was, slot) => match (was, slot) {
+    (:empty, :held(hold)) => hold.writer_id == tx.user_id
+    (:held(earlier), :held(hold)) =>
+      hold.writer_id == tx.user_id and (earlier.writer_id == tx.user_id or earlier.until <= tx.now)
+    (:written(_), :held(_)) => false
+    else => true
+  })
+}
+
+pub fn writes_own(before: Strip?, after: Strip?, tx: Tx) -> Bool {
+  all_changed_slots(before, after, (was, slot) => match (was, slot) {
+    (:empty, :written(_)) => false
+    (:held(hold), :written(written)) =>
+      hold.writer_id == tx.user_id and written.writer_id == tx.user_id
+    (:written(earlier), :written(written)) => earlier.writer_id == tx.user_id
+      and written.writer_id == tx.user_id
+      and written.panel.scene == earlier.panel.scene
+    else => true
+  })
+}
+
+pub fn clears_own(before: Strip?, after: Strip?, tx: Tx) -> Bool {
+  if before is some(strip) and is_in_charge(strip, tx) { return true }
+  all_changed_slots(before, after, (was, slot) => match (was, slot) {
+    (:held(hold), :empty) => hold.writer_id == tx.user_id
+    (:written(written), :empty) => written.writer_id == tx.user_id
+    else => true
+  })
+}
+
+fn is_in_charge(strip: Strip, tx: Tx) -> Bool {
+  strip.host_id == tx.user_id or tx.role >= Role.staff.rank()
+}
+
+fn all_changed_slots(before: Strip?, after: Strip?, rule: fn(Slot, Slot) -> Bool) -> Bool {
+  (some(was), some(strip)) = (before, after) else return true
+  every i in 0..min(was.slots.size, strip.slots.size) {
+    was.slots[i] == strip.slots[i] or rule(was.slots[i], strip.slots[i])
+  }
+}
