@@ -5,6 +5,8 @@
 
 :root {
   --radius: 6px;
+  --ink: #221d1a;
+  --font-lettering: "Comic Neue", "Chalkboard SE", "Comic Sans MS", "Liberation Sans", sans-serif;
   --font-heading: "Avenir Next", "Trebuchet MS", "Segoe UI", "DejaVu Sans", sans-serif;
 }
 
@@ -15,6 +17,32 @@ svg.logo { width: 2.75rem; height: 1.25rem; stroke: var(--foreground); stroke-wi
 .account { display: flex; gap: 0.5rem; align-items: center; color: inherit; text-decoration: none }
 .slim { max-width: 28rem }
 .dead-end { display: grid; gap: 1.5rem; justify-items: center; padding: 5rem 1rem; text-align: center }
+
+.comic {
+  display: grid;
+  grid-template-columns: repeat(auto-fill, minmax(min(100%, 17rem), 1fr));
+  gap: 1.25rem 1rem;
+  margin: 0;
+  padding: 0;
+  list-style: none;
+}
+
+/* A character's head and an object's icon, as they appear in lists and on buttons. */
+svg.portrait { flex: none; width: 1.6rem; height: 1.6rem }
+
+.token {
+  display: inline-grid;
+  flex: none;
+  place-items: center;
+  width: var(--token-size, 1.6rem);
+  height: var(--token-size, 1.6rem);
+  border: 1.5px solid var(--ink);
+  border-radius: 50%;
+  background: #fff3b0;
+  color: var(--ink);
+}
+
+.token > svg { width: 68%; height: 68% }
 
 .sign-in { width: 100%; max-width: 24rem; margin-inline: auto }
 .signed-out { visibility: hidden }
