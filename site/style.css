@@ -18,10 +18,16 @@ svg.logo { width: 2.75rem; height: 1.25rem; stroke: var(--foreground); stroke-wi
 .slim { max-width: 28rem }
 .dead-end { display: grid; gap: 1.5rem; justify-items: center; padding: 5rem 1rem; text-align: center }
 
+.with-sidebar { display: grid; gap: 1.5rem; align-items: start; grid-template-columns: minmax(0, 1fr) }
+@media (width >= 60rem) { .with-sidebar { grid-template-columns: minmax(0, 1fr) 19rem } }
+
+hgroup .premise { max-width: 44rem; color: var(--foreground); font-size: 1.1rem; overflow-wrap: anywhere }
+.gap { display: grid; gap: 0.5rem }
+
 .comic {
   display: grid;
-  grid-template-columns: repeat(auto-fill, minmax(min(100%, 17rem), 1fr));
-  gap: 1.25rem 1rem;
+  grid-template-columns: repeat(auto-fill, minmax(min(100%, 16rem), 1fr));
+  gap: 0.75rem 1rem;
   margin: 0;
   padding: 0;
   list-style: none;

@@ -1,4 +1,3 @@
-import test_tabs { css }
 import server/scenarios { TestClient, anonymous, kill, start }
 import ../share/setup { Length, sample_panel, sample_setup }
 import ./account { joined, signed_in }
@@ -85,21 +84,5 @@ test "a strip isn't deleted from a screen that doesn't show its newest panel" {
     write(joined("bo"), id, 1, sample_panel(0, 1, 0))
     expect ann.send(Server.strips.delete(Seen.of(Loss { id, written_count: 2 }))) fails e
       and e.code == "changed_elsewhere"
-  })
-}
-
-// ## Through the page
-
-test "a panel is drawn with who is where, what they hold and what they say" with test_tabs {
-  play(() => {
-    ann = joined("ann")
-    tab = ann.open_tab("/strips/{hosted(ann)}")
-    expect tab.texts(css("#panel-1 .place")) == ["the den", "the wood"]
-    expect tab.texts(css("#panel-6 .place")) == ["the wood", "the quay"]
-    expect tab.attribute(css("#panel-1 .set:first-child .player .token"), "title") == "the key"
-    expect tab.attribute(css("#panel-6 .set:last-child"), "aria-label")
-      == "the quay: Owl (with the key)"
-    expect tab.count(css("#panel-6 .token")) == 1
-    expect tab.texts(css("#panel-6 .balloon")) == ["Fox says: Come back!"]
   })
 }

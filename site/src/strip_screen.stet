@@ -1,19 +1,52 @@
 // One strip, with its written panels and those that are still to come.
+import /share/continuity
 import /share/wording { number }
-import /src/strips
-import ./drawing { Drawing }
+import /src/strips { ShownStrip }
+import ./gap_list { GapHeading, GapList }
 import ./layout { Shell }
+import ./shown_strip
+import ./slot_card { SlotCard }
 
 view StripScreen(id: Text) at "/strips/{id}" in Shell {
   live strip = await Server.strips.get(id)
 
   <title>{@strip.heading.title}</title>
-  <h1>{@strip.heading.title}</h1>
-  <ol class="comic">
-    for slot in @strip.slots {
-      <li id="panel-{number(slot.position)}">
-        if slot.status is :written(written) { <Drawing cast={@strip.cast} panel={written.panel}/> }
-      </li>
+  <header>
+    <hgroup>
+      <h1>{@strip.heading.title}</h1>
+      if not @strip.heading.premise.is_blank() { <p class="premise">{@strip.heading.premise}</p> }
+      <p id="progress">
+        "Hosted by {@strip.host} · "
+        "{shown_strip.written_count(@strip)} of {@strip.slots.size} panels written"
+      </p>
+    </hgroup>
+  </header>
+  <div class="with-sidebar">
+    <ol class="comic" aria-label="Panels">
+      for slot in @strip.slots { <SlotCard strip={@strip} slot={slot}/> }
+    </ol>
+    <aside class="stack"><Unexplained strip={@strip}/></aside>
+  </div>
+}
+
+view Unexplained(strip: ShownStrip) {
+  live gaps = continuity.gaps(shown_strip.scenes(strip))
+
+  <section id="unexplained" class="card stack">
+    if @gaps.is_empty() {
+      <h2>"The end!"</h2>
+      <p>"Every panel is written, and nothing is left unexplained."</p>
+    } else {
+      <h2>"Still unexplained"</h2>
+      for gap in @gaps key gap.from {
+        <div class="gap">
+          <GapHeading gap={gap} title="Panels {number(gap.from)} to {number(gap.to)}"/>
+          <GapList cast={strip.cast} gap={gap}/>
+        </div>
+      }
+      <small class="muted">
+        "From one panel to the next, only one character can move or one object change hands."
+      </small>
     }
-  </ol>
+  </section>
 }

@@ -1,0 +1,94 @@
+// One place in the strip's grid: a written panel, a claimed one, or one that's there for the
+// taking.
+import calls
+import icons { Icon }
+import widgets/dialog
+import /share/wording { number }
+import /src/panels
+import /src/strips { Occupant, ShownClaim, ShownSlot, ShownStrip }
+import ./drawing { Drawing }
+import ./shown_strip
+
+pub view SlotCard(strip: ShownStrip, slot: ShownSlot) {
+  <li id="panel-{number(slot.position)}" tabindex="-1">
+    match slot.status {
+      :open => <OpenPanel strip={strip} position={slot.position}/>
+      :claimed(held) => <ClaimedPanel held={held} is_mine={slot.is_mine}/>
+      :written(written) => <Drawing cast={strip.cast} panel={written.panel}/>
+    }
+    <div class="credit">
+      <b>"{number(slot.position)}"</b>
+      <span class="writer">
+        if slot.status is :written(written) { "by {written.writer}" }
+      </span>
+      if slot.clearable is some(occupant) {
+        <ClearButton occupant={occupant} is_mine={slot.is_mine}/>
+      }
+    </div>
+  </li>
+}
+
+view OpenPanel(strip: ShownStrip, position: Size) {
+  <div class="blank open">
+    <span class="question" aria-hidden="true">"?"</span>
+    if shown_strip.my_claim(strip) is none {
+      <button on.click={await Server.panels.reserve(strip.id, position)}>
+        "Claim panel {number(position)}"
+      </button>
+    } else {
+      <p class="muted">"Open to other writers"</p>
+    }
+  </div>
+}
+
+view ClaimedPanel(held: ShownClaim, is_mine: Bool) {
+  <div class="blank claimed" class.mine={is_mine}>
+    <Icon name={icons.pencil_line} class="pencil"/>
+    <p>
+      if is_mine { "This one is yours" } else { "{held.writer} is writing this" }
+    </p>
+  </div>
+}
+
+data Question { button: Text, title: Text, detail: Text }
+
+fn question(occupant: Occupant, is_mine: Bool) -> Question {
+  panel: Text = "panel {number(occupant.position)}"
+  if occupant.panel is not none {
+    detail = "Its words will be lost, and anyone can claim it."
+    Question { button: "Take out", title: "Take out {panel}?", detail }
+  } else if is_mine {
+    Question {
+      button: "Give back",
+      title: "Give back {panel}?",
+      detail: "Anyone can then claim it.",
+    }
+  } else {
+    detail = "Its writer won't be able to hand it in, unless they claim it again."
+    Question { button: "Free", title: "Free {panel}?", detail }
+  }
+}
+
+pub view ClearButton(occupant: Occupant, is_mine: Bool) {
+  live decision = calls.deciding_on(occupant)
+  live asked = question(occupant, is_mine)
+
+  <button
+    type="button"
+    class="ghost small"
+    aria-label="{@asked.button} panel {number(occupant.position)}"
+    on.click={
+      is_destructive = occupant.panel is not none
+      if await dialog.confirm(
+        @asked.title,
+        @asked.detail,
+        accept: @asked.button,
+        is_destructive: is_destructive,
+      ) {
+        await Server.panels.clear(@decision.seen)
+      }
+    }
+  >
+    {@asked.button}
+  </button>
+}

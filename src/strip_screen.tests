@@ -1,0 +1,99 @@
+// The screen that shows one strip, in a tab for each person.
+import test_tabs { css }
+import server/scenarios { becomes_true, wait }
+import ../share/setup { sample_panel }
+import ./account { joined }
+import ./main { play }
+import ./panels
+import ./panels { write }
+import ./strips { hosted, outline }
+
+with scenarios, test_tabs
+
+test "a panel is drawn with who is where, what they hold and what they say" {
+  play(() => {
+    ann = joined("ann")
+    tab = ann.open_tab("/strips/{hosted(ann)}")
+    expect tab.texts(css("#panel-1 .place")) == ["the den", "the wood"]
+    expect tab.texts(css("#panel-6 .place")) == ["the wood", "the quay"]
+    expect tab.attribute(css("#panel-1 .set:first-child .player .token"), "title") == "the key"
+    expect tab.attribute(css("#panel-6 .set:last-child"), "aria-label")
+      == "the quay: Owl (with the key)"
+    expect tab.count(css("#panel-6 .token")) == 1
+    expect tab.texts(css("#panel-6 .balloon")) == ["Fox says: Come back!"]
+  })
+}
+
+test "what's unexplained is listed for each gap, and follows the other writers" {
+  play(() => {
+    (ann, bo) = (joined("ann"), joined("bo"))
+    id = hosted(ann)
+    tab = ann.open_tab("/strips/{id}")
+    expect tab.texts(css("#progress")) == ["Hosted by ann · 2 of 6 panels written"]
+    expect tab.texts(css(".gap .badge")) == ["Room for 2 more"]
+    expect tab.texts(css(".gap li")) == [
+      "Fox goes from the den to the wood",
+      "Owl goes from the wood to the quay",
+      "Owl gets the key from Fox",
+    ]
+
+    // Fox takes a detour to the quay.
+    write(bo, id, 2, sample_panel(2, 1, 0))
+    expect becomes_true(3s, () => tab.texts(css(".gap h3")) == ["Panels 1 to 3", "Panels 3 to 6"])
+    expect tab.texts(css(".gap .badge")) == ["Room for 1 more", "No room to spare"]
+    expect tab.texts(css(".gap li")) == [
+      "Fox goes from the den to the quay",
+      "Fox goes from the quay to the wood",
+      "Owl goes from the wood to the quay",
+      "Owl gets the key from Fox",
+    ]
+    expect tab.texts(css(".writer")).filter(it => it != "") == ["by ann", "by bo", "by ann"]
+  })
+}
+
+test "of two writers who both see a panel as open, the second is told that it's claimed" {
+  play(() => {
+    (ann, bo) = (joined("ann"), joined("bo"))
+    id = hosted(ann)
+    (first, second) = (ann.open_tab("/strips/{id}"), bo.open_tab("/strips/{id}"))
+    second.set_network(:late_request(2s))
+    second.click("Claim panel 3")
+    first.click("Claim panel 3")
+    expect becomes_true(5s, () => second.is_visible("Another writer has claimed panel 3."))
+    expect second.is_visible("ann is writing this") and not second.is_visible("Free panel 3")
+  })
+}
+
+test "a panel opens up again when its claim runs out" {
+  play(() => {
+    (ann, bo) = (joined("ann"), joined("bo"))
+    id = hosted(ann)
+    ann.send(Server.panels.reserve(id, 1))
+    wait(29m + 50s)
+    tab = bo.open_tab("/strips/{id}")
+    expect not tab.is_visible("Claim panel 2")
+    expect becomes_true(15s, () => tab.is_visible("Claim panel 2"))
+  })
+}
+
+test "a writer gives a claim back, and the host frees one and takes out a panel" {
+  play(() => {
+    (ann, bo, cy) = (joined("ann"), joined("bo"), joined("cy"))
+    id = hosted(ann)
+    write(bo, id, 1, sample_panel(0, 1, 0))
+    bo.send(Server.panels.reserve(id, 2))
+    cy.send(Server.panels.reserve(id, 3))
+    writer = cy.open_tab("/strips/{id}")
+    expect not writer.is_visible("Take out panel 2") and not writer.is_visible("Claim panel 5")
+    writer.click("Give back panel 4")
+    writer.click(css("dialog button", text: "Give back"))
+    expect writer.is_visible("Claim panel 5")
+
+    host = ann.open_tab("/strips/{id}")
+    host.click("Free panel 3")
+    host.click(css("dialog button", text: "Free"))
+    host.click("Take out panel 2")
+    host.click(css("dialog button", text: "Take out"))
+    expect outline(ann, id) == ["by ann", "open", "open", "open", "open", "by ann"]
+  })
+}
