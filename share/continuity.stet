@@ -36,7 +36,12 @@ pub fn Gap.spare(self) -> Int { @room() - @changes.size }
 // The gaps that a new panel would leave, back to the nearest written panel and on to the next.
 pub data Fit { before: Gap, after: Gap }
 
-pub fn Fit.is_good(self) -> Bool { @before.spare() >= 0 and @after.spare() >= 0 }
+// The first of them that can't be bridged.
+pub fn Fit.broken_gap(self) -> Gap? {
+  if @before.spare() < 0 { @before } else if @after.spare() < 0 { @after } else { none }
+}
+
+pub fn Fit.is_good(self) -> Bool { @broken_gap() is none }
 
 // Whether `position` is an empty panel of a strip that can be finished.
 pub fn is_open(scenes: [Scene?], position: Size) -> Bool {

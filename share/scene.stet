@@ -12,6 +12,13 @@ pub type Change =
   | moves(character: Size, from: Size, to: Size)
   | changes_hands(object: Size, from: Size, to: Size)
 
+pub fn Change.undone(self) -> Change {
+  match self {
+    :moves(character, from, to) => :moves(character, to, from)
+    :changes_hands(object, from, to) => :changes_hands(object, to, from)
+  }
+}
+
 // Whether both scenes have as many characters, and as many objects.
 pub fn Scene.is_like(self, other: Scene) -> Bool {
   @places.size == other.places.size and @holders.size == other.holders.size

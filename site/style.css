@@ -22,6 +22,24 @@ svg.logo { width: 2.75rem; height: 1.25rem; stroke: var(--foreground); stroke-wi
 @media (width >= 60rem) { .with-sidebar { grid-template-columns: minmax(0, 1fr) 19rem } }
 
 hgroup .premise { max-width: 44rem; color: var(--foreground); font-size: 1.1rem; overflow-wrap: anywhere }
+.inked { border: 2px solid var(--ink); background: #ffd23f; box-shadow: 2px 2px 0 var(--ink); color: var(--ink); font-weight: 700 }
+.inked:hover { background: #ffe27a }
+.back { display: inline-flex; gap: 0.3rem; align-items: center; justify-self: start; text-decoration: none }
+
+.verdict-bar {
+  display: flex;
+  flex-wrap: wrap;
+  gap: 0.5rem 0.75rem;
+  align-items: center;
+  justify-content: end;
+  padding: 0.6rem 1rem;
+  border: 2px solid var(--foreground);
+  border-radius: var(--radius);
+  background: var(--card);
+}
+
+.verdict-bar > p { flex: 1 1 15rem; justify-content: start; margin: 0; white-space: normal }
+
 .gap { display: grid; gap: 0.5rem }
 
 .comic {

@@ -10,7 +10,7 @@ import ./strips { hosted, outline }
 with scenarios
 
 // The call that this person's page would make to clear a panel, as they see it now.
-fn clearing(by_whom: TestClient, id: Str, position: Size) -> ExportCall<()> {
+pub fn clearing(by_whom: TestClient, id: Str, position: Size) -> ExportCall<()> {
   slot = copy by_whom.send(Server.strips.get(id)).slots[position]
   Server.panels.clear(Seen.of(slot.clearable else panic("they aren't offered that")))
 }

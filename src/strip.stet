@@ -1,14 +1,16 @@
 // A strip as it's saved, and the ways in which it can change. access.stet says who may change it.
 import calls
 import ../share/cast { Cast }
-import ../share/claims { claim_minutes }
-import ../share/continuity { Fit, fit, is_bridgeable }
+import ../share/continuity { fit, is_bridgeable }
 import ../share/heading { Heading }
 import ../share/panel { Panel, Words }
 import ../share/scene { Scene }
 import ../share/setup { Setup, max_length, min_length }
 import ../share/wording { number, shortfall }
 import ./slot { Hold, Slot, Written }
+
+// How long a claim is safe for, after its writer last worked on the panel.
+const hold_time = 30m
 
 // A strip that can't be finished can't be made, let alone saved.
 pub data Strip { host_id: Text, heading: Heading, cast: Cast, slots: List<Slot> }
@@ -68,7 +70,7 @@ pub fn Strip.hold(edit self, writer_id: Str, position: Size, now: Moment) {
     }
   }
 
-  @slots[position] = :held(Hold { writer_id, until: now + 1m * claim_minutes })
+  @slots[position] = :held(Hold { writer_id, until: now + hold_time })
 }
 
 fn already_written(position: Size) -> calls.CallError {
@@ -92,7 +94,10 @@ pub fn Strip.write(edit self, writer_id: Str, position: Size, panel: Panel, now:
   }
 
   @check_contents(position, panel)
-  check_fit(fit(@scenes(), position, panel.scene))
+  if fit(@scenes(), position, panel.scene).broken_gap() is some(gap) {
+    fail calls.invalid("This doesn't fit the strip as it is now: {shortfall(gap)}.")
+  }
+
   @slots[position] = written_by(writer_id, panel, now)
 }
 
@@ -102,12 +107,6 @@ fn Strip.check_contents(self, position: Size, panel: Panel) {
   if panel.words.is_silent() and not @is_end(position) {
     fail calls.invalid("Add a line of dialogue or a caption first.")
   }
-}
-
-fn check_fit(result: Fit) {
-  if result.is_good() { return }
-  gap = if result.before.spare() < 0 { result.before } else { result.after }
-  fail calls.invalid("This doesn't fit the strip as it is now: {shortfall(gap)}.")
 }
 
 pub fn Strip.written(self, position: Size) -> Written {

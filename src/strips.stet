@@ -27,7 +27,7 @@ pub data ShownSlot { key position: Size, status: Status, is_mine: Bool, clearabl
 
 pub type Status = open | claimed(ShownClaim) | written(ShownPanel)
 
-pub data ShownClaim { writer: Text, until: Moment }
+pub data ShownClaim { writer: Text, until: Moment, is_overdue: Bool }
 pub data ShownPanel { writer: Text, panel: Panel }
 
 // What someone saw in a slot when they chose to clear it. If a claim has become a written panel
@@ -73,7 +73,7 @@ fn status_of(db: State, user: User, now: Moment, slot: Slot) -> Status {
   match slot {
     :written(written) => :written(ShownPanel { writer, panel: written.panel })
     :held(hold) if access.is_own(user, slot) or not slot.is_free(now) =>
-      :claimed(ShownClaim { writer, until: hold.until })
+      :claimed(ShownClaim { writer, until: hold.until, is_overdue: slot.is_free(now) })
     else => :open
   }
 }

@@ -2,10 +2,11 @@
 // taking.
 import calls
 import icons { Icon }
+import router
 import widgets/dialog
 import /share/wording { number }
 import /src/panels
-import /src/strips { Occupant, ShownClaim, ShownSlot, ShownStrip }
+import /src/strips { Occupant, ShownSlot, ShownStrip }
 import ./drawing { Drawing }
 import ./shown_strip
 
@@ -13,7 +14,7 @@ pub view SlotCard(strip: ShownStrip, slot: ShownSlot) {
   <li id="panel-{number(slot.position)}" tabindex="-1">
     match slot.status {
       :open => <OpenPanel strip={strip} position={slot.position}/>
-      :claimed(held) => <ClaimedPanel held={held} is_mine={slot.is_mine}/>
+      :claimed(held) => <ClaimedPanel strip_id={strip.id} slot={slot} writer={held.writer}/>
       :written(written) => <Drawing cast={strip.cast} panel={written.panel}/>
     }
     <div class="credit">
@@ -32,7 +33,13 @@ view OpenPanel(strip: ShownStrip, position: Size) {
   <div class="blank open">
     <span class="question" aria-hidden="true">"?"</span>
     if shown_strip.my_claim(strip) is none {
-      <button on.click={await Server.panels.reserve(strip.id, position)}>
+      <button
+        class="inked"
+        on.click={
+          await Server.panels.reserve(strip.id, position)
+          router.push("/strips/{strip.id}/panels/{number(position)}")
+        }
+      >
         "Claim panel {number(position)}"
       </button>
     } else {
@@ -41,12 +48,17 @@ view OpenPanel(strip: ShownStrip, position: Size) {
   </div>
 }
 
-view ClaimedPanel(held: ShownClaim, is_mine: Bool) {
-  <div class="blank claimed" class.mine={is_mine}>
+view ClaimedPanel(strip_id: Str, slot: ShownSlot, writer: Str) {
+  <div class="blank claimed" class.mine={slot.is_mine}>
     <Icon name={icons.pencil_line} class="pencil"/>
-    <p>
-      if is_mine { "This one is yours" } else { "{held.writer} is writing this" }
-    </p>
+    if slot.is_mine {
+      <p>"This one is yours"</p>
+      <a class="button primary" href="/strips/{strip_id}/panels/{number(slot.position)}">
+        "Keep writing"
+      </a>
+    } else {
+      <p>"{writer} is writing this"</p>
+    }
   </div>
 }
 

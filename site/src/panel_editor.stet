@@ -1,0 +1,117 @@
+// The form for one panel. It checks the panel as the server will, at every change and whenever
+// another writer adds a neighbor.
+import drafts
+import editing { Draft }
+import router
+import widgets/toasts
+import /share/continuity
+import /share/continuity { Fit, Gap }
+import /share/panel { Line, Panel, Words }
+import /share/scene { Change }
+import /share/wording { number, shortfall }
+import /src/panels
+import /src/strips { ShownStrip }
+import ./drawing { Drawing }
+import ./gap_list { ChangeText, GapHeading }
+import ./panel_fields { SceneFields, WordsFields }
+import ./shown_strip
+
+pub view PanelEditor(strip: ShownStrip, position: Size, is_mine: Bool) {
+  live scenes = shown_strip.scenes(strip)
+  live suggestion = Panel {
+    scene: continuity.suggest(@scenes, position),
+    words: Words { lines: [Line { speaker: 0 }] },
+  }
+
+  var draft = Draft<Panel>.blank().preset((edit new) => new.set(@suggestion))
+  live panel = Panel {
+    scene: @draft.scene.value() else @suggestion.scene,
+    words: @draft.words.value() else Words {},
+  }
+
+  live fit = continuity.fit(@scenes, position, @panel.scene)
+
+  task keep_claim {
+    run while is_mine
+    restart on @panel
+
+    await sleep(3s)
+
+    // A renewal that's lost is made up for by the next, so it isn't worth interrupting them for.
+    await Server.panels.renew(strip.id, position) catch _ {}
+  }
+
+  fn make(change: Change) { @draft.scene.set(@panel.scene.after(change)) }
+
+  <form
+    class="editor"
+    edits={edit @draft}
+    key={position}
+    on.submit={
+      await Server.panels.hand_in(strip.id, position, form)
+      form.reset()
+      toasts.show("Panel {number(position)} is in the strip.", kind: :success)
+      router.push("/strips/{strip.id}")
+    }
+  >
+    <div class="desk">
+      <div id="preview"><Drawing cast={strip.cast} panel={@panel}/></div>
+      <div class="card stack">
+        <SceneFields cast={strip.cast} scene={@panel.scene} on.change={@draft.scene.set(value)}/>
+        <WordsFields cast={strip.cast} words={edit @draft.words}/>
+      </div>
+      <drafts.Autosave name="panel"/>
+      <div class="verdict-bar">
+        <Verdict fit={@fit}/>
+        if not @fit.is_good() {
+          <button type="button" on.click={@draft.scene.set(@suggestion.scene)}>
+            "Make it fit"
+          </button>
+        }
+        <button class="primary" disabled={not (is_mine and @fit.is_good())}>"Hand it in"</button>
+      </div>
+    </div>
+    <Side id="before" strip={strip} gap={@fit.before} is_before={true} on.make={make(value)}/>
+    <Side id="after" strip={strip} gap={@fit.after} is_before={false} on.make={make(value)}/>
+  </form>
+}
+
+// The nearest written panel on one side, and what's unexplained between that and the writer's.
+view Side(strip: ShownStrip, gap: Gap, is_before: Bool, on.make: Change, ...div) {
+  live neighbor = if is_before { gap.from } else { gap.to }
+  live title = if is_before {
+    "Since panel {number(@neighbor)}"
+  } else {
+    "Before panel {number(@neighbor)}"
+  }
+
+  <div class="neighbor" tabindex="-1" ...>
+    if shown_strip.panel_at(strip, @neighbor) is some(written) {
+      <Drawing cast={strip.cast} panel={written.panel}/>
+    }
+    <GapHeading gap={gap} title={@title}/>
+    if gap.changes.is_empty() { <p class="muted">"Nothing changes."</p> }
+    for i, change in gap.changes key i {
+      <div class="change">
+        <ChangeText cast={strip.cast} change={change}/>
+        <button
+          type="button"
+          class="ghost small"
+          on.click={on.make(if is_before { change.undone() } else { change })}
+        >
+          if is_before { "Undo" } else { "Do it now" }
+        </button>
+      </div>
+    }
+  </div>
+}
+
+view Verdict(fit: Fit) {
+  if fit.broken_gap() is some(gap) {
+    <p id="verdict" class="status danger" role="status">"It doesn't fit: {shortfall(gap)}."</p>
+  } else {
+    <p id="verdict" class="status success" role="status">
+      "It fits. The strip can still be finished."
+    </p>
+  }
+}

@@ -1,0 +1,181 @@
+// The screen where a writer works on a panel. The sample strip starts with Fox in the den holding
+// the key and Owl in the wood, and ends with Fox in the wood and Owl at the quay holding the key.
+import test_tabs { BrowserTab, css }
+import server/scenarios { TestClient, becomes_true, wait }
+import ../share/panel { Line, Panel, Words }
+import ../share/setup { sample_panel }
+import ./account { joined }
+import ./main { play }
+import ./panels
+import ./panels { clearing, write }
+import ./strips
+import ./strips { hosted, outline }
+
+with scenarios, test_tabs
+
+fn claim_by_page(writer: TestClient, id: Str, number: Int) -> BrowserTab {
+  tab = writer.open_tab("/strips/{id}")
+  tab.click("Claim panel {number}")
+  tab
+}
+
+fn unexplained(tab: BrowserTab) -> (List<Text>, List<Text>) {
+  (
+    tab.texts(css("#before .change > span:not(.token)")),
+    tab.texts(css("#after .change > span:not(.token)")),
+  )
+}
+
+fn saved_panel(reader: TestClient, id: Str, position: Size) -> Panel? {
+  status = copy reader.send(Server.strips.get(id)).slots[position].status
+  if status is :written(written) { written.panel } else { none }
+}
+
+test "a writer claims a panel, chooses how things stand, adds dialogue and hands it in" {
+  play(() => {
+    (id, bo) = (hosted(joined("ann")), joined("bo"))
+    tab = claim_by_page(bo, id, 3)
+    tab.click("the key: Owl")
+    tab.click("Owl: the den")
+    expect unexplained(tab)
+      == (
+        ["Owl goes from the wood to the den", "Owl gets the key from Fox"],
+        ["Fox goes from the den to the wood", "Owl goes from the den to the quay"],
+      )
+    expect tab.texts(css(".neighbor .badge")) == ["No room to spare", "Room for 1 more"]
+    expect tab.attribute(css("#preview .set"), "aria-label") == "the den: Fox, Owl (with the key)"
+
+    tab.type("Caption", "Later.")
+    tab.type("Line 1", "Give that back.")
+    tab.press("enter")
+    tab.type("Tone 2", "shouts")
+    tab.type("Line 2", "Never!")
+    tab.click("Add a line")
+    expect tab.texts(css("#preview .balloon"))
+      == ["Fox says: Give that back.", "Owl shouts: Never!"]
+    tab.click("Hand it in")
+    expect tab.address() == "/strips/{id}" and tab.is_visible("by bo")
+
+    lines: List<Line> = [
+      Line { speaker: 0, text: "Give that back." },
+      Line { speaker: 1, tone: :shouts, text: "Never!" },
+    ]
+    expect saved_panel(bo, id, 2)
+      == Panel { ..sample_panel(0, 0, 1), words: Words { caption: "Later.", lines } }
+  })
+}
+
+test "a panel that changes too much can't be handed in until a change is undone" {
+  play(() => {
+    bo = joined("bo")
+    tab = claim_by_page(bo, hosted(bo), 2)
+    tab.click(css("#after .change:nth-last-child(1) button"))
+    tab.click("Fox: the quay")
+    expect tab.texts(css("#verdict")) == [
+      "It doesn't fit: 2 things would have to change between panels 1 and 2, and there's only room for 1.",
+    ]
+    expect tab.is_visible("1 too many") and tab.is_disabled("Hand it in")
+    tab.click(css("#before .change:nth-last-child(2) button"))
+    expect unexplained(tab).0 == ["Owl gets the key from Fox"]
+
+    tab.click("Hand it in")
+    expect tab.is_visible("Add a line of dialogue or a caption first.")
+  })
+}
+
+test "a neighbor that someone else adds is counted at once, and what's typed stays" {
+  play(() => {
+    (ann, bo) = (joined("ann"), joined("bo"))
+    id = hosted(ann)
+    tab = claim_by_page(bo, id, 4)
+    tab.click("Fox: the wood")
+    tab.type("Line 1", "Lovely day.")
+    expect not tab.is_disabled("Hand it in")
+
+    write(ann, id, 2, sample_panel(0, 2, 1))
+    expect becomes_true(3s, () => tab.is_visible("Since panel 3"))
+    expect tab.is_visible("2 too many") and tab.is_disabled("Hand it in")
+    wait(1s)
+    tab.click("Make it fit")
+    tab.click("Hand it in")
+    expect saved_panel(bo, id, 3) == sample_panel(0, 2, 1, "Lovely day.")
+  })
+}
+
+test "a panel that's overtaken on its way to the server is refused, with the reason" {
+  play(() => {
+    (ann, bo) = (joined("ann"), joined("bo"))
+    id = hosted(ann)
+    tab = claim_by_page(bo, id, 4)
+    tab.click("Fox: the wood")
+    tab.type("Line 1", "Lovely day.")
+    tab.set_network(:late_request(2s))
+    tab.click("Hand it in")
+    write(ann, id, 2, sample_panel(0, 2, 1))
+    expect becomes_true(10s, () => tab.has_text(css("body"), "doesn't fit the strip as it is now"))
+    expect tab.value("Line 1") == "Lovely day." and outline(bo, id)[3] == "held by bo"
+  })
+}
+
+test "a panel is handed in once, whatever the network does" {
+  play(() => {
+    bo = joined("bo")
+    id = hosted(bo)
+    tab = claim_by_page(bo, id, 2)
+    tab.type("Line 1", "Well?")
+    tab.set_network(each(:lost_request(1), :lost_reply(1), :repeat(5s)))
+    tab.click("Hand it in")
+    wait(45s)
+    expect tab.address() == "/strips/{id}" and saved_panel(bo, id, 1) == sample_panel(0, 1, 0)
+    expect not tab.has_text(css("body"), "already been written")
+  })
+}
+
+test "working on a panel keeps its claim, but leaving it open doesn't" {
+  play(() => {
+    (ann, bo) = (joined("ann"), joined("bo"))
+    id = hosted(ann)
+    tab = claim_by_page(bo, id, 2)
+    tab.hide()
+    wait(25m)
+    tab.show()
+    tab.type("Line 1", "Still here.")
+    wait(5s)
+    tab.hide()
+    wait(29m)
+    expect outline(ann, id)[1] == "held by bo"
+    wait(2m)
+    expect outline(ann, id)[1] == "open"
+    tab.show()
+    expect tab.is_visible("Your time is up, so anyone may take this over")
+  })
+}
+
+test "a draft lasts through a reload, and through losing the claim" {
+  play(() => {
+    (ann, bo) = (joined("ann"), joined("bo"))
+    id = hosted(ann)
+    tab = claim_by_page(bo, id, 2)
+    tab.click("the key: Owl")
+    tab.type("Line 1", "Catch!")
+    wait(5s)
+    tab.reload()
+    ann.send(clearing(ann, id, 1))
+    expect becomes_true(3s, () => tab.is_visible("You don't hold this panel"))
+    expect tab.is_disabled("Hand it in")
+    wait(1s)
+    tab.click("Claim panel 2")
+    tab.click("Hand it in")
+    expect saved_panel(bo, id, 1) == sample_panel(0, 1, 1, "Catch!")
+  })
+}
+
+test "an address for a panel that's written, or isn't there, says so" {
+  play(() => {
+    ann = joined("ann")
+    id = hosted(ann)
+    expect ann.open_tab("/strips/{id}/panels/1").is_visible("ann has written this panel.")
+    expect ann.open_tab("/strips/{id}/panels/{each(0, 7)}")
+      .is_visible("This strip has no such panel.")
+  })
+}
