@@ -1,6 +1,7 @@
-// All that a host decides about a strip, apart from its heading.
+// What a host decides about a strip.
 import ./cast { Cast }
 import ./continuity { Gap }
+import ./heading { Heading }
 import ./panel { Panel }
 import ./scene { changes, distance }
 import ./wording
@@ -11,6 +12,8 @@ pub const max_length = 12
 pub type Length = Int where min_length <= it <= max_length, "A strip has 3 to 12 panels."
 
 pub data Setup { length: Length, cast: Cast, opening: Panel, ending: Panel }
+
+pub data Pitch { heading: Heading, setup: Setup }
 
 // What the writers will have to explain.
 pub fn Setup.gap(self) -> Gap {

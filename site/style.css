@@ -42,6 +42,22 @@ hgroup .premise { max-width: 44rem; color: var(--foreground); font-size: 1.1rem;
 
 .gap { display: grid; gap: 0.5rem }
 
+/* A strip in miniature, with a box for each panel. */
+.pips { display: flex; gap: 3px }
+
+.pips > i {
+  display: grid;
+  flex: 0 1 2.2rem;
+  place-items: center;
+  height: 1.7rem;
+  border: 1.5px dashed var(--input);
+  border-radius: 2px;
+  color: var(--muted-foreground);
+  font: 600 0.75rem var(--font-sans);
+}
+
+.pips > .written { border: 1.5px solid var(--ink); background: #ffd23f; color: var(--ink) }
+
 .comic {
   display: grid;
   grid-template-columns: repeat(auto-fill, minmax(min(100%, 16rem), 1fr));
@@ -53,6 +69,8 @@ hgroup .premise { max-width: 44rem; color: var(--foreground); font-size: 1.1rem;
 
 /* A character's head and an object's icon, as they appear in lists and on buttons. */
 svg.portrait { flex: none; width: 1.6rem; height: 1.6rem }
+
+svg.postcard { flex: none; width: 2.2rem; height: 1.6rem; border: 1.5px solid var(--ink); border-radius: 3px }
 
 .token {
   display: inline-grid;

@@ -4,7 +4,7 @@ import server/backend { Now, Tx, User }
 import ../share/cast { Cast }
 import ../share/heading { Heading }
 import ../share/panel { Panel }
-import ../share/setup { Setup }
+import ../share/setup { Pitch }
 import ./access
 import ./account
 import ./slot { Slot }
@@ -79,15 +79,9 @@ fn status_of(db: State, user: User, now: Moment, slot: Slot) -> Status {
 }
 
 // Returns the new strip's id.
-export mutation host(
-  user: User,
-  edit db: State,
-  edit tx: Tx,
-  heading: Heading,
-  setup: Setup,
-) -> Text {
+export mutation host(user: User, edit db: State, edit tx: Tx, pitch: Pitch) -> Text {
   id = tx.new_id()
-  db.strips.insert(id, Strip(user.id, heading, setup, tx.now))
+  db.strips.insert(id, Strip(user.id, pitch.heading, pitch.setup, tx.now))
   id
 }
 

@@ -10,7 +10,10 @@ with scenarios
 
 // Starts the sample strip, and returns its id.
 pub fn hosted(by_whom: TestClient, length: Length = 6, title: Str = "The Key") -> Text {
-  by_whom.send(Server.strips.host(Heading { title }, sample_setup(length)))
+  by_whom.send(Server.strips.host(Pitch {
+    heading: Heading { title },
+    setup: sample_setup(length),
+  }))
 }
 
 // Gives a word or two for each panel, as this person is shown it.

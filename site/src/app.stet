@@ -3,6 +3,7 @@ import calls { CallError }
 import ./layout { Layout }
 import ./account_screen
 import ./home_screen
+import ./hosting_screen
 import ./people_screen
 import ./reset_screens
 import ./strip_screen

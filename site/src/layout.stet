@@ -37,6 +37,10 @@ pub view Shell(children: view()) in Layout {
           <Icon name={icons.library}/>
           "Strips"
         </a>
+        <a href="/host" aria-current={if @section == "host" { "page" }}>
+          <Icon name={icons.square_plus}/>
+          "Host a strip"
+        </a>
         if @is_staff {
           <a href="/people" aria-current={if @section == "people" { "page" }}>
             <Icon name={icons.users}/>

@@ -12,7 +12,7 @@ import ./art/shapes { Token }
 pub view SceneFields(cast: Cast, scene: Scene, on.change: Scene) {
   <div class="scene-fields">
     for i, character in cast.characters key i {
-      <span class="subject"><Portrait figure={character.figure}/>"{character.name} is at"</span>
+      <span class="subject"><Portrait figure={character.figure}/>"Where is {character.name}?"</span>
       <Choices
         subject={character.name}
         names={cast.places.map(place => Text(place.name))}
@@ -21,7 +21,7 @@ pub view SceneFields(cast: Cast, scene: Scene, on.change: Scene) {
       />
     }
     for i, object in cast.objects key i {
-      <span class="subject"><Token shape={object.shape}/>"{object.name} is with"</span>
+      <span class="subject"><Token shape={object.shape}/>"Who has {object.name}?"</span>
       <Choices
         subject={object.name}
         names={cast.characters.map(character => Text(character.name))}

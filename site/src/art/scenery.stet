@@ -48,6 +48,11 @@ pub view Scenery(backdrop: Backdrop, ...svg) {
   </svg>
 }
 
+// A small picture of a place, to stand for it in a list.
+pub view Postcard(backdrop: Backdrop) {
+  <Scenery backdrop={backdrop} class="postcard" style.background-color={sky(backdrop)}/>
+}
+
 view Room() {
   <path fill="#f6d5a4" d="M-5 140h410v40H-5z"/>
   <path fill="#d9f0fb" d="M160 22h80v76h-80zm40 0v76m-40-38h80"/>

@@ -1,0 +1,152 @@
+// Where a host sets up a strip.
+import drafts
+import editing { Draft }
+import router
+import /share/cast { Cast }
+import /share/heading { Heading }
+import /share/panel { Panel }
+import /share/setup { Pitch, Setup, max_length, min_length }
+import /src/strips
+import ./cast_fields { CastFields }
+import ./casting
+import ./casting { Part }
+import ./drawing { Drawing }
+import ./gap_list { GapHeading, GapList }
+import ./layout { Field, Shell }
+import ./panel_fields { SceneFields, WordsFields }
+
+view HostingScreen() at "/host" in Shell {
+  var draft = Draft<Pitch>.blank().preset((edit new) => new.setup.set(casting.first_setup()))
+
+  // The fields' own limits keep every part of this valid.
+  live setup = @draft.setup.value()
+
+  fn add(part: Part) {
+    var changed = copy @setup else return
+    casting.add(edit changed, part)
+    @draft.setup.set(changed)
+  }
+
+  fn remove(part: Part, position: Size) {
+    var changed = copy @setup else return
+    casting.remove(edit changed, part, position)
+    @draft.setup.set(changed)
+  }
+
+  <title>"Host a strip"</title>
+  <header>
+    <hgroup>
+      <h1>"Host a strip"</h1>
+      <p>"You decide how it starts and how it ends. The writers work out what happened."</p>
+    </hgroup>
+  </header>
+  <form
+    class="pitch"
+    edits={edit @draft}
+    key={1}
+    on.submit={
+      id = await Server.strips.host(form)
+      form.reset()
+      router.push("/strips/{id}")
+    }
+  >
+    <drafts.Autosave name="strip"/>
+    <section class="card stack">
+      <h2>"The story"</h2>
+      <div class="heading-fields"><HeadingFields heading={edit @draft.heading}/></div>
+    </section>
+    <section class="card stack">
+      <h2>"The cast"</h2>
+      <CastFields
+        cast={edit @draft.setup.cast}
+        on.add={add(value)}
+        on.remove={remove(value.0, value.1)}
+      />
+    </section>
+    if @setup is some(setup) {
+      <div class="ends">
+        <End
+          id="opening"
+          title="The opening"
+          cast={setup.cast}
+          shown={setup.opening}
+          panel={edit @draft.setup.opening}
+        />
+        <End
+          id="ending"
+          title="The ending"
+          cast={setup.cast}
+          shown={setup.ending}
+          panel={edit @draft.setup.ending}
+        />
+      </div>
+      <section class="card stack">
+        <h2>"In between"</h2>
+        <div class="ends">
+          <label>
+            "Length"
+            <input type="range" min={min_length} max={max_length} value={edit @draft.setup.length}/>
+            <LengthPicture length={setup.length}/>
+          </label>
+          <div class="gap">
+            <GapHeading gap={setup.gap()} title="For the writers to explain"/>
+            <GapList cast={setup.cast} gap={setup.gap()}/>
+          </div>
+        </div>
+      </section>
+      <Verdict setup={setup}/>
+    }
+  </form>
+}
+
+pub view HeadingFields(edit heading: Draft<Heading>) {
+  <Field
+    label="Title"
+    required
+    autocomplete="off"
+    value={edit @heading.title}
+    on.keydown.enter.prevent={}
+  />
+  <div>
+    <label>
+      "Premise"
+      <textarea
+        rows="1"
+        placeholder="Optional: a line to set the mood"
+        value={edit @heading.premise}
+      ></textarea>
+    </label>
+  </div>
+}
+
+view End(title: Str, cast: Cast, shown: Panel, edit panel: Draft<Panel>, ...section) {
+  <section class="card stack" aria-label={title} ...>
+    <h2>{title}</h2>
+    <div class="preview"><Drawing cast={cast} panel={shown}/></div>
+    <SceneFields cast={cast} scene={shown.scene} on.change={@panel.scene.set(value)}/>
+    <WordsFields cast={cast} words={edit @panel.words}/>
+  </section>
+}
+
+view LengthPicture(length: Int) {
+  <span class="pips" aria-hidden="true">
+    for position in 0..length {
+      <i class.written={position == 0 or position == length - 1}>"{position + 1}"</i>
+    }
+  </span>
+}
+
+view Verdict(setup: Setup) {
+  live problem = setup.problem()
+
+  <div class="verdict-bar">
+    if @problem is some(problem) {
+      <p id="verdict" class="status danger" role="status">{problem}</p>
+    } else {
+      <p id="verdict" class="status success" role="status">
+        "It can be bridged, with {(setup.length - 2).with_noun("panel", "panels")} for the writers to fill."
+      </p>
+    }
+    <button class="primary" disabled={@problem is not none}>"Start the strip"</button>
+  </div>
+}

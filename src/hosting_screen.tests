@@ -1,0 +1,80 @@
+// The screen where a host sets up a strip.
+import test_tabs { BrowserTab, css }
+import server/scenarios { wait }
+import ../share/cast { Character }
+import ../share/scene { Scene }
+import ./account { joined }
+import ./main { play }
+import ./strips
+
+with scenarios, test_tabs
+
+fn choose(tab: BrowserTab, end: Str, choice: Str) {
+  tab.click(css("#{end} [aria-label='{choice}']"))
+}
+
+test "a host sets the cast, the ends and the length, and the strip has just those" {
+  play(() => {
+    ann = joined("ann")
+    tab = ann.open_tab("/")
+    tab.click("Host a strip")
+    tab.type("Title", "Lost Property")
+    tab.click("Another character")
+    tab.type("Character 3", "Wanda")
+    tab.click("Drawing for character 3")
+    tab.click("ghost")
+    choose(tab, "ending", "Wanda: the street")
+    choose(tab, "ending", "the key: Wanda")
+    tab.type(css("#opening [aria-label=Caption]"), "Monday.")
+    tab.type(css("[type=range]"), "7")
+    expect tab.texts(css(".gap li")) == [
+      "Fox goes from the room to the street",
+      "Robot goes from the street to the room",
+      "Wanda goes from the room to the street",
+      "Wanda gets the key from Fox",
+    ]
+    expect tab.is_visible("Room for 2 more")
+    expect tab.is_visible("It can be bridged, with 5 panels for the writers to fill.")
+    tab.click("Start the strip")
+
+    strip = ann.send(Server.strips.get(tab.address().cut_last('/').1 else ""))
+    expect strip.heading.title == "Lost Property" and strip.slots.size == 7
+    expect strip.cast.characters[2] == Character { name: "Wanda", figure: :ghost }
+    expect strip.slots[0].status is :written(first)
+      and first.panel.scene == Scene { places: [0, 1, 0], holders: [0] }
+      and first.panel.words.caption == "Monday."
+    expect strip.slots[6].status is :written(last)
+      and last.panel.scene == Scene { places: [1, 0, 1], holders: [2] }
+  })
+}
+
+test "a host is told why a strip can't start" {
+  play(() => {
+    tab = joined("ann").open_tab("/host")
+    tab.type(css("[type=range]"), "3")
+    expect tab.is_visible("1 too many") and tab.is_disabled("Start the strip")
+    choose(tab, "ending", "the key: Fox")
+    tab.type("Character 2", "fox")
+    expect tab.texts(css("#verdict")) == ["Two characters are called “fox”."]
+    tab.type("Character 2", "Owl")
+    tab.type("Title", " ")
+    tab.click("Start the strip")
+    expect tab.is_visible("Give it a title of up to 60 characters.") and tab.address() == "/host"
+  })
+}
+
+test "a cast can't grow or shrink past its limits, and lasts through a reload" {
+  play(() => {
+    tab = joined("ann").open_tab("/host")
+    expect tab.is_disabled("Remove place 1")
+    tab.click("Another place")
+    tab.click("Another place")
+    expect not tab.is_visible("Another place")
+    tab.click("Remove place 1")
+    wait(2s)
+    tab.reload()
+    expect [1, 2, 3].map(n => tab.value("Place {n}")) == ["the street", "the forest", "the harbor"]
+    expect tab.attribute(css("#opening .set"), "aria-label")
+      == "the street: Fox (with the key), Robot"
+  })
+}
