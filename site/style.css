@@ -56,6 +56,7 @@ hgroup .premise { max-width: 44rem; color: var(--foreground); font-size: 1.1rem;
   font: 600 0.75rem var(--font-sans);
 }
 
+.pips > .claimed { border-style: solid; background: repeating-linear-gradient(-45deg, #ffd23f 0 3px, transparent 3px 6px) }
 .pips > .written { border: 1.5px solid var(--ink); background: #ffd23f; color: var(--ink) }
 
 .comic {

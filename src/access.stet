@@ -8,11 +8,25 @@ import ./slot { Slot }
 import ./state { State }
 import ./strip { Strip }
 
+pub type StripWalk = store.Iter<Text, Strip, store.InMemory, store.ByIndex<Text>>
+
 // Everyone who is signed in may read every strip.
-pub fn strips(db: State, _user: User) -> store.Iter<Text, Strip> {
+pub fn strips(db: State, _user: User, is_finished: Bool) -> StripWalk {
   from db
 
-  db.strips.all()
+  db.strips.all_with_key(it => it.is_finished, is_finished)
+}
+
+pub fn own_strips(db: State, user: User) -> StripWalk {
+  from db
+
+  db.strips.all_with_key(it => it.contributor, user.id)
+}
+
+pub fn claimed_strips(db: State, user: User) -> StripWalk {
+  from db
+
+  db.strips.all_with_key(it => it.holder, user.id)
 }
 
 pub fn strip(db: State, _user: User, id: Str) -> Strip {

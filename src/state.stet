@@ -13,10 +13,29 @@ import ./strip { Strip }
 pub type UserName = Text
   where not it.is_blank() and it.char_count() <= 100, "Enter a name of up to 100 characters."
 
+pub data StripIndexes {
+  is_finished: store.Index<Bool>,
+  contributor: store.Index<Text>,  // Anyone who hosts it, or holds or wrote a panel.
+  holder: store.Index<Text>,
+}
+
+pub StripIndexes is store.Indexes<Text, Strip> {
+  fn add_keys(edit self, _id: Text, strip: Strip) {
+    @is_finished.add(strip.slots.all(slot => slot is :written(_)))
+    for writer_id in Set.of(strip.slots.filter_map(slot => slot.writer_id())) {
+      @contributor.add(writer_id)
+    }
+
+    for slot in strip.slots {
+      if slot is :held(hold) { @holder.add(hold.writer_id) }
+    }
+  }
+}
+
 pub type State {
   // By user id. Show these to others, and not email addresses.
   pub names: store.Table<Text, UserName> = store.Table(),
-  pub strips: store.Table<Text, Strip> = store.Table(),  // by id
+  pub strips: store.Table<Text, Strip, store.InMemory, StripIndexes> = store.Table(),  // by id
 }
 
 pub State is store.Tables

@@ -39,7 +39,7 @@ test "a strip that could never be finished isn't started" {
   play(() => {
     ann = joined("ann")
     expect hosted(ann, length: 3) fails e and e.message.contains("there's only room for 2")
-    expect ann.send(Server.shelves.list(none)).items.is_empty()
+    expect ann.send(Server.shelves.list(:unfinished, none)).items.is_empty()
   })
 }
 
@@ -51,7 +51,7 @@ test "a strip is started once, even if it's sent again after the server is kille
     kill()
     start([])
     expect hosted(same_call) == id
-    expect ann.send(Server.shelves.list(none)).items.size == 1
+    expect ann.send(Server.shelves.list(:unfinished, none)).items.size == 1
   })
 }
 

@@ -103,3 +103,6 @@
 }
 
 .place { padding-inline: 1cqw; background: var(--ink); color: #fff; text-align: center; text-transform: uppercase }
+
+.thumbnail :is(.name, .place) { display: none }
+.thumbnail .stage { padding-bottom: 7cqw }

@@ -8,11 +8,11 @@ import ./art/shapes { Token }
 import ./staging
 import ./staging { StageSet }
 
-pub view Drawing(cast: Cast, panel: Panel) {
+pub view Drawing(cast: Cast, panel: Panel, is_small: Bool = false) {
   live sets = staging.sets(cast, panel.scene)
   live words = panel.words.tidied()
 
-  <div class="drawing">
+  <div class="drawing" class.thumbnail={is_small}>
     <div class="panel">
       <div class="backdrops">
         for set in @sets {
@@ -33,6 +33,11 @@ pub view Drawing(cast: Cast, panel: Panel) {
       </div>
     </div>
   </div>
+}
+
+// Just the scene, with no words or names.
+pub view Thumbnail(cast: Cast, scene: Scene) {
+  <Drawing cast={cast} panel={Panel { scene }} is_small={true}/>
 }
 
 view Balloon(cast: Cast, scene: Scene, line: Line) {
