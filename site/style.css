@@ -40,6 +40,8 @@ hgroup .premise { max-width: 44rem; color: var(--foreground); font-size: 1.1rem;
 
 .verdict-bar > p { flex: 1 1 15rem; justify-content: start; margin: 0; white-space: normal }
 
+.preview { align-self: center; justify-self: center; width: min(100%, 24rem) }
+dialog.roomy { width: 36rem }
 .gap { display: grid; gap: 0.5rem }
 
 /* A strip in miniature, with a box for each panel. */

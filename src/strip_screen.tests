@@ -97,3 +97,36 @@ test "a writer gives a claim back, and the host frees one and takes out a panel"
     expect outline(ann, id) == ["by ann", "open", "open", "open", "open", "by ann"]
   })
 }
+
+test "a writer rewords their own panel, and is offered no other" {
+  play(() => {
+    (id, bo) = (hosted(joined("ann")), joined("bo"))
+    write(bo, id, 1, sample_panel(0, 1, 0, "Teh key!"))
+    tab = bo.open_tab("/strips/{id}")
+    expect not tab.is_visible("Reword panel 1") and not tab.is_visible("Manage the strip")
+    tab.click("Reword panel 2")
+    tab.type("Line 1", "The key!")
+    tab.click("Save")
+    expect tab.texts(css("#panel-2 .balloon")) == ["Fox says: The key!"]
+  })
+}
+
+test "the host retitles a strip and then deletes it, and a writer who had it open is told" {
+  play(() => {
+    (ann, bo) = (joined("ann"), joined("bo"))
+    id = hosted(ann)
+    (host, writer) = (ann.open_tab("/strips/{id}"), bo.open_tab("/strips/{id}"))
+    host.click("Manage the strip")
+    host.click("Edit title and premise")
+    host.type("Title", "Locked Out")
+    host.click("Save")
+    expect becomes_true(3s, () => writer.texts(css("h1")) == ["Locked Out"])
+
+    host.click("Manage the strip")
+    host.click("Delete the strip")
+    expect host.is_visible("All 2 of its panels will be lost, for everyone.")
+    host.click("Delete")
+    expect host.address() == "/" and host.is_visible("No strip needs a writer just now.")
+    expect becomes_true(5s, () => writer.has_text(css("body"), "It may have been deleted."))
+  })
+}

@@ -4,10 +4,12 @@ import calls
 import icons { Icon }
 import router
 import widgets/dialog
+import /share/panel { Panel }
 import /share/wording { number }
 import /src/panels
 import /src/strips { Occupant, ShownSlot, ShownStrip }
 import ./drawing { Drawing }
+import ./reword_dialog { RewordDialog }
 import ./shown_strip
 
 pub view SlotCard(strip: ShownStrip, slot: ShownSlot) {
@@ -22,6 +24,9 @@ pub view SlotCard(strip: ShownStrip, slot: ShownSlot) {
       <span class="writer">
         if slot.status is :written(written) { "by {written.writer}" }
       </span>
+      if slot.is_mine and slot.status is :written(written) {
+        <RewordButton strip={strip} position={slot.position} panel={written.panel}/>
+      }
       if slot.clearable is some(occupant) {
         <ClearButton occupant={occupant} is_mine={slot.is_mine}/>
       }
@@ -60,6 +65,21 @@ view ClaimedPanel(strip_id: Str, slot: ShownSlot, writer: Str) {
       <p>"{writer} is writing this"</p>
     }
   </div>
+}
+
+view RewordButton(strip: ShownStrip, position: Size, panel: Panel) {
+  var is_open = false
+
+  <button
+    class="ghost small"
+    aria-label="Reword panel {number(position)}"
+    on.click={@is_open = true}
+  >
+    "Reword"
+  </button>
+  if @is_open {
+    <RewordDialog strip={strip} position={position} panel={panel} on.close={@is_open = false}/>
+  }
 }
 
 data Question { button: Text, title: Text, detail: Text }

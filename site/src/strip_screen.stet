@@ -3,6 +3,7 @@ import /share/continuity
 import /share/wording { number }
 import /src/strips { ShownStrip }
 import ./gap_list { GapHeading, GapList }
+import ./host_menu { HostMenu }
 import ./layout { Shell }
 import ./shown_strip
 import ./slot_card { SlotCard }
@@ -20,6 +21,7 @@ view StripScreen(id: Text) at "/strips/{id}" in Shell {
         "{shown_strip.written_count(@strip)} of {@strip.slots.size} panels written"
       </p>
     </hgroup>
+    if @strip.may_manage { <HostMenu strip={@strip}/> }
   </header>
   <div class="with-sidebar">
     <ol class="comic" aria-label="Panels">
