@@ -5,6 +5,7 @@ import ./account_screen
 import ./home_screen
 import ./hosting_screen
 import ./people_screen
+import ./reading_screen
 import ./reset_screens
 import ./strip_screen
 import ./writing_screen

@@ -1,4 +1,5 @@
 // One strip, with its written panels and those that are still to come.
+import icons { Icon }
 import /share/continuity
 import /share/wording { number }
 import /src/strips { ShownStrip }
@@ -21,7 +22,13 @@ view StripScreen(id: Text) at "/strips/{id}" in Shell {
         "{shown_strip.written_count(@strip)} of {@strip.slots.size} panels written"
       </p>
     </hgroup>
-    if @strip.may_manage { <HostMenu strip={@strip}/> }
+    <div class="row">
+      <a class="button" class.primary={shown_strip.is_finished(@strip)} href="/strips/{id}/read">
+        <Icon name={icons.book_open}/>
+        "Read it"
+      </a>
+      if @strip.may_manage { <HostMenu strip={@strip}/> }
+    </div>
   </header>
   <div class="with-sidebar">
     <ol class="comic" aria-label="Panels">

@@ -1,0 +1,77 @@
+// The screen for reading a strip, and its script.
+import test_tabs { css }
+import server/scenarios
+import ../share/panel { Line, Panel, Words }
+import ../share/setup { sample_panel }
+import ./account { joined }
+import ./main { play }
+import ./panels { write }
+import ./shelves { finished }
+import ./strips { hosted }
+
+with scenarios, test_tabs
+
+test "a finished strip reads from its first panel to its last, and names each writer once" {
+  play(() => {
+    (ann, bo) = (joined("ann"), joined("bo"))
+    tab = bo.open_tab("/strips/{finished(ann, bo)}")
+    expect tab.is_visible("The end!")
+    tab.click("Read it")
+    expect tab.texts(css(".balloon")) == [
+      "Fox says: Mine at last.",
+      "Fox says: Guess what I found.",
+      "Fox says: Hey!",
+      "Fox says: Come back!",
+    ]
+    expect tab.texts(css("#credits")) == ["Written by ann and bo"]
+  })
+}
+
+const expected_script = """
+  The Key
+  Written by ann, cy and bo
+
+  PANEL 1 (by ann)
+  [the den: Fox (with the key)]
+  [the wood: Owl]
+      FOX: Mine at last.
+
+  PANEL 2 (by cy)
+  Fox goes from the den to the wood.
+  [the wood: Fox (with the key), Owl]
+      CAPTION: That night.
+      OWL (whispers): Shiny.
+
+  PANEL 3 (not written yet)
+
+  PANEL 4 (by bo)
+  [the wood: Fox, Owl (with the key)]
+      FOX: Well?
+
+  PANEL 5 (by ann)
+  Owl goes from the wood to the quay.
+  [the wood: Fox]
+  [the quay: Owl (with the key)]
+      FOX: Come back!
+
+  """
+
+test "the script says what happens in each panel, and which are missing" {
+  play(() => {
+    ann = joined("ann")
+    id = hosted(ann, length: 5)
+    whisper = Line { speaker: 1, tone: :whispers, text: "Shiny." }
+    words = Words { caption: "That night.", lines: [whisper] }
+    write(joined("bo"), id, 3, sample_panel(1, 1, 1))
+    write(joined("cy"), id, 1, Panel { ..sample_panel(1, 1, 0), words })
+
+    tab = ann.open_tab("/strips/{id}/read")
+    expect tab.count(css(".missing")) == 1
+    tab.click("Script")
+    expect tab.has_text(css("pre"), "OWL (whispers): Shiny.")
+    tab.click("Download the script")
+    expect tab.downloads() is [file]
+      and file.name == "The Key.txt"
+      and file.text() == expected_script
+  })
+}
