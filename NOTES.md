@@ -18,14 +18,14 @@
 - Only the writer who holds a panel can write it, and it's credited to them.
 - A strip's length, cast, opening and ending never change. Nor does how things stand in a written
   panel, for as long as it's there. Only its writer can change its words.
-- Nobody but its writer sees a draft.
+- A note in the writers' room is its author's, and is never edited.
 
 ## Who may do what
 - **A visitor** can only join or sign in.
-- **Anyone who is signed in** can read every strip, host one, and claim an empty panel in any.
-- **A writer** can give back their claim, reword their panel, or take it out again.
+- **Anyone who is signed in** can read every strip, host one, and claim an empty panel or leave a note in any.
+- **A writer** can give back their claim, reword their panel, take it out again, or remove their note.
 - **A strip's host** can also change its title and premise, free anyone's claim, take out any panel
-  between the first and the last, and delete the strip. They can write panels like anyone else.
+  between the first and the last, remove any note, and delete the strip. They can write panels like anyone else.
 - **Staff and admins** can do all that a host can in every strip, and look after the accounts.
 
 ## Other rules

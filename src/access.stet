@@ -5,7 +5,7 @@ import server/backend { User }
 import server/store
 import ./roles { Role }
 import ./slot { Slot }
-import ./state { State }
+import ./state { Note, State }
 import ./strip { Strip }
 
 pub type StripWalk = store.Iter<Text, Strip, store.InMemory, store.ByIndex<Text>>
@@ -60,5 +60,15 @@ pub fn check_may_clear(user: User, saved: Strip, position: Size) {
 pub fn check_may_reword(user: User, saved: Strip, position: Size) {
   if not is_own(user, saved.slots[position]) {
     fail calls.forbidden("Only its writer can change a panel's words.")
+  }
+}
+
+pub fn may_remove_note(user: User, saved: Strip, note: Note) -> Bool {
+  note.author_id == user.id or may_manage(user, saved)
+}
+
+pub fn check_may_remove_note(user: User, saved: Strip, note: Note) {
+  if not may_remove_note(user, saved, note) {
+    fail calls.forbidden("Only its author or the host can remove a note.")
   }
 }

@@ -10,6 +10,7 @@ import ./people { invited }
 import ./strips { hosted }
 import ./panels
 import ./panels { write }
+import ./notes
 
 // This fails if a user can see or change what's another's, or use what's only for staff. It finds
 // each export by itself. What the app is meant to share is listed here.
@@ -20,6 +21,9 @@ test "each route keeps users apart" with scenarios {
     :shared("/_calls/reset/*"),
     :shared("/_calls/shelves/list"),
     :shared("/_calls/strips/get"),
+    :shared("/_calls/notes/list"),
+    :shared("/_calls/notes/add"),
+    :shared_input("/_calls/notes/remove", "strip_id"),
     // Anyone may write in any strip. panels.tests has what one writer can't do to another.
     :shared("/_calls/panels/reserve"),
     :shared_input("/_calls/panels/renew", "id"),
@@ -61,6 +65,7 @@ fn set_up_users(name: Str) -> Customer {
   write(user, id, 1, panel)
   _ = user.send(Server.panels.reword(id, 1, Edit.of(panel.words, Words { caption: name })))
   user.send(Server.panels.reserve(id, 2))
+  user.send(Server.notes.add(id, name))
   Customer {
     people: [user],
     staff: [copy admin, copy clerk],  // They may see every user's data.

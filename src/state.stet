@@ -13,6 +13,11 @@ import ./strip { Strip }
 pub type UserName = Text
   where not it.is_blank() and it.char_count() <= 100, "Enter a name of up to 100 characters."
 
+pub type NoteText = Text
+  where not it.is_blank() and it.char_count() <= 500, "Write a note of up to 500 characters."
+
+pub data Note { author_id: Text, text: NoteText, at: Moment }
+
 pub data StripIndexes {
   is_finished: store.Index<Bool>,
   contributor: store.Index<Text>,  // Anyone who hosts it, or holds or wrote a panel.
@@ -36,6 +41,7 @@ pub type State {
   // By user id. Show these to others, and not email addresses.
   pub names: store.Table<Text, UserName> = store.Table(),
   pub strips: store.Table<Text, Strip, store.InMemory, StripIndexes> = store.Table(),  // by id
+  pub notes: store.Table<(Text, Text), Note> = store.Table(),  // by strip and id
 }
 
 pub State is store.Tables
@@ -61,7 +67,7 @@ pub State is saved_state.Stored {
   // This runs after every change, whichever mutation, job or sign-up made it. If a rule is broken,
   // nothing is saved.
   fn rules(before: State, after: State, edit tx: saved_state.Tx) {
-    State { names, strips } = after
+    State { names, strips, notes } = after
     is_staff = tx.role >= Role.staff.rank()
 
     only_own_name = names.all_changes(before.names, (member_id, _, _) => member_id == tx.user_id)
@@ -90,5 +96,28 @@ pub State is saved_state.Stored {
     clearing = strips.all_changes(before.strips, (_, was, strip) => clears_own(was, strip, tx))
     kept_clearing = tx.keeps_rule("only its writer, the host or staff clear a panel", clearing)
     proved require kept_clearing
+
+    noting = notes.all_changes(before.notes, ((strip_id, _), was, note) => match (was, note) {
+      (none, some(added)) => added.author_id == tx.user_id
+      (some(removed), none) => removed.author_id == tx.user_id
+        or before.strips.get(strip_id)?.host_id == tx.user_id
+        or is_staff
+      else => was == note
+    })
+
+    tx.guard_rule("a note is its author's, and only they, the host or staff remove it", noting)
+  }
+
+  fn invariants(before: State, after: State, edit checks: saved_state.Checks) {
+    State { strips, notes, .. } = after
+    has_strip = notes.all_changes(
+      before.notes,
+      ((strip_id, _), _, note) => note is none or strips.has(strip_id),
+    )
+    none_left = strips.all_changes(
+      before.strips,
+      (id, _, strip) => strip is not none or notes.count_under(id) == 0,
+    )
+    checks.guard_rule("a note's strip exists", has_strip and none_left)
   }
 }

@@ -21,10 +21,13 @@ fn held(writer_id: Str, until: Moment = now + 1h) -> Slot { :held(Hold { writer_
 
 fn written(writer_id: Str, panel: Panel) -> Slot { :written(Written { writer_id, panel, at: now }) }
 
+fn note_by(author_id: Str, text: NoteText = "Hello.") -> Note { Note { author_id, text, at: now } }
+
 // Returns whether the rules let `user_id` make this edit.
 fn is_allowed(user_id: Str, role: Int = 0, make_edit: fn(edit State)) -> Bool {
   var before = State {}
   before.strips.insert("1", sample_strip())
+  before.notes.insert(("1", "a"), note_by("bo"))
   var after = copy before, tx = saved_state.fake_tx(user_id, now, role)
   make_edit(edit after)
   saved_state.run_rules(before, after, edit tx)
@@ -68,7 +71,10 @@ test "only the host or staff retitle or delete" {
   retitled = Strip { ..sample_strip(), heading: Heading { title: "Mine" } }
   (user_id, role, may) = each(("ann", 0, true), ("ed", Role.staff.rank(), true), ("bo", 0, false))
   expect is_allowed(user_id, role, current => current.strips.put("1", retitled)) == may
-  expect is_allowed(user_id, role, current => current.strips.remove("1")) == may
+  expect is_allowed(user_id, role, current => {
+    current.notes.remove(("1", "a"))
+    current.strips.remove("1")
+  }) == may
 }
 
 test "a writer claims only a free panel, for themselves" {
@@ -95,4 +101,18 @@ test "only its holder writes a panel, or rewords it" {
   expect may_set("di", 4, written("di", reworded))
   expect not may_set("ann", 4, written(each("ann", "di"), reworded))
   expect not may_set("di", 4, written("di", sample_panel(1, 2, 1)))
+}
+
+test "a note is its author's, and only they, the host or staff remove it" {
+  expect is_allowed("cy", current => current.notes.put(("1", "b"), note_by("cy")))
+  expect not is_allowed("cy", current => current.notes.put(("1", "b"), note_by("bo")))
+  expect not is_allowed("ann", current => current.notes.put(("1", "a"), note_by("bo", "I quit.")))
+  expect is_allowed(each("ann", "bo"), current => current.notes.remove(("1", "a")))
+  expect is_allowed("cy", Role.staff.rank(), current => current.notes.remove(("1", "a")))
+  expect not is_allowed("cy", current => current.notes.remove(("1", "a")))
+}
+
+test "a note's strip exists" {
+  expect not is_allowed("cy", current => current.notes.put(("2", "a"), note_by("cy")))
+  expect not is_allowed("ann", current => current.strips.remove("1"))
 }

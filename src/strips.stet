@@ -103,5 +103,6 @@ export mutation delete(user: User, edit db: State, seen: Seen<Loss>) {
   id = seen.value.id
   strip = access.strip_to_manage(db, user, id)
   seen.check_unchanged(Loss(id, strip))
+  for key in db.notes.all().under(id).keys() { db.notes.remove(key) }
   db.strips.remove(id)
 }

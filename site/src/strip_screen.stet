@@ -8,6 +8,7 @@ import ./host_menu { HostMenu }
 import ./layout { Shell }
 import ./shown_strip
 import ./slot_card { SlotCard }
+import ./writers_room { WritersRoom }
 
 view StripScreen(id: Text) at "/strips/{id}" in Shell {
   live strip = await Server.strips.get(id)
@@ -34,7 +35,10 @@ view StripScreen(id: Text) at "/strips/{id}" in Shell {
     <ol class="comic" aria-label="Panels">
       for slot in @strip.slots { <SlotCard strip={@strip} slot={slot}/> }
     </ol>
-    <aside class="stack"><Unexplained strip={@strip}/></aside>
+    <aside class="stack">
+      <Unexplained strip={@strip}/>
+      <WritersRoom strip_id={id}/>
+    </aside>
   </div>
 }
 
