@@ -78,3 +78,19 @@ test "a cast can't grow or shrink past its limits, and lasts through a reload" {
       == "the street: Fox (with the key), Robot"
   })
 }
+
+test "an idea fills in the form, and asks before it replaces anything" {
+  play(() => {
+    tab = joined("ann").open_tab("/host")
+    tab.click("Start from an idea")
+    tab.click("One Last Gig")
+    expect tab.value("Character 1") == "Clover"
+    tab.click("Start from an idea")
+    tab.click("Uneasy Lies the Head")
+    expect tab.value("Title") == "One Last Gig"
+    tab.click("Replace")
+    tab.click("Start the strip")
+    expect tab.texts(css("h1")) == ["Uneasy Lies the Head"]
+    expect tab.texts(css("#progress")) == ["Hosted by ann · 2 of 7 panels written"]
+  })
+}

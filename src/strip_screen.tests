@@ -1,8 +1,8 @@
 // The screen that shows one strip, in a tab for each person.
-import test_tabs { css }
+import test_tabs { css, open_tab }
 import server/scenarios { becomes_true, wait }
 import ../share/setup { sample_panel }
-import ./account { joined }
+import ./account { join_by_form, joined }
 import ./main { play }
 import ./panels
 import ./panels { write }
@@ -128,5 +128,14 @@ test "the host retitles a strip and then deletes it, and a writer who had it ope
     host.click("Delete")
     expect host.address() == "/" and host.is_visible("No strip needs a writer just now.")
     expect becomes_true(5s, () => writer.has_text(css("body"), "It may have been deleted."))
+  })
+}
+
+test "a visitor who follows a link to a strip joins, and is then shown it" {
+  play(() => {
+    tab = open_tab("/strips/{hosted(joined("ann"))}")
+    expect not tab.is_visible("The Key")
+    join_by_form(tab, "bo")
+    expect tab.is_visible("The Key") and tab.is_visible("Claim panel 2")
   })
 }

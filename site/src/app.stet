@@ -8,15 +8,15 @@ import ./people_screen
 import ./reading_screen
 import ./reset_screens
 import ./strip_screen
+import ./welcome { Welcome }
 import ./writing_screen
-import ./sign_in { SignInForm }
 
 // This takes a screen's place if there's no such address, or if a query that the screen awaits is
 // refused.
 view ErrorPage(error: CallError) at else in Layout {
   // If a session has just ended, the layout is already offering a sign-in.
   if error.kind is :signed_out and not Server.session_ended {
-    <SignInForm/>
+    <Welcome/>
   } else {
     <section class="dead-end">
       <h1>{error.message}</h1>

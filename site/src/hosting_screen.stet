@@ -1,7 +1,10 @@
 // Where a host sets up a strip.
 import drafts
 import editing { Draft }
+import icons { Icon }
 import router
+import widgets/dialog
+import widgets/menus
 import /share/cast { Cast }
 import /share/heading { Heading }
 import /share/panel { Panel }
@@ -12,6 +15,7 @@ import ./casting
 import ./casting { Part }
 import ./drawing { Drawing }
 import ./gap_list { GapHeading, GapList }
+import ./ideas { ideas }
 import ./layout { Field, Shell }
 import ./panel_fields { SceneFields, WordsFields }
 
@@ -33,12 +37,30 @@ view HostingScreen() at "/host" in Shell {
     @draft.setup.set(changed)
   }
 
+  action start_from(idea: Pitch) {
+    skip if running
+
+    is_untouched = @draft.heading.title.text().is_empty() and @setup == casting.first_setup()
+    if is_untouched or await dialog.confirm("Replace what you have so far?", accept: "Replace") {
+      @draft.set(idea)
+    }
+  }
+
   <title>"Host a strip"</title>
   <header>
     <hgroup>
       <h1>"Host a strip"</h1>
       <p>"You decide how it starts and how it ends. The writers work out what happened."</p>
     </hgroup>
+    <menus.Menu>
+      view label() {
+        <Icon name={icons.lightbulb}/>
+        "Start from an idea"
+      }
+      for i, idea in ideas key i {
+        <menus.MenuItem on.click={start_from(idea)}>{idea.heading.title}</menus.MenuItem>
+      }
+    </menus.Menu>
   </header>
   <form
     class="pitch"
