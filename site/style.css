@@ -10,7 +10,10 @@
   --font-heading: "Avenir Next", "Trebuchet MS", "Segoe UI", "DejaVu Sans", sans-serif;
 }
 
-h1 { font-weight: 800; letter-spacing: -0.02em; overflow-wrap: anywhere }
+h1 { font-weight: 800; letter-spacing: -0.02em }
+
+/* Titles and names are whatever people type, which may be one long word. */
+hgroup, .subject, .change, .changes { overflow-wrap: anywhere }
 
 .brand { font-family: var(--font-heading); font-weight: 800; letter-spacing: -0.02em }
 svg.logo { width: 2.75rem; height: 1.25rem; stroke: var(--foreground); stroke-width: 1.6 }
@@ -21,9 +24,10 @@ svg.logo { width: 2.75rem; height: 1.25rem; stroke: var(--foreground); stroke-wi
 .with-sidebar { display: grid; gap: 1.5rem; align-items: start; grid-template-columns: minmax(0, 1fr) }
 @media (width >= 60rem) { .with-sidebar { grid-template-columns: minmax(0, 1fr) 19rem } }
 
-hgroup .premise { max-width: 44rem; color: var(--foreground); font-size: 1.1rem; overflow-wrap: anywhere }
+hgroup .premise { max-width: 44rem; color: var(--foreground); font-size: 1.1rem }
 .inked { border: 2px solid var(--ink); background: #ffd23f; box-shadow: 2px 2px 0 var(--ink); color: var(--ink); font-weight: 700 }
 .inked:hover { background: #ffe27a }
+.back > svg { flex: none }
 .back { display: inline-flex; gap: 0.3rem; align-items: center; justify-self: start; text-decoration: none }
 
 .verdict-bar {

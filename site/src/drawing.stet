@@ -75,10 +75,13 @@ view Players(cast: Cast, panel: Panel, set: StageSet) {
               <Token shape={cast.objects[object].shape} title={cast.objects[object].name}/>
             }
           </div>
-          <span class="name">{cast.characters[character].name}</span>
+          <Nameplate class="name" name={cast.characters[character].name}/>
         </div>
       }
     </div>
-    <span class="place">{cast.places[set.place].name}</span>
+    <Nameplate class="place" name={cast.places[set.place].name}/>
   </div>
 }
+
+// A crowded panel cuts a long name short, so pointing at it shows the whole.
+view Nameplate(name: Str, ...span) {<span title={name} ...>{name}</span>}

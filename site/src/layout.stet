@@ -33,7 +33,7 @@ pub view Shell(children: view()) in Layout {
     <header>
       <a class="brand" href="/"><Logo/><span class="wide-only">"The Panel in Between"</span></a>
       <nav>
-        <a href="/" aria-current={if @section == "" { "page" }}>
+        <a href="/" aria-current={if @section == "" or @section == "strips" { "page" }}>
           <Icon name={icons.library}/>
           "Strips"
         </a>

@@ -17,7 +17,7 @@
 .comic { grid-template-columns: repeat(auto-fill, minmax(min(100%, 19rem), 1fr)); gap: 0.75rem }
 .comic > li { display: grid; break-inside: avoid }
 .missing { display: grid; place-items: center; min-height: 10rem; margin: 0; border: 2px dashed #8a827b; color: #6b625c }
-#credits { font-style: italic; text-align: end }
+#credits { max-width: none; font-style: italic; text-align: end }
 
 .script { display: block; max-width: 52rem; font-size: 0.95rem; line-height: 1.6; white-space: pre-wrap }
 

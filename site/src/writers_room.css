@@ -1,3 +1,4 @@
+form { margin: 0 }
 form > div { flex: 1 1 8rem }
 input { width: 100% }
 ul { display: grid; gap: 0.75rem; margin: 0; padding: 0; outline: none; list-style: none }
