@@ -98,10 +98,16 @@ pub fn suggest(scenes: [Scene?], position: Size) -> Scene {
   // So no writer is ever handed a panel that can't be written.
   claim is_bridgeable(scenes.with_item_at(position, result))
 
+  // It brings in no place or character of its own, so it keeps to the strip's cast.
+  claim result.is_mix_of(
+    anchor_before(scenes, position).scene,
+    anchor_after(scenes, position).scene,
+  )
+
   (previous, next) = (anchor_before(scenes, position), anchor_after(scenes, position))
   var scene = copy previous.scene
   while distance(scene, next.scene) > next.position - position {
-    invariant scene.is_like(next.scene)
+    invariant scene.is_like(next.scene) and scene.is_mix_of(previous.scene, next.scene)
     invariant distance(previous.scene, scene) <= position - previous.position
     invariant distance(previous.scene, scene) + distance(scene, next.scene)
       <= next.position - previous.position

@@ -21,16 +21,9 @@ export mutation renew(user: User, edit db: State, edit tx: Tx, id: Text, positio
   db.strips.put(id, strip)
 }
 
-export mutation hand_in(
-  user: User,
-  edit db: State,
-  edit tx: Tx,
-  id: Text,
-  position: Size,
-  panel: Panel,
-) {
+export mutation hand_in(user: User, edit db: State, id: Text, position: Size, panel: Panel) {
   var strip = access.strip(db, user, id)
-  strip.write(user.id, position, panel, tx.now)
+  strip.write(user.id, position, panel)
   db.strips.put(id, strip)
 }
 

@@ -1,4 +1,5 @@
 // One of a strip's places for a panel. It goes from empty, to held, to written.
+import ../share/cast { Cast }
 import ../share/panel { Panel }
 import ../share/scene { Scene }
 
@@ -6,13 +7,17 @@ import ../share/scene { Scene }
 // still theirs.
 pub data Hold { writer_id: Text, until: Moment }
 
-pub data Written { writer_id: Text, panel: Panel, at: Moment }
+pub data Written { writer_id: Text, panel: Panel }
 
 // A slot has room for one Hold, so two writers can't hold a panel.
 pub type Slot = empty | held(Hold) | written(Written)
 
 pub fn Slot.scene(self) -> Scene? {
   if self is :written(written) { written.panel.scene } else { none }
+}
+
+pub fn Slot.keeps_to(self, cast: Cast) -> Bool {
+  if self is :written(written) { written.panel.keeps_to(cast) } else { true }
 }
 
 // Who holds it, or wrote it.

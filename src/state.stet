@@ -105,7 +105,9 @@ pub State is saved_state.Stored {
       else => was == note
     })
 
-    tx.guard_rule("a note is its author's, and only they, the host or staff remove it", noting)
+    kept_noting =
+      tx.keeps_rule("a note is its author's, and only they, the host or staff remove it", noting)
+    proved require kept_noting
   }
 
   fn invariants(before: State, after: State, edit checks: saved_state.Checks) {

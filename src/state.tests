@@ -10,7 +10,7 @@ const now = Moment.epoch() + 24h
 // Ann hosts it. Bo holds the second panel, and Cy's claim on the third has just run out. Di wrote
 // the fifth.
 fn sample_strip() -> Strip {
-  var strip = Strip("ann", Heading { title: "The Key" }, sample_setup(), now)
+  var strip = Strip("ann", Heading { title: "The Key" }, sample_setup())
   strip.slots[1] = held("bo", now + 1ms)
   strip.slots[2] = held("cy", now)
   strip.slots[4] = written("di", sample_panel(1, 1, 1))
@@ -19,7 +19,7 @@ fn sample_strip() -> Strip {
 
 fn held(writer_id: Str, until: Moment = now + 1h) -> Slot { :held(Hold { writer_id, until }) }
 
-fn written(writer_id: Str, panel: Panel) -> Slot { :written(Written { writer_id, panel, at: now }) }
+fn written(writer_id: Str, panel: Panel) -> Slot { :written(Written { writer_id, panel }) }
 
 fn note_by(author_id: Str, text: NoteText = "Hello.") -> Note { Note { author_id, text, at: now } }
 
@@ -47,7 +47,7 @@ test "only staff can set someone else's name" {
 }
 
 test "nobody starts a strip in someone else's name" {
-  var strip = Strip("ann", Heading { title: "Tea" }, sample_setup(), now)
+  var strip = Strip("ann", Heading { title: "Tea" }, sample_setup())
   expect is_allowed("ann", current => current.strips.put("2", strip))
   expect not is_allowed("bo", current => current.strips.put("2", strip))
   strip.slots[1] = each(held("bo"), written("bo", sample_panel(0, 1, 0)))

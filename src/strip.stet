@@ -14,29 +14,41 @@ const hold_time = 30m
 
 // A strip that can't be finished can't be made, let alone saved.
 pub data Strip { host_id: Text, heading: Heading, cast: Cast, slots: List<Slot> }
-  where min_length <= slots.size <= max_length,
-    every slot in slots {
-      if slot is :written(written) { written.panel.keeps_to(cast) }
-    },
-    is_bridgeable(scenes_in(slots))
+  where is_sound(cast, slots)
+
+fn is_sound(cast: Cast, slots: [Slot]) -> Bool {
+  min_length <= slots.size <= max_length
+    and slots.all(slot => slot.keeps_to(cast))
+    and is_bridgeable(scenes_in(slots))
+    and has_one_hold_each(slots)
+}
+
+fn has_one_hold_each(slots: [Slot]) -> Bool {
+  every later in 0..slots.size {
+    every earlier in 0..later {
+      not (slots[later] is :held(hold) and slots[earlier].is_held_by(hold.writer_id))
+    }
+  }
+}
 
 fn scenes_in(slots: [Slot]) -> List<Scene?> { slots.map(slot => slot.scene()) }
 
 pub fn Strip.scenes(self) -> List<Scene?> { scenes_in(@slots) }
 
-pub fn Strip.new(host_id: Str, heading: Heading, setup: Setup, now: Moment) -> Strip {
+pub fn Strip.new(host_id: Str, heading: Heading, setup: Setup) -> Strip {
   claim fails == (setup.problem() is not none)
+  claim never panics
 
   if setup.problem() is some(problem) { fail calls.invalid(problem) }
   var slots = List.filled(setup.length, Slot.empty)
-  slots[0] = written_by(host_id, setup.opening, now)
-  slots[setup.length - 1] = written_by(host_id, setup.ending, now)
+  slots[0] = written_by(host_id, setup.opening)
+  slots[setup.length - 1] = written_by(host_id, setup.ending)
   Strip { host_id, heading, cast: setup.cast, slots }
 }
 
-fn written_by(writer_id: Str, panel: Panel, now: Moment) -> Slot {
+fn written_by(writer_id: Str, panel: Panel) -> Slot {
   tidied = Panel { scene: panel.scene, words: panel.words.tidied() }
-  :written(Written { writer_id, panel: tidied, at: now })
+  :written(Written { writer_id, panel: tidied })
 }
 
 pub fn Strip.slot(self, position: Size) -> Slot {
@@ -57,6 +69,8 @@ pub fn Strip.hold(edit self, writer_id: Str, position: Size, now: Moment) {
     == (position < slots.size
       and (slots[position].is_held_by(writer_id)
         or (slots[position].is_free(now) and not slots.any(it => it.is_held_by(writer_id)))))
+  claim if succeeds { @slots[position].is_held_by(writer_id) }
+  claim never panics
 
   slot = @slot(position)
   if slot is :written(_) { fail already_written(position) }
@@ -78,7 +92,7 @@ fn already_written(position: Size) -> calls.CallError {
 }
 
 // Puts a panel in the slot that its writer holds.
-pub fn Strip.write(edit self, writer_id: Str, position: Size, panel: Panel, now: Moment) {
+pub fn Strip.write(edit self, writer_id: Str, position: Size, panel: Panel) {
   spec before = old self
   claim succeeds
     == (position < before.slots.size
@@ -86,6 +100,11 @@ pub fn Strip.write(edit self, writer_id: Str, position: Size, panel: Panel, now:
       and panel.keeps_to(before.cast)
       and not panel.words.is_silent()
       and is_bridgeable(before.scenes().with_item_at(position, panel.scene)))
+  claim if succeeds {
+    @scenes() == before.scenes().with_item_at(position, panel.scene)
+  }
+
+  claim never panics
 
   slot = @slot(position)
   if slot is :written(_) { fail already_written(position) }
@@ -98,7 +117,7 @@ pub fn Strip.write(edit self, writer_id: Str, position: Size, panel: Panel, now:
     fail calls.invalid("This doesn't fit the strip as it is now: {shortfall(gap)}.")
   }
 
-  @slots[position] = written_by(writer_id, panel, now)
+  @slots[position] = written_by(writer_id, panel)
 }
 
 // The opening and the ending may be silent, since a host only has to say how things stand.
@@ -117,6 +136,8 @@ pub fn Strip.written(self, position: Size) -> Written {
 
 // How things stand can't change, since the panels on either side may have been written to fit.
 pub fn Strip.reword(edit self, position: Size, words: Words) {
+  claim never panics
+
   var written = @written(position)
   written.panel.words = words.tidied()
   @check_contents(position, written.panel)
@@ -124,6 +145,11 @@ pub fn Strip.reword(edit self, position: Size, words: Words) {
 }
 
 pub fn Strip.clear(edit self, position: Size) {
+  require position < @slots.size
+
+  // Taking out a panel never leaves a gap that can't be bridged.
+  claim never panics
+
   if @is_end(position) {
     fail calls.forbidden("The opening and the ending can't be taken out.")
   }

@@ -81,7 +81,7 @@ fn status_of(db: State, user: User, now: Moment, slot: Slot) -> Status {
 // Returns the new strip's id.
 export mutation host(user: User, edit db: State, edit tx: Tx, pitch: Pitch) -> Text {
   id = tx.new_id()
-  db.strips.insert(id, Strip(user.id, pitch.heading, pitch.setup, tx.now))
+  db.strips.insert(id, Strip(user.id, pitch.heading, pitch.setup))
   id
 }
 

@@ -1,0 +1,34 @@
+// These break each part of a Strip's `where` on purpose, as a faulty mutation might.
+import ../share/setup { sample_panel, sample_setup }
+
+// Whether the sample strip, at five panels, could be saved with these as its second and third.
+fn may_have(second: Slot, third: Slot) -> Bool {
+  strip = Strip("ann", Heading { title: "The Key" }, sample_setup(length: 5))
+  is_sound(strip.cast, [strip.slots[0], second, third, :empty, strip.slots[4]])
+}
+
+fn written(fox: Size, owl: Size, holder: Size) -> Slot {
+  written_by("bo", sample_panel(fox, owl, holder))
+}
+
+fn held(writer_id: Str) -> Slot { :held(Hold { writer_id, until: Moment.epoch() }) }
+
+test "two panels in a row can't be two changes apart" {
+  expect may_have(written(1, 1, 0), written(1, 2, 0))
+  expect not may_have(written(1, 1, 0), written(0, 2, 0))
+}
+
+test "a panel can't leave too much for the panels after it" {
+  expect may_have(written(0, 1, 0), :empty)
+  expect not may_have(:empty, written(0, 1, 0))
+}
+
+test "an object can't be held by someone who isn't in the cast" {
+  expect may_have(written(0, 1, 1), :empty)
+  expect not may_have(written(0, 1, 2), :empty)
+}
+
+test "a writer can't hold two panels" {
+  expect may_have(held("bo"), held("cy"))
+  expect not may_have(held("bo"), held("bo"))
+}
