@@ -33,4 +33,11 @@
 - A writer holds one panel of a strip at a time.
 - When a claim's time is up, anyone may take the panel over. Until someone does, its writer can
   still hand it in.
-- A panel needs a caption or a line of dialogue, and has at most four lines.
+- A panel needs a caption or a line of dialogue, though the opening and the ending may be silent.
+  It has at most four lines, of up to 140 characters each. Blank lines are dropped.
+- Two characters can't have the same name, whatever its case. Nor can two places, or two objects.
+- A character who moves takes what they hold along, as one change.
+- A writer starts from the scene of the panel before, with the fewest changes that make it fit.
+- A writer who loses their claim keeps their draft, and can claim the panel again if it's free.
+- A strip is finished while every panel is written. Taking one out makes it unfinished again.
+- Deleting a strip deletes its panels and its notes, for everyone.
