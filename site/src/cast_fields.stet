@@ -10,6 +10,9 @@ import ./art/scenery { Postcard }
 import ./art/shapes { Token }
 import ./casting { Part }
 
+// How one of the cast is drawn.
+type Look = figure(Figure) | backdrop(Backdrop) | shape(Shape)
+
 pub view CastFields(edit cast: Draft<Cast>, on.add: Part, on.remove: (Part, Size)) {
   <div class="cast">
     <Group
@@ -20,18 +23,14 @@ pub view CastFields(edit cast: Draft<Cast>, on.add: Part, on.remove: (Part, Size
     >
       for i in 0..@cast.characters.size {
         <Member
-          label="Character {i + 1}"
+          title="Character {i + 1}"
           name={edit @cast.characters[i].name}
-          look={@cast.characters[i].figure.value()}
-          on.pick={@cast.characters[i].figure.set(value)}
-          looks={Figure.all}
+          look={@cast.characters[i].figure.value().map(it => Look.figure(it))}
+          on.pick={@cast.characters[i].figure.set(Figure.all[value])}
+          looks={Figure.all.map(it => Look.figure(it))}
           may_go={@cast.characters.size > min_characters}
           on.remove={on.remove((:character, i))}
-        >
-          view picture(figure) {
-            <Portrait figure={figure}/> <span class="look">{figure.name}</span>
-          }
-        </Member>
+        />
       }
     </Group>
     <Group
@@ -42,18 +41,14 @@ pub view CastFields(edit cast: Draft<Cast>, on.add: Part, on.remove: (Part, Size
     >
       for i in 0..@cast.places.size {
         <Member
-          label="Place {i + 1}"
+          title="Place {i + 1}"
           name={edit @cast.places[i].name}
-          look={@cast.places[i].backdrop.value()}
-          on.pick={@cast.places[i].backdrop.set(value)}
-          looks={Backdrop.all}
+          look={@cast.places[i].backdrop.value().map(it => Look.backdrop(it))}
+          on.pick={@cast.places[i].backdrop.set(Backdrop.all[value])}
+          looks={Backdrop.all.map(it => Look.backdrop(it))}
           may_go={@cast.places.size > min_places}
           on.remove={on.remove((:place, i))}
-        >
-          view picture(backdrop) {
-            <Postcard backdrop={backdrop}/> <span class="look">{backdrop.name}</span>
-          }
-        </Member>
+        />
       }
     </Group>
     <Group
@@ -64,18 +59,14 @@ pub view CastFields(edit cast: Draft<Cast>, on.add: Part, on.remove: (Part, Size
     >
       for i in 0..@cast.objects.size {
         <Member
-          label="Object {i + 1}"
+          title="Object {i + 1}"
           name={edit @cast.objects[i].name}
-          look={@cast.objects[i].shape.value()}
-          on.pick={@cast.objects[i].shape.set(value)}
-          looks={Shape.all}
+          look={@cast.objects[i].shape.value().map(it => Look.shape(it))}
+          on.pick={@cast.objects[i].shape.set(Shape.all[value])}
+          looks={Shape.all.map(it => Look.shape(it))}
           may_go={@cast.objects.size > min_objects}
           on.remove={on.remove((:object, i))}
-        >
-          view picture(shape) {
-            <Token shape={shape}/> <span class="look">{shape.name}</span>
-          }
-        </Member>
+        />
       }
     </Group>
   </div>
@@ -94,29 +85,29 @@ view Group(title: Str, part: Part, is_full: Bool, on.add, children: view()) {
   </div>
 }
 
-view Member<T: Equal + Copy + Owned>(
-  label: Str,
+// `on.pick` is given a position in `looks`.
+view Member(
+  title: Str,
   edit name: Draft<Name>,
-  look: T?,
-  looks: [T],
-  picture: view(T),
+  look: Look?,
+  looks: List<Look>,
   may_go: Bool,
-  on.pick: T,
+  on.pick: Size,
   on.remove,
 ) {
   <div class="member">
-    <menus.Select aria-label="Drawing for {label.lower_ascii()}" class="picker">
+    <menus.Select aria-label="Drawing for {title.lower_ascii()}" class="picker">
       view label() {
-        if look is some(chosen) { picture(chosen) }
+        if look is some(chosen) { <Picture look={chosen}/> }
       }
       for i, option in looks key i {
-        <menus.Option selected={look == option} on.click={on.pick(option)}>
-          picture(option)
+        <menus.Option selected={look == option} on.click={on.pick(i)}>
+          <Picture look={option}/>
         </menus.Option>
       }
     </menus.Select>
     <input
-      aria-label={label}
+      aria-label={title}
       required
       autocomplete="off"
       maxlength={max_name_length}
@@ -126,11 +117,28 @@ view Member<T: Equal + Copy + Owned>(
     <button
       type="button"
       class="ghost icon"
-      aria-label="Remove {label.lower_ascii()}"
+      aria-label="Remove {title.lower_ascii()}"
       disabled={not may_go}
       on.click={on.remove()}
     >
       <Icon name={icons.x}/>
     </button>
   </div>
+}
+
+view Picture(look: Look) {
+  match look {
+    :figure(figure) => {
+      <Portrait figure={figure}/>
+      <span class="look">{figure.name}</span>
+    }
+    :backdrop(backdrop) => {
+      <Postcard backdrop={backdrop}/>
+      <span class="look">{backdrop.name}</span>
+    }
+    :shape(shape) => {
+      <Token shape={shape}/>
+      <span class="look">{shape.name}</span>
+    }
+  }
 }

@@ -12,7 +12,7 @@
   overflow: hidden;
   border: max(2px, 0.8cqw) solid var(--ink);
   border-radius: 3px;
-  outline: 1px solid light-dark(transparent, #6b625c);
+  outline: 1px solid var(--border);
   color: var(--ink);
   font: max(12px, 3.9cqw) / 1.25 var(--font-lettering);
   print-color-adjust: exact;
