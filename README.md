@@ -6,7 +6,7 @@ A relay comic that starts with its first and last panels. A host picks a cast, a
     stet test           # needs Node 22.15 or later, and Chromium for a few tests
     stet prove
 
-It needs no settings or data. Create an account, and choose "Host a strip" and then "Start from an idea". NOTES.md has the rules, who may do what, and the questions that the brief left open.
+That needs no settings or data. Create an account, and choose "Host a strip" and then "Start from an idea". NOTES.md has the rules, who may do what, and the questions that the brief left open.
 
 ## What's proved
 - **The check is exact.** A strip passes it just when its empty panels can be filled with at most one move or handover from each to the next. Looking at the nearest written panel on each side is enough to tell (share/continuity.stet and its proofs).
@@ -39,4 +39,4 @@ For a hosting service, run `stet release --verify --target x86_64-linux-gnu` and
 - STET_BEHIND_PROXY=https says that a proxy in front of it handles TLS. With no proxy, as on a local network, set it to `none`. Passwords and cookies then travel unencrypted.
 - DATA is the folder that it saves in, which has to be on a disk that lasts. After the first start, set DATA_THERE=1, so that it won't start empty if that disk is missing. Back it up with `out/backup --from FOLDER --to NEW_FOLDER`, and never with cp.
 - ADMIN_EMAIL and ADMIN_PASSWORD add an admin. Use an address that's yours, since its mail can reset the password. If no admin can sign in, a new address adds another.
-- SMTP is the mail relay's HOST:PORT, and SMTP_LOGIN is user:password@HOST if it needs a login. MAIL_FROM is the sender's address, and SITE_URL is where a mail's links lead.
+- SMTP is the mail relay's HOST:PORT, and SMTP_LOGIN is user:password@HOST if it needs a login. MAIL_FROM is the sender's address, and SITE_URL is where a mail's links lead. Without SMTP a built server lets nobody join, and `SMTP=log` prints the mail instead.
