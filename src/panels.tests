@@ -38,10 +38,10 @@ test "only one writer holds a panel, even after a restart" {
 
 test "five writers race for one panel, and exactly one gets it" {
   play(() => {
+    names = ["ann", "bo", "cy", "di", "ed"]
+    writers = names.map(name => joined(name))
+    id = hosted(writers[0])
     simulate(only: [], () => {
-      names = ["ann", "bo", "cy", "di", "ed"]
-      writers = names.map(name => joined(name))
-      id = hosted(writers[0])
       replies = tasks.map_index(5, i => writers[i].post_call(Server.panels.reserve(id, 2)))
       expect replies.count(reply => reply.status() == 200) == 1
       winner = replies.find_where(reply => reply.status() == 200) else panic("one won")
@@ -147,11 +147,11 @@ test "a panel is refused if the gap on either side couldn't be bridged, and stay
 
 test "of two panels that each fit, but not together, only the first to arrive is accepted" {
   play(() => {
+    writers = [joined("ann"), joined("bo")]
+    id = hosted(writers[0], length: 4)
+    panels = [sample_panel(1, 1, 0), sample_panel(0, 2, 1)]
+    for i, writer in writers { writer.send(Server.panels.reserve(id, i + 1)) }
     simulate(only: [], () => {
-      writers = [joined("ann"), joined("bo")]
-      id = hosted(writers[0], length: 4)
-      panels = [sample_panel(1, 1, 0), sample_panel(0, 2, 1)]
-      for i, writer in writers { writer.send(Server.panels.reserve(id, i + 1)) }
       replies =
         tasks.map_index(2, i => writers[i].post_call(Server.panels.hand_in(id, i + 1, panels[i])))
       expect replies.count(reply => reply.status() == 200) == 1

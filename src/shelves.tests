@@ -61,6 +61,17 @@ test "a cover shows a strip's ends, and counts the panels that can be claimed" w
   })
 }
 
+test "a strip whose last panels are claimed isn't called finished" with test_tabs {
+  play(() => {
+    (ann, bo) = (joined("ann"), joined("bo"))
+    _ = finished(ann, bo)
+    id = hosted(ann, length: 4)
+    ann.send(Server.panels.reserve(id, 1))
+    bo.send(Server.panels.reserve(id, 2))
+    expect ann.open_tab("/?shelf=mine").texts(css(".cover .badge")) == ["Being written", "Finished"]
+  })
+}
+
 test "the first screen leads a writer back to their own claims" with test_tabs {
   play(() => {
     (ann, bo) = (joined("ann"), joined("bo"))

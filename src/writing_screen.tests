@@ -65,6 +65,24 @@ test "a writer claims a panel, chooses how things stand, adds dialogue and hands
   })
 }
 
+test "a writer works between the nearest written panels, and starts from the one before" {
+  play(() => {
+    (ann, bo) = (joined("ann"), joined("bo"))
+    id = hosted(ann, length: 7)
+    write(ann, id, 1, sample_panel(0, 1, 1, "Before."))
+    write(ann, id, 4, sample_panel(1, 1, 1, "After."))
+    tab = claim_by_page(bo, id, 3)
+    expect tab.texts(css(".neighbor h3")) == ["Since panel 2", "Before panel 5"]
+    expect tab.texts(css(".neighbor .balloon")) == ["Fox says: Before.", "Fox says: After."]
+    expect tab.texts(css(".choices [aria-pressed=true]")) == ["the den", "the wood", "Owl"]
+
+    // Owl stands on the right, so that's where the balloon points.
+    tab.type("Speaker 1", "1")
+    tab.type("Line 1", "Over here.")
+    expect tab.attribute(css("#preview .balloon"), "style") is some(style) and style.contains("75%")
+  })
+}
+
 test "a panel that changes too much can't be handed in until a change is undone" {
   play(() => {
     bo = joined("bo")
