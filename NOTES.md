@@ -14,7 +14,8 @@
   counting any that someone else has just added. So a strip can always be finished.
 - No object is ever in two places. In every panel each object has exactly one holder, and each
   character is in exactly one place.
-- Only one writer holds a panel. Nobody can take it over before their time is up.
+- Only one writer holds a panel. Nobody can take it over before their time is up, unless the host
+  or staff free it.
 - Only the writer who holds a panel can write it, and it's credited to them.
 - A strip's length, cast, opening and ending never change. Nor does how things stand in a written
   panel, for as long as it's there. Only its writer can change its words.

@@ -10,7 +10,7 @@ That needs no settings or data. Create an account, and choose "Host a strip" and
 
 ## What's proved
 - **The check is exact.** A strip passes it just when its empty panels can be filled with at most one move or handover from each to the next. Looking at the nearest written panel on each side is enough to tell (share/continuity.stet and its proofs).
-- **What's listed as unexplained between two panels is right.** Each item is a real difference, and there are as many items as differences. Their wording, and the strip screen's choice of which gaps to list, are only tested.
+- **What's listed as unexplained between two panels is right.** Every difference is listed once, and nothing else is. Their wording, and the strip screen's choice of which gaps to list, are only tested.
 - **A panel is accepted just when** its writer holds it, it keeps to the cast, it has words, and the strip can still be finished with it (`Strip.write`). What counts as keeping to the cast, and as having words, is only tested.
 - **No change leaves a strip that can't be finished,** or a writer with two of its panels. A strip's type also checks that on every save.
 - **No mutation breaks these rules** (src/strip_rules.stet): a claim isn't taken over before its time is up; only its holder writes a panel, and only its writer rewords it; a written scene isn't edited; a strip's host, cast, length and ends never change; only the host or staff retitle or delete a strip, or clear someone else's panel or note.

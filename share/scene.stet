@@ -48,6 +48,13 @@ pub fn changes(from: Scene, to: Scene) -> List<Change> {
   require from.is_like(to)
   claim result.size == distance(from, to)
   claim every change in result { change.leads(from, to) }
+  claim every i, place in from.places {
+    place == to.places[i] or result.has(:moves(i, place, to.places[i]))
+  }
+
+  claim every i, holder in from.holders {
+    holder == to.holders[i] or result.has(:changes_hands(i, holder, to.holders[i]))
+  }
 
   var found = List<Change>()
   for character, place in from.places {
