@@ -19,16 +19,44 @@ hgroup, .subject, .change, .changes { overflow-wrap: anywhere }
 svg.logo { width: 2.75rem; height: 1.25rem; stroke: var(--foreground); stroke-width: 1.6 }
 .account { display: flex; gap: 0.5rem; align-items: center; color: inherit; text-decoration: none }
 .slim { max-width: 28rem }
-.dead-end { display: grid; gap: 1.5rem; justify-items: center; padding: 5rem 1rem; text-align: center }
 
-.with-sidebar { display: grid; gap: 1.5rem; align-items: start; grid-template-columns: minmax(0, 1fr) }
+.dead-end {
+  display: grid;
+  gap: 1.5rem;
+  justify-items: center;
+  padding: 5rem 1rem;
+  text-align: center;
+}
+
+.with-sidebar {
+  display: grid;
+  gap: 1.5rem;
+  align-items: start;
+  grid-template-columns: minmax(0, 1fr);
+}
+
 @media (width >= 60rem) { .with-sidebar { grid-template-columns: minmax(0, 1fr) 19rem } }
 
 hgroup .premise { max-width: 44rem; color: var(--foreground); font-size: 1.1rem }
-.inked { border: 2px solid var(--ink); background: #ffd23f; box-shadow: 2px 2px 0 var(--ink); color: var(--ink); font-weight: 700 }
+
+.inked {
+  border: 2px solid var(--ink);
+  background: #ffd23f;
+  box-shadow: 2px 2px 0 var(--ink);
+  color: var(--ink);
+  font-weight: 700;
+}
+
 .inked:hover { background: #ffe27a }
 .back > svg { flex: none }
-.back { display: inline-flex; gap: 0.3rem; align-items: center; justify-self: start; text-decoration: none }
+
+.back {
+  display: inline-flex;
+  gap: 0.3rem;
+  align-items: center;
+  justify-self: start;
+  text-decoration: none;
+}
 
 .verdict-bar {
   display: flex;
@@ -62,7 +90,11 @@ dialog.roomy { width: 36rem }
   font: 600 0.75rem var(--font-sans);
 }
 
-.pips > .claimed { border-style: solid; background: repeating-linear-gradient(-45deg, #ffd23f 0 3px, transparent 3px 6px) }
+.pips > .claimed {
+  border-style: solid;
+  background: repeating-linear-gradient(-45deg, #ffd23f 0 3px, transparent 3px 6px);
+}
+
 .pips > .written { border: 1.5px solid var(--ink); background: #ffd23f; color: var(--ink) }
 
 .comic {
@@ -77,7 +109,13 @@ dialog.roomy { width: 36rem }
 /* A character's head and an object's icon, as they appear in lists and on buttons. */
 svg.portrait { flex: none; width: 1.6rem; height: 1.6rem }
 
-svg.postcard { flex: none; width: 2.2rem; height: 1.6rem; border: 1.5px solid var(--ink); border-radius: 3px }
+svg.postcard {
+  flex: none;
+  width: 2.2rem;
+  height: 1.6rem;
+  border: 1.5px solid var(--ink);
+  border-radius: 3px;
+}
 
 .token {
   display: inline-grid;

@@ -1,4 +1,10 @@
-.cast { display: grid; grid-template-columns: repeat(auto-fit, minmax(min(100%, 16rem), 1fr)); gap: 1.5rem; align-items: start }
+.cast {
+  display: grid;
+  grid-template-columns: repeat(auto-fit, minmax(min(100%, 16rem), 1fr));
+  gap: 1.5rem;
+  align-items: start;
+}
+
 .group { display: grid; gap: 0.4rem; outline: none }
 .group > h3 { margin: 0; font: 600 0.95rem var(--font-sans) }
 .group > button { justify-self: start }

@@ -58,7 +58,12 @@
   text-align: center;
 }
 
-.balloon b { display: block; color: #6b625c; font: 700 0.68em / 1.3 var(--font-sans); text-transform: uppercase }
+.balloon b {
+  display: block;
+  color: #6b625c;
+  font: 700 0.68em / 1.3 var(--font-sans);
+  text-transform: uppercase;
+}
 
 .balloon::after {
   content: "";
@@ -78,7 +83,14 @@
 .shouts { border-radius: 0; background: #ffe766; font-weight: 700; text-transform: uppercase }
 .whispers { border-style: dashed; color: #57504b; font-style: italic }
 .thinks { border-radius: 9cqw; background: #f1f4ff }
-.thinks::after { width: 2.4cqw; height: 2.4cqw; border: inherit; border-radius: 50%; translate: -50% 35% }
+
+.thinks::after {
+  width: 2.4cqw;
+  height: 2.4cqw;
+  border: inherit;
+  border-radius: 50%;
+  translate: -50% 35%;
+}
 
 .stage, .players { display: flex }
 .set { display: grid; flex-basis: 0; grid-template-columns: minmax(0, 1fr); min-width: 0 }
@@ -103,7 +115,13 @@
   white-space: nowrap;
 }
 
-.place { padding-inline: 1cqw; background: var(--ink); color: #fff; text-align: center; text-transform: uppercase }
+.place {
+  padding-inline: 1cqw;
+  background: var(--ink);
+  color: #fff;
+  text-align: center;
+  text-transform: uppercase;
+}
 
 .thumbnail :is(.name, .place) { display: none }
 .thumbnail .stage { padding-bottom: 7cqw }

@@ -1,4 +1,11 @@
-.gap-heading { display: flex; flex-wrap: wrap; gap: 0.25rem 0.5rem; align-items: center; justify-content: space-between }
+.gap-heading {
+  display: flex;
+  flex-wrap: wrap;
+  gap: 0.25rem 0.5rem;
+  align-items: center;
+  justify-content: space-between;
+}
+
 h3 { margin: 0; font: 600 0.95rem var(--font-sans) }
 p { margin: 0 }
 

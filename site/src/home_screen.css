@@ -13,9 +13,24 @@
 
 .own-claim:hover { background: #ffe766 }
 
-.covers { display: grid; grid-template-columns: repeat(auto-fill, minmax(min(100%, 20rem), 1fr)); gap: 1.25rem; margin: 0; padding: 0; list-style: none }
+.covers {
+  display: grid;
+  grid-template-columns: repeat(auto-fill, minmax(min(100%, 20rem), 1fr));
+  gap: 1.25rem;
+  margin: 0;
+  padding: 0;
+  list-style: none;
+}
 
-.cover { position: relative; display: grid; grid-template: auto auto 1fr auto auto / minmax(0, 1fr); gap: 0.6rem; padding: 1rem; transition: box-shadow 0.1s }
+.cover {
+  position: relative;
+  display: grid;
+  grid-template: auto auto 1fr auto auto / minmax(0, 1fr);
+  gap: 0.6rem;
+  padding: 1rem;
+  transition: box-shadow 0.1s;
+}
+
 .cover:hover { border-color: var(--foreground); box-shadow: 4px 4px 0 var(--foreground) }
 .cover h2 { margin: 0; font-size: 1.15rem; font-weight: 800; overflow-wrap: anywhere }
 .cover a { color: inherit; text-decoration: none }

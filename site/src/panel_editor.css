@@ -16,7 +16,12 @@
   #after { grid-area: 1 / 3 }
 }
 
-#preview { justify-self: center; width: min(100%, 28rem); border-radius: 3px; box-shadow: 5px 5px 0 #ffd23f }
+#preview {
+  justify-self: center;
+  width: min(100%, 28rem);
+  border-radius: 3px;
+  box-shadow: 5px 5px 0 #ffd23f;
+}
 
 .neighbor { display: grid; gap: 0.5rem; outline: none }
 .neighbor > :global(.drawing) { margin-bottom: 0.3rem }

@@ -1,8 +1,19 @@
-.scene-fields { display: grid; grid-template-columns: fit-content(40%) minmax(0, 1fr); gap: 0.5rem 0.75rem; align-items: center }
+.scene-fields {
+  display: grid;
+  grid-template-columns: fit-content(40%) minmax(0, 1fr);
+  gap: 0.5rem 0.75rem;
+  align-items: center;
+}
+
 .subject { display: flex; gap: 0.5rem; align-items: center; line-height: 1.2 }
 .choices { display: flex; flex-wrap: wrap; gap: 0.25rem }
 .choices > button { border-radius: 1rem }
-.choices > [aria-pressed=true] { border-color: var(--foreground); background: var(--foreground); color: var(--background) }
+
+.choices > [aria-pressed=true] {
+  border-color: var(--foreground);
+  background: var(--foreground);
+  color: var(--background);
+}
 
 .words-fields { display: grid; gap: 0.5rem; outline: none }
 .words-fields > input { width: 100% }

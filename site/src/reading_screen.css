@@ -16,10 +16,25 @@
 .sheet:has(.in-pairs) { max-width: 52rem }
 .comic { grid-template-columns: repeat(auto-fill, minmax(min(100%, 19rem), 1fr)); gap: 0.75rem }
 .comic > li { display: grid; break-inside: avoid }
-.missing { display: grid; place-items: center; min-height: 10rem; margin: 0; border: 2px dashed #8a827b; color: #6b625c }
+
+.missing {
+  display: grid;
+  place-items: center;
+  min-height: 10rem;
+  margin: 0;
+  border: 2px dashed #8a827b;
+  color: #6b625c;
+}
+
 #credits { max-width: none; font-style: italic; text-align: end }
 
-.script { display: block; max-width: 52rem; font-size: 0.95rem; line-height: 1.6; white-space: pre-wrap }
+.script {
+  display: block;
+  max-width: 52rem;
+  font-size: 0.95rem;
+  line-height: 1.6;
+  white-space: pre-wrap;
+}
 
 @media print {
   .tools { display: none }

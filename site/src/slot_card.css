@@ -39,4 +39,10 @@ li { display: grid; grid-template: 1fr auto / minmax(0, 1fr); gap: 0.2rem; outli
   font-size: 0.75rem;
 }
 
-.writer { flex: 1; overflow: hidden; color: var(--muted-foreground); text-overflow: ellipsis; white-space: nowrap }
+.writer {
+  flex: 1;
+  overflow: hidden;
+  color: var(--muted-foreground);
+  text-overflow: ellipsis;
+  white-space: nowrap;
+}
