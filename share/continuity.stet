@@ -33,11 +33,27 @@ pub fn Gap.room(self) -> Int { @to - @from }
 // This is negative if the gap can't be bridged.
 pub fn Gap.spare(self) -> Int { @room() - @changes.size }
 
+// Whether this runs from one written panel to the next that's written, and lists just what differs
+// between the two.
+pub spec fn Gap.is_true_of(self, scenes: [Scene?]) -> Bool {
+  @from < @to < scenes.size
+    and (every between in @from + 1..@to { scenes[between] is none })
+    and scenes[@from] is some(start)
+    and scenes[@to] is some(end)
+    and start.is_like(end)
+    and @changes == changes(start, end)
+}
+
 // The gaps that a new panel would leave, back to the nearest written panel and on to the next.
 pub data Fit { before: Gap, after: Gap }
 
 // The first of them that can't be bridged.
 pub fn Fit.broken_gap(self) -> Gap? {
+  // A refusal blames a side that really has more changes than there's room for.
+  claim if result is some(gap) {
+    (gap == @before or gap == @after) and gap.changes.size > gap.to - gap.from
+  }
+
   if @before.spare() < 0 { @before } else if @after.spare() < 0 { @after } else { none }
 }
 
@@ -79,8 +95,13 @@ fn anchor_after(scenes: [Scene?], position: Size) -> Anchor {
 pub fn fit(scenes: [Scene?], position: Size, scene: Scene) -> Fit {
   require is_open(scenes, position), scenes[0] is some(opening) and scene.is_like(opening)
 
+  spec with_it = scenes.with_item_at(position, scene)
+  claim result.before.to == position and result.before.is_true_of(with_it)
+  claim result.after.from == position and result.after.is_true_of(with_it)
+
   // Those two are enough to tell whether the whole strip could still be finished.
-  claim result.is_good() == is_bridgeable(scenes.with_item_at(position, scene))
+  claim result.is_good() == is_bridgeable(with_it)
+  claim never panics
 
   (previous, next) = (anchor_before(scenes, position), anchor_after(scenes, position))
   proof nearest_are_enough(scenes, position, scene)
@@ -124,6 +145,17 @@ pub fn suggest(scenes: [Scene?], position: Size) -> Scene {
 // The stretches of panels that aren't written yet, in order.
 pub fn gaps(scenes: [Scene?]) -> List<Gap> {
   require is_bridgeable(scenes)
+  claim every gap in result { gap.is_true_of(scenes) and gap.to - gap.from >= 2 }
+  claim every i in 1..result.size { result[i - 1].to <= result[i].from }
+
+  // No empty panel is left out, so the list is only empty when the strip is finished.
+  claim every position, scene in scenes {
+    scene is not none or any gap in result { gap.from < position < gap.to }
+  }
+
+  // Writers are never shown a gap that they can't bridge.
+  claim every gap in result { gap.spare() >= 0 }
+  claim never panics
 
   var found = List<Gap>()
   for position in 1..scenes.size {

@@ -48,6 +48,10 @@ pub fn changes(from: Scene, to: Scene) -> List<Change> {
   require from.is_like(to)
   claim result.size == distance(from, to)
   claim every change in result { change.leads(from, to) }
+  claim every later in 0..result.size {
+    every earlier in 0..later { result[earlier] != result[later] }
+  }
+
   claim every i, place in from.places {
     place == to.places[i] or result.has(:moves(i, place, to.places[i]))
   }
@@ -137,4 +141,25 @@ pub proof fn one_change_apart(from: Scene, to: Scene) {
 pub proof fn no_shortcut(from: Scene, via: Scene, to: Scene) {
   require from.is_like(via), via.is_like(to)
   claim distance(from, to) <= distance(from, via) + distance(via, to)
+}
+
+// The editor has a button beside each unexplained change, which makes it now or undoes it. Either
+// leaves one change fewer on that side.
+pub proof fn one_fewer(from: Scene, to: Scene, change: Change) {
+  require from.is_like(to), changes(from, to).has(change)
+  claim distance(from.after(change), to) == distance(from, to) - 1
+  claim distance(from, to.after(change.undone())) == distance(from, to) - 1
+
+  prove change.leads(from, to)
+
+  match change {
+    :moves(character, _, _) => one_mismatch_fewer(from.places, to.places, character)
+    :changes_hands(object, _, _) => one_mismatch_fewer(from.holders, to.holders, object)
+  }
+}
+
+proof fn one_mismatch_fewer(these: [Size], those: [Size], at: Size) {
+  require these.size == those.size, at < these.size, these[at] != those[at]
+  claim mismatches(these.with_item_at(at, those[at]), those) == mismatches(these, those) - 1
+  claim mismatches(these, those.with_item_at(at, these[at])) == mismatches(these, those) - 1
 }
