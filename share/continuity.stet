@@ -125,6 +125,17 @@ pub fn suggest(scenes: [Scene?], position: Size) -> Scene {
     anchor_after(scenes, position).scene,
   )
 
+  // No scene that fits is fewer changes from the previous panel's.
+  spec start = anchor_before(scenes, position).scene
+  claim every other: Scene {
+    if other.is_like(start) and is_bridgeable(scenes.with_item_at(position, other)) {
+      distance(start, result) <= distance(start, other)
+    }
+  }
+
+  claim never panics
+  claim terminates
+
   (previous, next) = (anchor_before(scenes, position), anchor_after(scenes, position))
   var scene = copy previous.scene
   while distance(scene, next.scene) > next.position - position {
@@ -132,10 +143,27 @@ pub fn suggest(scenes: [Scene?], position: Size) -> Scene {
     invariant distance(previous.scene, scene) <= position - previous.position
     invariant distance(previous.scene, scene) + distance(scene, next.scene)
       <= next.position - previous.position
+    invariant distance(previous.scene, scene) + distance(scene, next.scene)
+      == distance(previous.scene, next.scene)
+    invariant distance(previous.scene, scene) == 0
+      or distance(scene, next.scene) >= next.position - position
 
     closer = scene.step_toward(next.scene)
     proof no_shortcut(previous.scene, scene, closer)
+    proof no_shortcut(previous.scene, closer, next.scene)
     scene = closer
+  }
+
+  // Any scene that fits has to come at least as near to the next panel's.
+  prove every other: Scene {
+    if other.is_like(start) and is_bridgeable(scenes.with_item_at(position, other)) {
+      distance(start, scene) <= distance(start, other)
+    }
+  } by {
+    if other.is_like(start) {
+      nearest_are_enough(scenes, position, other)
+      no_shortcut(start, other, next.scene)
+    }
   }
 
   proof nearest_are_enough(scenes, position, scene)
