@@ -43,22 +43,52 @@ pub data Cast { characters: List<Character>, places: List<Place>, objects: List<
 // Whether the scene puts each character in one of these places, and gives each object to one of
 // these characters.
 pub fn Cast.can_play(self, scene: Scene) -> Bool {
+  claim result
+    == (is_one_each(scene.places, @characters.size, @places.size)
+      and is_one_each(scene.holders, @objects.size, @characters.size))
+
   scene.places.size == @characters.size
     and scene.holders.size == @objects.size
     and scene.places.all(place => place < @places.size)
     and scene.holders.all(holder => holder < @characters.size)
 }
 
+// Whether each of `count` things is given exactly one of `choices`, and nothing else is given any.
+spec fn is_one_each(given: [Size], count: Int, choices: Int) -> Bool {
+  given.size <= count and every thing in 0..count {
+    range_list(0, choices).count(choice => given.get(thing) == choice) == 1
+  }
+}
+
 // Says what's wrong with the names, if anything. Writers tell things apart by them.
 pub fn Cast.problem(self) -> Text? {
+  claim (result is none)
+    == (are_told_apart(@characters.map(it => Text(it.name)))
+      and are_told_apart(@places.map(it => Text(it.name)))
+      and are_told_apart(@objects.map(it => Text(it.name))))
+
   naming_problem("character", @characters.map(it => Text(it.name)))
     else naming_problem("place", @places.map(it => Text(it.name)))
     else naming_problem("object", @objects.map(it => Text(it.name)))
 }
 
+spec fn are_told_apart(names: [Text]) -> Bool {
+  every later, name in names {
+    not unicode.name_key(name).is_blank()
+      and every earlier in 0..later { unicode.name_key(names[earlier]) != unicode.name_key(name) }
+  }
+}
+
 fn naming_problem(kind: Str, names: [Text]) -> Text? {
+  claim (result is none) == are_told_apart(names)
+
   var taken = Set<Text>()
-  for name in names {
+  for done, name in names {
+    invariant every i in 0..done { taken.has(unicode.name_key(names[i])) }
+    invariant every seen in taken {
+      any i in 0..done { unicode.name_key(names[i]) == seen }
+    }
+
     name_key = unicode.name_key(name)
     if name_key.is_blank() { return "Give every {kind} a name." }
     if taken.has(name_key) { return "Two {kind}s are called “{unicode.trim(name)}”." }

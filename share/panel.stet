@@ -34,5 +34,9 @@ fn is_blank(text: Str) -> Bool { unicode.trim(text).is_empty() }
 
 // Whether everyone and everything that the panel mentions is in the cast.
 pub fn Panel.keeps_to(self, cast: Cast) -> Bool {
+  claim result
+    == (cast.can_play(@scene)
+      and every line in @words.lines { cast.characters.get(line.speaker) is not none })
+
   cast.can_play(@scene) and @words.lines.all(line => line.speaker < cast.characters.size)
 }

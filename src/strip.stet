@@ -1,10 +1,12 @@
 // A strip as it's saved, and the ways in which it can change. access.stet says who may change it.
+part strip_proofs
+
 import calls
 import ../share/cast { Cast }
 import ../share/continuity { fit, is_bridgeable }
 import ../share/heading { Heading }
 import ../share/panel { Panel, Words }
-import ../share/scene { Scene }
+import ../share/scene { Scene, one_change_apart }
 import ../share/setup { Setup, max_length, min_length }
 import ../share/wording { number, shortfall }
 import ./slot { Hold, Slot, Written }

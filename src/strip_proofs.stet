@@ -1,0 +1,48 @@
+// What's true of every Strip, in the brief's words. These read the slots for themselves, so a slip
+// in `is_sound`, or in anything that it calls, can't go unnoticed.
+part of strip
+
+pub proof fn no_object_is_in_two_places(strip: Strip, position: Size, object: Size) {
+  require position < strip.slots.size, object < strip.cast.objects.size
+
+  spec characters = range_list(0, strip.cast.characters.size)
+  spec places = range_list(0, strip.cast.places.size)
+  claim if strip.slots[position] is :written(written) {
+    scene = written.panel.scene
+    characters.count(character => scene.holders.get(object) == character) == 1
+      and places.count(place => scene.places.get(scene.holders[object]) == place) == 1
+  }
+}
+
+// So a panel can always be drawn, and what's unexplained can always be put into words.
+pub proof fn panels_name_only_the_cast(strip: Strip, position: Size) {
+  require position < strip.slots.size
+
+  spec cast = strip.cast
+  claim if strip.slots[position] is :written(written) {
+    Panel { scene, words } = written.panel
+    scene.places.size == cast.characters.size
+      and scene.holders.size == cast.objects.size
+      and (every place in scene.places { place < cast.places.size })
+      and (every holder in scene.holders { holder < cast.characters.size })
+      and every line in words.lines { line.speaker < cast.characters.size }
+  }
+}
+
+pub proof fn one_change_between_neighbors(strip: Strip, position: Size) {
+  require position + 1 < strip.slots.size
+  claim if strip.slots[position] is :written(one) and strip.slots[position + 1] is :written(next) {
+    one.panel.scene.may_lead_to(next.panel.scene)
+  }
+
+  if strip.slots[position] is :written(one) and strip.slots[position + 1] is :written(next) {
+    one_change_apart(one.panel.scene, next.panel.scene)
+  }
+}
+
+pub proof fn nobody_holds_two_panels(strip: Strip, one: Size, other: Size) {
+  require one < other < strip.slots.size
+  claim if strip.slots[one] is :held(first) and strip.slots[other] is :held(second) {
+    first.writer_id != second.writer_id
+  }
+}
