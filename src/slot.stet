@@ -1,4 +1,5 @@
 // One of a strip's places for a panel. It goes from empty, to held, to written.
+import unicode
 import ../share/cast { Cast }
 import ../share/panel { Panel }
 import ../share/scene { Scene }
@@ -19,6 +20,15 @@ pub fn Slot.scene(self) -> Scene? {
 pub fn Slot.keeps_to(self, cast: Cast) -> Bool {
   if self is :written(written) { written.panel.keeps_to(cast) } else { true }
 }
+
+// Whether it's written, with nothing but spaces for words.
+pub fn Slot.is_wordless(self) -> Bool {
+  :written(written) = self else return false
+  words = written.panel.words
+  is_spaces(words.caption) and words.lines.all(line => is_spaces(line.text))
+}
+
+fn is_spaces(text: Str) -> Bool { unicode.trim(text).is_empty() }
 
 // Who holds it, or wrote it.
 pub fn Slot.writer_id(self) -> Text? {

@@ -2,6 +2,7 @@
 part strip_proofs
 
 import calls
+import server/store
 import ../share/cast { Cast }
 import ../share/continuity { fit, is_bridgeable }
 import ../share/heading { Heading }
@@ -18,11 +19,27 @@ const hold_time = 30m
 pub data Strip { host_id: Text, heading: Heading, cast: Cast, slots: List<Slot> }
   where is_sound(cast, slots)
 
+pub Strip is store.Row {
+  version = 2
+
+  fn upgrade(take old: StripV1) -> Strip {
+    Strip { host_id: old.host_id, heading: old.heading, cast: old.cast, slots: old.slots }
+  }
+}
+
+// A strip as it was saved before `is_sound` asked for words. `write` and `reword` already refused a
+// panel that had none, so every such strip is sound as it is.
+data StripV1 { host_id: Text, heading: Heading, cast: Cast, slots: List<Slot> }
+  where is_sound(cast, slots)
+
+pub StripV1 is store.Row
+
 fn is_sound(cast: Cast, slots: [Slot]) -> Bool {
   min_length <= slots.size <= max_length
     and slots.all(slot => slot.keeps_to(cast))
     and is_bridgeable(scenes_in(slots))
     and has_one_hold_each(slots)
+    and every position in 1..slots.size - 1 { not slots[position].is_wordless() }
 }
 
 fn has_one_hold_each(slots: [Slot]) -> Bool {

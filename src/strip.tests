@@ -1,4 +1,5 @@
 // These break each part of a Strip's `where` on purpose, as a faulty mutation might.
+import ../share/panel { Line }
 import ../share/setup { sample_panel, sample_setup }
 
 // Whether the sample strip, at five panels, could be saved with these as its second and third.
@@ -31,4 +32,20 @@ test "an object can't be held by someone who isn't in the cast" {
 test "a writer can't hold two panels" {
   expect may_have(held("bo"), held("cy"))
   expect not may_have(held("bo"), held("bo"))
+}
+
+test "a panel between the ends needs words, but the ends don't" {
+  strip = Strip("ann", Heading { title: "The Key" }, sample_setup(length: 4))
+  var slots: List<Slot> = [strip.slots[0], written(1, 1, 0), written(1, 2, 0), strip.slots[3]]
+  position = each(0..4)
+  (words, has_words) = each(
+    (Words { caption: "Later." }, true),
+    (Words { lines: [Line { speaker: 0 }, Line { speaker: 1, text: "Who?" }] }, true),
+    (Words {}, false),
+    (Words { caption: " ", lines: [Line { speaker: 0, text: "\u{3000}" }] }, false),
+  )
+
+  scene = slots[position].scene() else panic("every panel is written")
+  slots[position] = :written(Written { writer_id: "bo", panel: Panel { scene, words } })
+  expect is_sound(strip.cast, slots) == (has_words or position is 0 | 3)
 }

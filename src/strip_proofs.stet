@@ -46,3 +46,11 @@ pub proof fn nobody_holds_two_panels(strip: Strip, one: Size, other: Size) {
     first.writer_id != second.writer_id
   }
 }
+
+pub proof fn only_the_ends_are_silent(strip: Strip, position: Size) {
+  require 0 < position < strip.slots.size - 1
+  claim if strip.slots[position] is :written(written) {
+    words = written.panel.words
+    words.caption != "" or any line in words.lines { line.text != "" }
+  }
+}
