@@ -1,5 +1,4 @@
 // What's in one panel: how things stand, and what's said.
-import unicode
 import ./cast { Cast }
 import ./scene { Scene }
 
@@ -20,17 +19,26 @@ pub data Panel { scene: Scene, words: Words = Words {} }
 
 // Leaves out the lines that were added and never filled in.
 pub fn Words.tidied(self) -> Words {
+  claim result.caption == if is_visible(@caption) { @caption } else { "" }
+  claim result.lines == @lines.filter(line => is_visible(line.text))
+  claim result.is_silent() == @is_silent()
+
   Words {
-    caption: if is_blank(@caption) { "" } else { @caption },
-    lines: @lines.filter(line => not is_blank(line.text)),
+    caption: if @caption.is_blank() { "" } else { @caption },
+    lines: @lines.filter(line => not line.text.is_blank()),
   }
 }
 
 pub fn Words.is_silent(self) -> Bool {
-  is_blank(@caption) and @lines.all(line => is_blank(line.text))
+  claim result == not (is_visible(@caption) or any line in @lines { is_visible(line.text) })
+
+  @caption.is_blank() and @lines.all(line => line.text.is_blank())
 }
 
-fn is_blank(text: Str) -> Bool { unicode.trim(text).is_empty() }
+// Whether it has anything but spaces, line breaks and characters that take up no room.
+spec fn is_visible(text: Str) -> Bool {
+  any character in utf8_chars(text) { not is_blank_char(character) }
+}
 
 // Whether everyone and everything that the panel mentions is in the cast.
 pub fn Panel.keeps_to(self, cast: Cast) -> Bool {

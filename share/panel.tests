@@ -8,6 +8,12 @@ test "blank lines are dropped, and don't count as words" {
   expect not Words { lines: [blank, spoken] }.is_silent()
 }
 
+test "characters that take up no room aren't words" {
+  unseen = each("\u{200b}", " \u{200d}\u{2060}", "\u{feff}")
+  words = Words { caption: unseen, lines: [Line { speaker: 0, text: unseen }] }
+  expect words.is_silent() and words.tidied() == Words {}
+}
+
 test "only someone in the cast can speak" {
   speaker = each(1, 2)
   panel = Panel {

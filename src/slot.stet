@@ -21,14 +21,23 @@ pub fn Slot.keeps_to(self, cast: Cast) -> Bool {
   if self is :written(written) { written.panel.keeps_to(cast) } else { true }
 }
 
-// Whether it's written, with nothing but spaces for words.
+// Whether it's written, with nothing but spaces for words. Unlike `Words.is_silent`, this takes a
+// zero-width character for a word, as earlier builds did, so that their strips can still be read.
 pub fn Slot.is_wordless(self) -> Bool {
+  claim if result {
+    self is :written(written) and written.panel.words.is_silent()
+  }
+
   :written(written) = self else return false
   words = written.panel.words
   is_spaces(words.caption) and words.lines.all(line => is_spaces(line.text))
 }
 
-fn is_spaces(text: Str) -> Bool { unicode.trim(text).is_empty() }
+fn is_spaces(text: Str) -> Bool {
+  claim if result { text.is_blank() }
+
+  unicode.trim(text).is_empty()
+}
 
 // Who holds it, or wrote it.
 pub fn Slot.writer_id(self) -> Text? {
