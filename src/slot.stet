@@ -1,7 +1,7 @@
 // One of a strip's places for a panel. It goes from empty, to held, to written.
 import unicode
 import ../share/cast { Cast }
-import ../share/panel { Panel }
+import ../share/panel { Panel, Words }
 import ../share/scene { Scene }
 
 // A writer's claim on a panel. After `until` anyone may take it over, but until someone does, it's
@@ -37,6 +37,14 @@ fn is_spaces(text: Str) -> Bool {
   claim if result { text.is_blank() }
 
   unicode.trim(text).is_empty()
+}
+
+// Whether it's this writer's, with this scene and these words, less any that are blank.
+pub spec fn Slot.has(self, writer_id: Str, scene: Scene, words: Words) -> Bool {
+  self is :written(written)
+    and written.writer_id == writer_id
+    and written.panel.scene == scene
+    and written.panel.words == words.tidied()
 }
 
 // Who holds it, or wrote it.

@@ -56,6 +56,14 @@ pub fn Strip.scenes(self) -> List<Scene?> { scenes_in(@slots) }
 
 pub fn Strip.new(host_id: Str, heading: Heading, setup: Setup) -> Strip {
   claim fails == (setup.problem() is not none)
+  claim if succeeds {
+    (result.host_id, result.heading, result.cast) == (host_id, heading, setup.cast)
+      and result.slots.size == setup.length
+      and result.slots[0].has(host_id, setup.opening.scene, setup.opening.words)
+      and result.slots[setup.length - 1].has(host_id, setup.ending.scene, setup.ending.words)
+      and every position in 1..setup.length - 1 { result.slots[position] is :empty }
+  }
+
   claim never panics
 
   if setup.problem() is some(problem) { fail calls.invalid(problem) }
@@ -68,6 +76,12 @@ pub fn Strip.new(host_id: Str, heading: Heading, setup: Setup) -> Strip {
 fn written_by(writer_id: Str, panel: Panel) -> Slot {
   tidied = Panel { scene: panel.scene, words: panel.words.tidied() }
   :written(Written { writer_id, panel: tidied })
+}
+
+spec fn Strip.differs_only_at(self, before: Strip, position: Size) -> Bool {
+  (@host_id, @heading, @cast) == (before.host_id, before.heading, before.cast)
+    and @slots.size == before.slots.size
+    and every other, slot in @slots { other == position or slot == before.slots[other] }
 }
 
 pub fn Strip.slot(self, position: Size) -> Slot {
@@ -123,6 +137,8 @@ pub fn Strip.write(edit self, writer_id: Str, position: Size, panel: Panel) {
     @scenes() == before.scenes().with_item_at(position, panel.scene)
   }
 
+  claim if succeeds { @slots[position].has(writer_id, panel.scene, panel.words) }
+  claim if succeeds { @differs_only_at(before, position) } else { self == before }
   claim never panics
 
   slot = @slot(position)
@@ -155,6 +171,19 @@ pub fn Strip.written(self, position: Size) -> Written {
 
 // How things stand can't change, since the panels on either side may have been written to fit.
 pub fn Strip.reword(edit self, position: Size, words: Words) {
+  spec before = old self
+  claim succeeds
+    == (before.slots.get(position) is some(:written(_))
+      and (every line in words.lines {
+        line.text.is_blank() or line.speaker < before.cast.characters.size
+      })
+      and (position == 0 or position == before.slots.size - 1 or not words.is_silent()))
+  claim if succeeds {
+    before.slots[position] is :written(was)
+      and @slots[position].has(was.writer_id, was.panel.scene, words)
+  }
+
+  claim if succeeds { @differs_only_at(before, position) } else { self == before }
   claim never panics
 
   var written = @written(position)
@@ -165,6 +194,11 @@ pub fn Strip.reword(edit self, position: Size, words: Words) {
 
 pub fn Strip.clear(edit self, position: Size) {
   require position < @slots.size
+
+  spec before = old self
+  claim succeeds == (0 < position < before.slots.size - 1)
+  claim if succeeds { @slots[position] is :empty }
+  claim if succeeds { @differs_only_at(before, position) } else { self == before }
 
   // Taking out a panel never leaves a gap that can't be bridged.
   claim never panics
