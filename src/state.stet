@@ -5,7 +5,8 @@ import server/saved_state
 import server/store
 import ./roles { Role }
 import ./strip_rules {
-  claims_fairly, clears_own, keeps_frame, manages_own, starts_as_own, writes_own,
+  claims_fairly, claims_for_30_minutes, clears_own, keeps_frame, manages_own, starts_as_own,
+  writes_own,
 }
 import ./strip { Strip }
 
@@ -88,6 +89,11 @@ pub State is saved_state.Stored {
     claiming = strips.all_changes(before.strips, (_, was, strip) => claims_fairly(was, strip, tx))
     kept_claiming = tx.keeps_rule("a writer claims only a free panel, for themselves", claiming)
     proved require kept_claiming
+
+    timing =
+      strips.all_changes(before.strips, (_, was, strip) => claims_for_30_minutes(was, strip, tx))
+    kept_timing = tx.keeps_rule("a claim runs for 30 minutes from its last renewal", timing)
+    proved require kept_timing
 
     writing = strips.all_changes(before.strips, (_, was, strip) => writes_own(was, strip, tx))
     kept_writing = tx.keeps_rule("only its holder writes a panel, or rewords it", writing)

@@ -17,7 +17,7 @@ fn sample_strip() -> Strip {
   strip
 }
 
-fn held(writer_id: Str, until: Moment = now + 1h) -> Slot { :held(Hold { writer_id, until }) }
+fn held(writer_id: Str, until: Moment = now + 30m) -> Slot { :held(Hold { writer_id, until }) }
 
 fn written(writer_id: Str, panel: Panel) -> Slot { :written(Written { writer_id, panel }) }
 
@@ -84,6 +84,13 @@ test "a writer claims only a free panel, for themselves" {
   expect not may_set("di", 4, held("di"))
   taker = each("di", "ann")
   expect not may_set(taker, 1, held(taker), role: each(0, Role.admin.rank()))
+}
+
+test "a claim runs for 30 minutes from its last renewal" {
+  // Bo renews his, and Di takes over Cy's or claims an empty panel.
+  (writer_id, position) = each(("bo", 1), ("di", 2), ("di", 3))
+  span = each(0ms, 30m - 1ms, 30m, 30m + 1ms, 8760h)
+  expect may_set(writer_id, position, held(writer_id, now + span)) == (span == 30m)
 }
 
 test "only its writer, the host or staff clear a panel" {

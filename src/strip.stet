@@ -102,7 +102,11 @@ pub fn Strip.hold(edit self, writer_id: Str, position: Size, now: Moment) {
     == (position < slots.size
       and (slots[position].is_held_by(writer_id)
         or (slots[position].is_free(now) and not slots.any(it => it.is_held_by(writer_id)))))
-  claim if succeeds { @slots[position].is_held_by(writer_id) }
+  claim if succeeds {
+    @slots[position] == :held(Hold { writer_id, until: now + 30m })
+  }
+
+  claim if succeeds { @differs_only_at(old self, position) } else { self == old self }
   claim never panics
 
   slot = @slot(position)

@@ -54,3 +54,27 @@ pub proof fn only_the_ends_are_silent(strip: Strip, position: Size) {
     words.caption != "" or any line in words.lines { line.text != "" }
   }
 }
+
+// A writer has a full half hour before a rival can take their panel, and can't keep one waiting for
+// longer than that without working on it.
+pub proof fn a_rival_waits_30_minutes(
+  strip: Strip,
+  position: Size,
+  writer_id: Str,
+  rival_id: Str,
+  now: Moment,
+  later: Moment,
+) {
+  require rival_id != writer_id, strip.held_by(rival_id) is none
+
+  claim if after_holding(strip, writer_id, position, now) is some(claimed) {
+    (after_holding(claimed, rival_id, position, later) is none) == (later < now + 30m)
+  }
+}
+
+// This is none if the claim is refused.
+spec fn after_holding(strip: Strip, writer_id: Str, position: Size, now: Moment) -> Strip? {
+  var claimed = copy strip
+  claimed.hold(writer_id, position, now) catch _ { return none }
+  claimed
+}

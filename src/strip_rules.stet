@@ -40,6 +40,15 @@ pub fn claims_fairly(before: Strip?, after: Strip?, tx: Tx) -> Bool {
   })
 }
 
+// `claims_fairly` goes by the saved `until`, so a claim that ended sooner would be snatched from a
+// writer at work, and one that ended later would stall the strip.
+pub fn claims_for_30_minutes(before: Strip?, after: Strip?, tx: Tx) -> Bool {
+  all_changed_slots(before, after, (_, slot) => match slot {
+    :held(hold) => hold.until == tx.now + 30m
+    else => true
+  })
+}
+
 pub fn writes_own(before: Strip?, after: Strip?, tx: Tx) -> Bool {
   all_changed_slots(before, after, (was, slot) => match (was, slot) {
     (:empty, :written(_)) => false
