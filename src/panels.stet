@@ -2,12 +2,30 @@
 // it counts whatever anyone else has just done, however old the caller's screen is.
 import calls { Edit, Seen }
 import server/backend { Tx, User }
+import ../share/continuity { is_bridgeable }
 import ../share/panel { Panel, Words }
 import ./access
+import ./slot { Hold, Slot }
 import ./state { State }
 import ./strips { Occupant }
 
+// `State.rules` would be kept by a server that refused everything, or saved something else. So the
+// mutations claim when they're accepted, and what's then in this slot.
+spec fn saved_slot(db: State, id: Str, position: Size) -> Slot? {
+  strip = try db.strips.row(id)
+  strip.slots.get(position)
+}
+
 export mutation reserve(user: User, edit db: State, edit tx: Tx, id: Text, position: Size) {
+  claim succeeds
+    == ((old db).strips.row(id) is some(was)
+      and was.slots.get(position) is some(slot)
+      and (slot.is_held_by(user.id)
+        or (slot.is_free(tx.now) and not was.slots.any(it => it.is_held_by(user.id)))))
+  claim if succeeds {
+    saved_slot(db, id, position) == some(:held(Hold { writer_id: user.id, until: tx.now + 30m }))
+  }
+
   var strip = access.strip(db, user, id)
   strip.hold(user.id, position, tx.now)
   db.strips.put(id, strip)
@@ -15,6 +33,15 @@ export mutation reserve(user: User, edit db: State, edit tx: Tx, id: Text, posit
 
 // The page calls this as a writer works. It never takes back a claim that has been freed.
 export mutation renew(user: User, edit db: State, edit tx: Tx, id: Text, position: Size) {
+  spec was = saved_slot(old db, id, position)
+  claim succeeds == (was is not none)
+  claim saved_slot(db, id, position)
+    == if was is some(:held(hold)) and hold.writer_id == user.id {
+      some(:held(Hold { writer_id: user.id, until: tx.now + 30m }))
+    } else {
+      was
+    }
+
   var strip = access.strip(db, user, id)
   if not strip.slot(position).is_held_by(user.id) { return }
   strip.hold(user.id, position, tx.now)
@@ -22,6 +49,17 @@ export mutation renew(user: User, edit db: State, edit tx: Tx, id: Text, positio
 }
 
 export mutation hand_in(user: User, edit db: State, id: Text, position: Size, panel: Panel) {
+  claim succeeds
+    == ((old db).strips.row(id) is some(was)
+      and was.slots.get(position) is some(:held(hold))
+      and hold.writer_id == user.id
+      and panel.keeps_to(was.cast)
+      and not panel.words.is_silent()
+      and is_bridgeable(was.scenes().with_item_at(position, panel.scene)))
+  claim if succeeds {
+    saved_slot(db, id, position) is some(slot) and slot.has(user.id, panel.scene, panel.words)
+  }
+
   var strip = access.strip(db, user, id)
   strip.write(user.id, position, panel)
   db.strips.put(id, strip)
@@ -34,6 +72,19 @@ export mutation reword(
   position: Size,
   words: Edit<Words>,
 ) -> Words {
+  claim succeeds
+    == ((old db).strips.row(id) is some(was)
+      and was.slots.get(position) is some(:written(earlier))
+      and earlier.writer_id == user.id
+      and asked_for(words, earlier.panel.words) is some(asked)
+      and was.may_say(position, asked))
+  claim if succeeds {
+    saved_slot(old db, id, position) is some(:written(earlier))
+      and asked_for(words, earlier.panel.words) is some(asked)
+      and saved_slot(db, id, position) is some(slot)
+      and slot.has(user.id, earlier.panel.scene, asked)
+  }
+
   var strip = access.strip(db, user, id)
   saved = strip.written(position).panel.words
   access.check_may_reword(user, strip, position)
@@ -42,9 +93,25 @@ export mutation reword(
   strip.written(position).panel.words
 }
 
+// This is none if the writer began from other words than those that are saved.
+spec fn asked_for(words: Edit<Words>, saved: Words) -> Words? {
+  some(words.over(saved)) catch _ { none }
+}
+
 // Ends a claim, or takes out a written panel. `seen` comes from the browser, so it's only
 // compared.
 export mutation clear(user: User, edit db: State, seen: Seen<Occupant>) {
+  spec was = saved_slot(old db, seen.value.strip_id, seen.value.position)
+  claim if succeeds {
+    saved_slot(db, seen.value.strip_id, seen.value.position) == some(:empty)
+  }
+
+  // It never takes away what someone else has put there since.
+  claim if succeeds and was is some(slot) and slot is not :empty {
+    slot.writer_id() == seen.value.writer_id
+      and (slot is :written(_)) == (seen.value.panel is not none)
+  }
+
   (id, position) = (seen.value.strip_id, seen.value.position)
   var strip = access.strip(db, user, id)
   occupant = strips.occupant(id, strip, position) else return

@@ -126,6 +126,7 @@ pub State is saved_state.Stored {
       before.strips,
       (id, _, strip) => strip is not none or notes.count_under(id) == 0,
     )
-    checks.guard_rule("a note's strip exists", has_strip and none_left)
+    kept_strip = checks.keeps_rule("a note's strip exists", has_strip and none_left)
+    proved require kept_strip
   }
 }

@@ -56,14 +56,7 @@ pub fn Strip.scenes(self) -> List<Scene?> { scenes_in(@slots) }
 
 pub fn Strip.new(host_id: Str, heading: Heading, setup: Setup) -> Strip {
   claim fails == (setup.problem() is not none)
-  claim if succeeds {
-    (result.host_id, result.heading, result.cast) == (host_id, heading, setup.cast)
-      and result.slots.size == setup.length
-      and result.slots[0].has(host_id, setup.opening.scene, setup.opening.words)
-      and result.slots[setup.length - 1].has(host_id, setup.ending.scene, setup.ending.words)
-      and every position in 1..setup.length - 1 { result.slots[position] is :empty }
-  }
-
+  claim if succeeds { result.is_fresh_from(host_id, heading, setup) }
   claim never panics
 
   if setup.problem() is some(problem) { fail calls.invalid(problem) }
@@ -71,6 +64,15 @@ pub fn Strip.new(host_id: Str, heading: Heading, setup: Setup) -> Strip {
   slots[0] = written_by(host_id, setup.opening)
   slots[setup.length - 1] = written_by(host_id, setup.ending)
   Strip { host_id, heading, cast: setup.cast, slots }
+}
+
+// Whether it's as this host set it up, with nothing yet between its ends.
+pub spec fn Strip.is_fresh_from(self, host_id: Str, heading: Heading, setup: Setup) -> Bool {
+  (@host_id, @heading, @cast) == (host_id, heading, setup.cast)
+    and @slots.size == setup.length
+    and @slots[0].has(host_id, setup.opening.scene, setup.opening.words)
+    and @slots[setup.length - 1].has(host_id, setup.ending.scene, setup.ending.words)
+    and every position in 1..setup.length - 1 { @slots[position] is :empty }
 }
 
 fn written_by(writer_id: Str, panel: Panel) -> Slot {
@@ -177,11 +179,7 @@ pub fn Strip.written(self, position: Size) -> Written {
 pub fn Strip.reword(edit self, position: Size, words: Words) {
   spec before = old self
   claim succeeds
-    == (before.slots.get(position) is some(:written(_))
-      and (every line in words.lines {
-        line.text.is_blank() or line.speaker < before.cast.characters.size
-      })
-      and (position == 0 or position == before.slots.size - 1 or not words.is_silent()))
+    == (before.slots.get(position) is some(:written(_)) and before.may_say(position, words))
   claim if succeeds {
     before.slots[position] is :written(was)
       and @slots[position].has(was.writer_id, was.panel.scene, words)
@@ -194,6 +192,12 @@ pub fn Strip.reword(edit self, position: Size, words: Words) {
   written.panel.words = words.tidied()
   @check_contents(position, written.panel)
   @slots[position] = :written(written)
+}
+
+// Whether only the cast speaks, and something is said unless this is the opening or the ending.
+pub spec fn Strip.may_say(self, position: Size, words: Words) -> Bool {
+  (every line in words.lines { line.text.is_blank() or line.speaker < @cast.characters.size })
+    and (position == 0 or position == @slots.size - 1 or not words.is_silent())
 }
 
 pub fn Strip.clear(edit self, position: Size) {

@@ -80,6 +80,12 @@ fn status_of(db: State, user: User, now: Moment, slot: Slot) -> Status {
 
 // Returns the new strip's id.
 export mutation host(user: User, edit db: State, edit tx: Tx, pitch: Pitch) -> Text {
+  claim succeeds == (pitch.setup.problem() is none)
+  claim if succeeds {
+    db.strips.row(result) is some(strip)
+      and strip.is_fresh_from(user.id, pitch.heading, pitch.setup)
+  }
+
   id = tx.new_id()
   db.strips.insert(id, Strip(user.id, pitch.heading, pitch.setup))
   id
@@ -103,6 +109,6 @@ export mutation delete(user: User, edit db: State, seen: Seen<Loss>) {
   id = seen.value.id
   strip = access.strip_to_manage(db, user, id)
   seen.check_unchanged(Loss(id, strip))
-  for key in db.notes.all().under(id).keys() { db.notes.remove(key) }
+  _ = db.notes.remove_range(:under(id))
   db.strips.remove(id)
 }
