@@ -30,6 +30,13 @@ pub type Status = open | claimed(ShownClaim) | written(ShownPanel)
 pub data ShownClaim { writer: Text, until: Moment, is_overdue: Bool }
 pub data ShownPanel { writer: Text, panel: Panel }
 
+spec fn ShownSlot.shows(self, slot: Slot) -> Bool {
+  match slot {
+    :written(saved) => @status is :written(shown) and shown.panel == saved.panel
+    else => @status is not :written(_)
+  }
+}
+
 // What someone saw in a slot when they chose to clear it. If a claim has become a written panel
 // since, or gone to another writer, that's left alone.
 pub data Occupant { strip_id: Text, position: Size, writer_id: Text, panel: Panel? }
@@ -41,6 +48,15 @@ pub fn occupant(strip_id: Str, strip: Strip, position: Size) -> Occupant? {
 }
 
 export query get(user: User, db: State, now: Now, id: Text) -> ShownStrip {
+  // The page checks a panel against this, so it has to have just what the server will go by.
+  claim succeeds == (db.strips.row(id) is not none)
+  claim if succeeds {
+    db.strips.row(id) is some(saved)
+      and result.cast == saved.cast
+      and result.slots.size == saved.slots.size
+      and every i, shown in result.slots { shown.position == i and shown.shows(saved.slots[i]) }
+  }
+
   strip = access.strip(db, user, id)
   var slots = List<ShownSlot>()
   for position, slot in strip.slots {

@@ -7,6 +7,13 @@ pub fn panel_at(strip: ShownStrip, position: Size) -> ShownPanel? {
 }
 
 pub fn scenes(strip: ShownStrip) -> List<Scene?> {
+  claim result.size == strip.slots.size
+  claim every i, slot in strip.slots {
+    if slot.position == i {
+      result[i] == if slot.status is :written(written) { some(written.panel.scene) } else { none }
+    }
+  }
+
   strip.slots.map(slot => panel_at(strip, slot.position)?.panel.scene)
 }
 
