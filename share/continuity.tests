@@ -62,7 +62,7 @@ fn one_panel_on(scene: Scene) -> List<Scene> {
   next
 }
 
-fn can_be_played_out(scenes: [Scene?]) -> Bool {
+pub fn can_be_played_out(scenes: [Scene?]) -> Bool {
   var possible: List<Scene> = [scenes[0] else panic("there's an opening")]
   for written in scenes[1..] {
     var reached = List<Scene>()
