@@ -169,6 +169,24 @@ test "working on a panel keeps its claim, but leaving it open doesn't" {
   })
 }
 
+test "a writer who types without a pause keeps their claim" {
+  play(() => {
+    (ann, bo) = (joined("ann"), joined("bo"))
+    id = hosted(ann)
+    tab = claim_by_page(bo, id, 2)
+    wait(5s)
+    tab.hide()
+    wait(29m + 40s)
+    tab.show()
+    for length in 1..=40 {
+      tab.type("Line 1", "o".repeat(length))
+      wait(1s)
+    }
+
+    expect outline(ann, id)[1] == "held by bo"
+  })
+}
+
 test "a draft lasts through a reload, and through losing the claim" {
   play(() => {
     (ann, bo) = (joined("ann"), joined("bo"))

@@ -35,6 +35,13 @@ pub view PanelEditor(strip: ShownStrip, position: Size, is_mine: Bool) {
     run while is_mine
     restart on @panel
 
+    renew_soon()
+  }
+
+  // More typing doesn't put this off, or a writer who never paused would lose their claim.
+  action renew_soon() {
+    skip if running
+
     await sleep(3s)
 
     // A renewal that's lost is made up for by the next, so it isn't worth interrupting them for.
