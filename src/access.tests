@@ -9,8 +9,10 @@ import ./main { play }
 import ./people { invited }
 import ./strips { hosted }
 import ./panels
-import ./panels { write }
+import ./panels { clearing, write }
 import ./notes
+import ./shelves
+import ./strips
 
 // This fails if a user can see or change what's another's, or use what's only for staff. It finds
 // each export by itself. What the app is meant to share is listed here.
@@ -44,6 +46,29 @@ test "only staff can tell what a member's email address is" with scenarios {
       () => admin.post_call(Server.people.invite("Ann", "ann@example.com", :member)),
       () => admin.post_call(Server.people.invite("Ann", "amy@example.com", :member)),
     )
+  })
+}
+
+// The first test lets anyone call what's `:shared`, so this one shuts visitors out of that.
+test "a visitor can't read or change what members share" with scenarios {
+  play(() => {
+    (ann, visitor) = (joined("ann"), anonymous())
+    id = hosted(ann)
+    ann.send(Server.notes.add(id, "Hello."))
+    note_id = ann.send(Server.notes.list(id, none)).notes[0].id
+    ann.send(Server.panels.reserve(id, 1))
+    for reply in [
+      visitor.post_call(Server.shelves.list(:unfinished, none)),
+      visitor.post_call(Server.strips.get(id)),
+      visitor.post_call(Server.notes.list(id, none)),
+      visitor.post_call(Server.notes.add(id, "Boo.")),
+      visitor.post_call(Server.notes.remove(id, note_id)),
+      visitor.post_call(Server.panels.reserve(id, 2)),
+      visitor.post_call(Server.panels.renew(id, 1)),
+      visitor.post_call(clearing(ann, id, 1)),
+    ] {
+      expect reply.status() == 401
+    }
   })
 }
 

@@ -184,11 +184,36 @@ test "a late panel is accepted unless someone has taken it over" {
   })
 }
 
+test "a late writer and a rival race for a panel, and just one of them has it" {
+  play(() => {
+    (ann, bo, is_handing_in) = (joined("ann"), joined("bo"), each(false, true))
+    id = hosted(ann, length: 4)
+    bo.send(Server.panels.reserve(id, 1))
+    wait(31m)
+    late = if is_handing_in {
+      Server.panels.hand_in(id, 1, sample_panel(1, 1, 0))
+    } else {
+      Server.panels.reserve(id, 1)
+    }
+
+    simulate(only: [], () => {
+      statuses = tasks.map_index(2, i => match i {
+        0 => bo.post_call(late).status()
+        else => ann.post_call(Server.panels.reserve(id, 1)).status()
+      })
+
+      expect statuses.count(status => status == 200) == 1 and statuses.all(status => status < 500)
+      kept = if is_handing_in { "by bo" } else { "held by bo" }
+      expect outline(ann, id)[1] == if statuses[0] == 200 { kept } else { "held by ann" }
+    })
+  })
+}
+
 test "a panel needs words, and can't put an object in two places or add to the cast" {
   play(() => {
     bo = joined("bo")
     id = hosted(bo)
-    expect write(bo, id, 1, sample_panel(0, 1, 0, " ")) fails e
+    expect write(bo, id, 1, sample_panel(0, 1, 0, each(" ", "\u{200b}"))) fails e
       and e.message == "Add a line of dialogue or a caption first."
 
     var two_holders = sample_panel(0, 1, 0), stranger_speaks = sample_panel(0, 1, 0)

@@ -41,6 +41,7 @@ test "a panel between the ends needs words, but the ends don't" {
   (words, has_words) = each(
     (Words { caption: "Later." }, true),
     (Words { lines: [Line { speaker: 0 }, Line { speaker: 1, text: "Who?" }] }, true),
+    (Words { caption: "\u{200b}" }, true),  // An earlier build could have saved this.
     (Words {}, false),
     (Words { caption: " ", lines: [Line { speaker: 0, text: "\u{3000}" }] }, false),
   )
