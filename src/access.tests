@@ -1,10 +1,10 @@
 import calls { Edit }
 import server/access_test { Customer }
-import server/scenarios { anonymous }
+import server/scenarios { anonymous, as_user, checkpoint }
 import server/two_worlds
 import ../share/panel { Words }
 import ../share/setup { sample_panel }
-import ./account { joined, signed_in }
+import ./account { joined, mailed_code, signed_in }
 import ./main { play }
 import ./people { invited }
 import ./strips { hosted }
@@ -13,6 +13,7 @@ import ./panels { clearing, write }
 import ./notes
 import ./shelves
 import ./strips
+import ./reset
 
 // This fails if a user can see or change what's another's, or use what's only for staff. It finds
 // each export by itself. What the app is meant to share is listed here.
@@ -47,6 +48,43 @@ test "only staff can tell what a member's email address is" with scenarios {
       () => admin.post_call(Server.people.invite("Ann", "amy@example.com", :member)),
     )
   })
+}
+
+// An address is likeliest to slip out where its owner is named: in a credit, a claim, a note or a
+// refusal. Signing in is left to the test above, since here Bo would be handed Ann's password.
+test "a writer's email address doesn't show in their work" with scenarios {
+  set_time_limit(5m)
+  two_worlds.run(
+    play,
+    worlds => {
+      (admin, (bo, _), since) = (signed_in("admin"), invited("bo"), checkpoint())
+      var mailbox = "ann"
+      _ = worlds.secretly_either(
+        owner: admin,
+        outsiders: [bo, anonymous()],
+        () => admin.post_call(Server.people.invite("Ann", "ann@example.com", :member)),
+        () => {
+          mailbox = "amy"
+          admin.post_call(Server.people.invite("Ann", "amy@example.com", :member))
+        },
+      )
+
+      // Her client has the same name in both worlds, or the ids that she's given would differ.
+      anonymous().send(Server.reset.set_password(mailed_code(mailbox, since), "a-password"))
+      signing_in = Server.account.sign_in("{mailbox}@example.com", "a-password")
+      ann = as_user("ann").with_login(anonymous().post_call(signing_in))
+      (id, panel) = (hosted(ann), sample_panel(0, 1, 0))
+      write(ann, id, 1, panel)
+      ann.send(Server.panels.reserve(id, 2))
+      ann.send(Server.notes.add(id, "Hello."))
+      for position in [1, 2] {
+        expect bo.send(Server.panels.reserve(id, position)) fails _
+        expect bo.send(Server.panels.hand_in(id, position, panel)) fails _
+        expect bo.send(clearing(ann, id, position)) fails _
+      }
+    },
+    except: ["POST /_calls/account/sign_in"],
+  )
 }
 
 // The first test lets anyone call what's `:shared`, so this one shuts visitors out of that.
