@@ -5,7 +5,6 @@ import random
 import server/scenarios { TestClient, kill, start, wait }
 import ../share/continuity { can_be_played_out }
 import ../share/panel { Line, Panel, Words }
-import ../share/scene { Scene }
 import ../share/setup { sample_panel, sample_setup }
 import ./account { joined, signed_in }
 import ./main { play }
