@@ -15,8 +15,9 @@
 - No object is ever in two places. In every panel each object has exactly one holder, and each
   character is in exactly one place.
 - Only one writer holds a panel. Nobody can take it over before their time is up, unless the host
-  or staff free it.
+  or staff free it. Their time is 30 minutes from when they claimed it or last renewed the claim.
 - Only the writer who holds a panel can write it, and it's credited to them.
+- Every written panel between the opening and the ending has a caption or a line of dialogue.
 - A strip's length, cast, opening and ending never change. Nor does how things stand in a written
   panel, for as long as it's there. Only its writer can change its words.
 - A note in the writers' room is its author's, and is never edited.
@@ -34,8 +35,10 @@
 - A writer holds one panel of a strip at a time.
 - When a claim's time is up, anyone may take the panel over. Until someone does, its writer can
   still hand it in.
-- A panel needs a caption or a line of dialogue, though the opening and the ending may be silent.
-  It has at most four lines, of up to 140 characters each. Blank lines are dropped.
+- Opening a panel's editor or changing anything in it renews the writer's claim within 3 seconds.
+- The opening and the ending may be silent.
+- A panel has at most four lines, of up to 140 characters each. Blank lines are dropped, and text
+  is blank if it has only spaces and zero-width characters.
 - Two characters can't have the same name, whatever its case. Nor can two places, or two objects.
 - A character who moves takes what they hold along, as one change.
 - A writer starts from the scene of the panel before, with the fewest changes that make it fit.

@@ -9,16 +9,41 @@ A relay comic that starts with its first and last panels. A host picks a cast, a
 That needs no settings or data. Create an account, and choose "Host a strip" and then "Start from an idea". NOTES.md has the rules, who may do what, and the questions that the brief left open.
 
 ## What's proved
-- **The check is exact.** A strip passes it just when its empty panels can be filled with at most one move or handover from each to the next. Looking at the nearest written panel on each side is enough to tell (share/continuity.stet and its proofs).
-- **What's listed as unexplained between two panels is right.** Every difference is listed once, and nothing else is. Their wording, and the strip screen's choice of which gaps to list, are only tested.
-- **A panel is accepted just when** its writer holds it, it keeps to the cast, it has words, and the strip can still be finished with it (`Strip.write`). What counts as keeping to the cast, and as having words, is only tested.
-- **No change leaves a strip that can't be finished,** or a writer with two of its panels. A strip's type also checks that on every save.
-- **No mutation breaks these rules** (src/strip_rules.stet): a claim isn't taken over before its time is up; only its holder writes a panel, and only its writer rewords it; a written scene isn't edited; a strip's host, cast, length and ends never change; only the host or staff retitle or delete a strip, or clear someone else's panel or note.
+**The rules of the game** (share/)
+- **The check is exact.** A strip passes it just when its empty panels can be filled with at most one move or handover from each to the next. Looking at the nearest written panel on each side is enough to tell.
+- **What's listed as unexplained is right.** A writer's two lists go back to the nearest written panel and on to the next. A strip's list has every stretch of empty panels, once and in order. Each has every difference once, and nothing else. Putting them into words and on the screen is only tested.
+- **The scene that a writer is offered fits,** and none that fits is fewer changes from the nearest written panel before it. That the editor opens with it is only tested.
+- **Keeping to the cast** means that each character is in exactly one of its places, each object has exactly one of them as its holder, and only they speak.
+- **Having words** means a caption or a line with something besides spaces and zero-width characters.
+- **A new strip's names** aren't blank, and no two of a kind are the same by `unicode.name_key`. That this ignores case is only tested.
 
-No object is ever in two places, and no panel has two holders, because the types have no way to say so.
+**Every saved strip** (src/strip.stet and its proofs)
+- It can be finished, its panels keep to the cast, those between the ends have words, no object is in two places, and no writer holds two panels. A slot has no way to have two holders.
+- Starting a strip, claiming, writing, rewording and clearing are proved to keep that true. For any other code, a strip's type checks it at run time. That check still takes a zero-width character for a word, as earlier builds did.
+
+**What a request does** (src/panels.stet and src/strips.stet)
+- **A panel is accepted just when** its writer holds it, it keeps to the cast, it has words, and the strip as it's then saved can still be finished with it. What's saved is that scene and those words, less any that are blank, in that writer's name.
+- **A claim is granted just when** the panel is already that writer's, or is free and they hold no other in the strip. A rival is refused for 30 minutes from then or from its last renewal, unless it is given back or freed, and for no longer. That the page renews it as they work is only tested.
+- **Hosting and rewording** are accepted just when they're valid, and save what was sent, less any blank words.
+- **Clearing** empties the slot, and never an end. It's refused if the slot has since gone to another writer, or from claimed to written. That it's accepted from those who may is only tested.
+- **The page is sent the panels that are saved,** and works out the same scenes from them.
+
+**No mutation, now or later, breaks these rules** (src/state.stet and src/strip_rules.stet)
+- A claim runs for 30 minutes from when it's made or renewed, and isn't taken over before then.
+- Only its holder writes a panel, only its writer rewords it, and a written scene isn't edited.
+- A strip's host, cast and length never change, nor how things stand at its ends.
+- Only the host or staff retitle or delete a strip, or clear someone else's claim, panel or note.
+- A note is its author's, is never edited, and doesn't outlast its strip.
+
+The proofs take Stet's store, sign-in and clock on trust. The rules about changes say nothing of rows that another release saved.
+
+## What's checked at run time
+That only staff set someone else's name, and the limits on a cast's size and a text's length.
 
 ## What's only tested
-Everything on the page, including the drawings and the script. The 30 minutes that a claim lasts, the shelves, the refusals' wording, and that a strip's notes go with it. That a visitor sees no strips, and that only staff see email addresses. Races, old screens, lost replies, crashes and restarts are tested in simulation.
+The page's screens, including the drawings and the script. The shelves, whose name and claim a slot is shown with, and the refusals' wording. That retitling, deleting and notes work for those who may. That a visitor sees no strips, and that only staff see email addresses.
+
+src/relay.tests has three people work on a strip at random, and compares the server with a plain model after each step. Races, old screens, lost replies, crashes and restarts are tested in simulation.
 
 ## Where things are
 - share/ has the rules of the game, which the page and the server both run. Start at scene.stet and continuity.stet.
@@ -40,3 +65,5 @@ For a hosting service, run `stet release --verify --target x86_64-linux-gnu` and
 - DATA is the folder that it saves in, which has to be on a disk that lasts. After the first start, set DATA_THERE=1, so that it won't start empty if that disk is missing. Back it up with `out/backup --from FOLDER --to NEW_FOLDER`, and never with cp.
 - ADMIN_EMAIL and ADMIN_PASSWORD add an admin. Use an address that's yours, since its mail can reset the password. If no admin can sign in, a new address adds another.
 - SMTP is the mail relay's HOST:PORT, and SMTP_LOGIN is user:password@HOST if it needs a login. MAIL_FROM is the sender's address, and SITE_URL is where a mail's links lead. Without SMTP a built server lets nobody join, and `SMTP=log` prints the mail instead.
+
+Strips are saved at version 2. Older data is read as it is, but going back to a build from before that takes a backup.
