@@ -3,7 +3,7 @@ import ../share/setup { Length, sample_panel, sample_setup }
 import ./account { joined, signed_in }
 import ./main { play }
 import ./panels
-import ./panels { write }
+import ./panels { clearing, write }
 import ./shelves
 
 with scenarios
@@ -87,5 +87,17 @@ test "a strip isn't deleted from a screen that doesn't show its newest panel" {
     write(joined("bo"), id, 1, sample_panel(0, 1, 0))
     expect ann.send(Server.strips.delete(Seen.of(Loss { id, written_count: 2 }))) fails e
       and e.code == "changed_elsewhere"
+  })
+}
+
+test "a strip isn't deleted from an old screen when one panel has gone and another has come" {
+  play(() => {
+    (ann, bo) = (joined("ann"), joined("bo"))
+    id = hosted(ann)
+    write(bo, id, 1, sample_panel(0, 1, 0))
+    late = Server.strips.delete(Seen.of(ann.send(Server.strips.get(id)).loss))
+    bo.send(clearing(bo, id, 1))
+    write(joined("cy"), id, each(1, 2), sample_panel(0, 1, 1))
+    expect ann.send(late) fails e and e.code == "changed_elsewhere"
   })
 }
