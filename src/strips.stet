@@ -53,6 +53,7 @@ export query get(user: User, db: State, now: Now, id: Text) -> ShownStrip {
   claim if succeeds {
     db.strips.row(id) is some(saved)
       and result.cast == saved.cast
+      and result.loss == Loss(id, saved)
       and result.slots.size == saved.slots.size
       and every i, shown in result.slots { shown.position == i and shown.shows(saved.slots[i]) }
   }
@@ -121,7 +122,19 @@ fn Loss.new(id: Str, strip: Strip) -> Loss {
   Loss { id, written_count: strip.slots.count(slot => slot is :written(_)) }
 }
 
+// So a delete destroys no panel but those that were on the screen.
+pub proof fn a_loss_has_every_panel(id: Str, shown: Strip, saved: Strip, position: Size) {
+  require Loss(id, shown) == Loss(id, saved), position < saved.slots.size
+  claim if saved.slots[position] is :written(lost) {
+    shown.slots.get(position) is some(:written(seen)) and seen.panel == lost.panel
+  }
+}
+
 export mutation delete(user: User, edit db: State, seen: Seen<Loss>) {
+  claim if succeeds {
+    (old db).strips.row(seen.value.id) is some(was) and seen.value == Loss(seen.value.id, was)
+  }
+
   id = seen.value.id
   strip = access.strip_to_manage(db, user, id)
   seen.check_unchanged(Loss(id, strip))
