@@ -13,6 +13,10 @@ pub data Written { writer_id: Text, panel: Panel }
 // A slot has room for one Hold, so two writers can't hold a panel.
 pub type Slot = empty | held(Hold) | written(Written)
 
+pub fn Slot.panel(self) -> Panel? {
+  if self is :written(written) { written.panel } else { none }
+}
+
 pub fn Slot.scene(self) -> Scene? {
   if self is :written(written) { written.panel.scene } else { none }
 }

@@ -43,8 +43,7 @@ pub data Occupant { strip_id: Text, position: Size, writer_id: Text, panel: Pane
 
 pub fn occupant(strip_id: Str, strip: Strip, position: Size) -> Occupant? {
   slot = strip.slot(position)
-  panel = if slot is :written(written) { some(written.panel) } else { none }
-  Occupant { strip_id, position, writer_id: try slot.writer_id(), panel }
+  Occupant { strip_id, position, writer_id: try slot.writer_id(), panel: slot.panel() }
 }
 
 export query get(user: User, db: State, now: Now, id: Text) -> ShownStrip {
@@ -115,11 +114,11 @@ export mutation retitle(user: User, edit db: State, id: Text, heading: Edit<Head
   strip.heading
 }
 
-// What someone knew they were deleting. They're stopped if a panel has been added since.
-pub data Loss { id: Text, written_count: Int }
+// What someone knew they were deleting. They're stopped if any panel has changed since.
+pub data Loss { id: Text, panels: List<Panel?> }
 
 fn Loss.new(id: Str, strip: Strip) -> Loss {
-  Loss { id, written_count: strip.slots.count(slot => slot is :written(_)) }
+  Loss { id, panels: strip.slots.map(slot => slot.panel()) }
 }
 
 // So a delete destroys no panel but those that were on the screen.

@@ -1,3 +1,4 @@
+import calls { ExportCall }
 import server/scenarios { TestClient, anonymous, kill, start }
 import ../share/setup { Length, sample_panel, sample_setup }
 import ./account { joined, signed_in }
@@ -23,6 +24,11 @@ pub fn outline(reader: TestClient, id: Str) -> List<Text> {
     :claimed(held) => "held by {held.writer}"
     :written(written) => "by {written.writer}"
   })
+}
+
+// The call that this person's page would make to delete a strip, as they see it now.
+pub fn deletion(by_whom: TestClient, id: Str) -> ExportCall<()> {
+  Server.strips.delete(Seen.of(by_whom.send(Server.strips.get(id)).loss))
 }
 
 test "a new strip has its opening and its ending, with empty panels between" {
@@ -69,7 +75,7 @@ test "only the host or staff can retitle a strip, or delete it" {
     (id, manager) = (hosted(ann), if each(true, false) { ann } else { signed_in("admin") })
     better = Heading { title: "Locked Out", premise: "It's late." }
     retitling = Server.strips.retitle(id, Edit.of(Heading { title: "The Key" }, better))
-    deleting = Server.strips.delete(Seen.of(Loss { id, written_count: 2 }))
+    deleting = deletion(ann, id)
     expect not bo.send(Server.strips.get(id)).may_manage
     expect bo.send(retitling) fails e and e.message == "Only the strip's host can do that."
     expect bo.send(deleting) fails e and e.kind is :forbidden
@@ -84,9 +90,9 @@ test "a strip isn't deleted from a screen that doesn't show its newest panel" {
   play(() => {
     ann = joined("ann")
     id = hosted(ann)
+    late = deletion(ann, id)
     write(joined("bo"), id, 1, sample_panel(0, 1, 0))
-    expect ann.send(Server.strips.delete(Seen.of(Loss { id, written_count: 2 }))) fails e
-      and e.code == "changed_elsewhere"
+    expect ann.send(late) fails e and e.code == "changed_elsewhere"
   })
 }
 
@@ -95,7 +101,7 @@ test "a strip isn't deleted from an old screen when one panel has gone and anoth
     (ann, bo) = (joined("ann"), joined("bo"))
     id = hosted(ann)
     write(bo, id, 1, sample_panel(0, 1, 0))
-    late = Server.strips.delete(Seen.of(ann.send(Server.strips.get(id)).loss))
+    late = deletion(ann, id)
     bo.send(clearing(bo, id, 1))
     write(joined("cy"), id, each(1, 2), sample_panel(0, 1, 1))
     expect ann.send(late) fails e and e.code == "changed_elsewhere"

@@ -7,6 +7,7 @@ import widgets/dialog
 import widgets/menus
 import /src/strips { ShownStrip }
 import ./hosting_screen { HeadingFields }
+import ./shown_strip
 
 pub view HostMenu(strip: ShownStrip) {
   live decision = calls.deciding_on(strip.loss)
@@ -15,7 +16,7 @@ pub view HostMenu(strip: ShownStrip) {
   action delete() {
     skip if running
 
-    detail: Text = "All {strip.loss.written_count} of its panels will be lost, for everyone."
+    detail: Text = "All {shown_strip.written_count(strip)} of its panels will be lost, for everyone."
     if await dialog.confirm("Delete this strip?", detail, accept: "Delete", is_destructive: true) {
       await Server.strips.delete(@decision.seen)
       router.push("/")
