@@ -59,3 +59,14 @@ test "a strip's notes go with it, and it then takes no more" {
     expect bo.send(Server.notes.add(id, "Hello?")) fails e and e.kind is :not_found
   })
 }
+
+test "a note that draws nothing is refused" with test_tabs {
+  play(() => {
+    ann = joined("ann")
+    tab = ann.open_tab("/strips/{hosted(ann)}")
+    tab.type("Note", "\u{3164}")
+    tab.click("Post")
+    expect tab.is_visible("Write a note of up to 500 characters.")
+    expect tab.is_visible("There are no notes here.")
+  })
+}

@@ -226,6 +226,19 @@ test "a panel needs words, and can't put an object in two places or add to the c
   })
 }
 
+test "a panel can't be handed in with, or reworded to, text that draws nothing" {
+  play(() => {
+    (bo, unseen) = (joined("bo"), each("\u{200e}", "\u{ad}", "\u{3164}", "\u{2800}", "\u{1}"))
+    (id, panel) = (hosted(bo), sample_panel(0, 1, 0))
+    expect write(bo, id, 1, sample_panel(0, 1, 0, unseen)) fails e
+      and e.message == "Add a line of dialogue or a caption first."
+    write(bo, id, 1, panel)
+    expect bo.send(Server.panels.reword(id, 1, Edit.of(panel.words, Words {
+      caption: unseen,
+    }))) fails e and e.message == "Add a line of dialogue or a caption first."
+  })
+}
+
 test "a panel is saved once, even if the server crashes or its disk fails" {
   play(() => {
     bo = joined("bo")

@@ -107,3 +107,12 @@ test "a strip isn't deleted from an old screen when one panel has gone and anoth
     expect ann.send(late) fails e and e.code == "changed_elsewhere"
   })
 }
+
+test "a strip can't be given a title that draws nothing" {
+  play(() => {
+    (ann, unseen) = (joined("ann"), Heading { title: "\u{3164}" })
+    expect hosted(ann, title: unseen.title) fails e and e.message == "Give it a title."
+    retitling = Server.strips.retitle(hosted(ann), Edit.of(Heading { title: "The Key" }, unseen))
+    expect ann.send(retitling) fails e and e.message == "Give it a title."
+  })
+}

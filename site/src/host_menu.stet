@@ -16,7 +16,8 @@ pub view HostMenu(strip: ShownStrip) {
   action delete() {
     skip if running
 
-    detail: Text = "All {shown_strip.written_count(strip)} of its panels will be lost, for everyone."
+    detail: Text =
+      "All {shown_strip.written_count(strip)} of its panels will be lost, for everyone."
     if await dialog.confirm("Delete this strip?", detail, accept: "Delete", is_destructive: true) {
       await Server.strips.delete(@decision.seen)
       router.push("/")
