@@ -1,5 +1,6 @@
 // What's in one panel: how things stand, and what's said.
 import ./cast { Cast }
+import ./lettering { is_visible }
 import ./scene { Scene }
 
 pub const max_lines = 4
@@ -33,11 +34,6 @@ pub fn Words.is_silent(self) -> Bool {
   claim result == not (is_visible(@caption) or any line in @lines { is_visible(line.text) })
 
   @caption.is_blank() and @lines.all(line => line.text.is_blank())
-}
-
-// Whether it has anything but spaces, line breaks and characters that take up no room.
-spec fn is_visible(text: Str) -> Bool {
-  any character in utf8_chars(text) { not is_blank_char(character) }
 }
 
 // Whether everyone and everything that the panel mentions is in the cast.

@@ -3,10 +3,11 @@
 import server/members
 import server/saved_state
 import server/store
+import ../share/lettering { is_visible }
 import ./roles { Role }
 import ./strip_rules {
-  claims_fairly, claims_for_30_minutes, clears_own, keeps_frame, manages_own, starts_as_own,
-  writes_own,
+  claims_fairly, claims_for_30_minutes, clears_own, keeps_frame, manages_own, shows_its_text,
+  starts_as_own, writes_own,
 }
 import ./strip { Strip }
 
@@ -114,6 +115,12 @@ pub State is saved_state.Stored {
     kept_noting =
       tx.keeps_rule("a note is its author's, and only they, the host or staff remove it", noting)
     proved require kept_noting
+
+    showing = strips.all_changes(before.strips, (_, was, strip) => shows_its_text(was, strip))
+      and notes.all_new_values(before.notes, note => note.text, text => is_visible(text))
+      and names.all_new_values(before.names, name => name, name => is_visible(name))
+    kept_showing = tx.keeps_rule("a new title, panel, note or name can be seen", showing)
+    proved require kept_showing
   }
 
   fn invariants(before: State, after: State, edit checks: saved_state.Checks) {

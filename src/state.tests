@@ -123,3 +123,24 @@ test "a note's strip exists" {
   expect not is_allowed("cy", current => current.notes.put(("2", "a"), note_by("cy")))
   expect not is_allowed("ann", current => current.strips.remove("1"))
 }
+
+test "a new title, panel, note or name can be seen" {
+  (text, may) = each(("Hi.", true), ("\u{200e}", false), ("\u{3164}", false))
+  expect may_set("bo", 1, written("bo", sample_panel(0, 1, 1, text))) == may
+  expect may_set("di", 4, written("di", sample_panel(1, 1, 1, text))) == may
+  expect is_allowed("cy", current => current.notes.put(("1", "b"), note_by("cy", text))) == may
+  expect is_allowed("ann", current => current.names.put("ann", text)) == may
+
+  heading = Heading { title: text }
+  (retitled, new) = (Strip { ..sample_strip(), heading }, Strip("ann", heading, sample_setup()))
+  expect is_allowed("ann", current => current.strips.put("1", retitled)) == may
+  expect is_allowed("ann", current => current.strips.put("2", new)) == may
+}
+
+test "invisible text that an earlier build saved doesn't stop work on its strip" {
+  var strip = Strip { ..sample_strip(), heading: Heading { title: "\u{3164}" } }
+  strip.slots[4] = written("di", sample_panel(1, 1, 1, "\u{200e}"))
+  var claimed = copy strip
+  claimed.slots[3] = held("ed")
+  expect shows_its_text(strip, claimed)
+}

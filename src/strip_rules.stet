@@ -2,6 +2,7 @@
 // `before` is none for a new strip, and `after` is none for one that's deleted. They decide for
 // themselves who may do what, so that a slip in access.stet can't loosen them.
 import server/saved_state { Tx }
+import ../share/lettering { is_visible }
 import ./roles { Role }
 import ./slot { Slot }
 import ./strip { Strip }
@@ -68,6 +69,21 @@ pub fn clears_own(before: Strip?, after: Strip?, tx: Tx) -> Bool {
     (:written(written), :empty) => written.writer_id == tx.user_id
     else => true
   })
+}
+
+// A strip's type lets some invisible text by, so that what earlier builds saved can still be read.
+pub fn shows_its_text(before: Strip?, after: Strip?) -> Bool {
+  strip = after else return true
+  (before?.heading.title == strip.heading.title or is_visible(strip.heading.title))
+    and every i in 1..strip.slots.size - 1 {
+      before?.slots.get(i) == strip.slots[i] or not has_nothing_to_read(strip.slots[i])
+    }
+}
+
+fn has_nothing_to_read(slot: Slot) -> Bool {
+  :written(written) = slot else return false
+  words = written.panel.words
+  not (is_visible(words.caption) or words.lines.any(line => is_visible(line.text)))
 }
 
 fn is_in_charge(strip: Strip, tx: Tx) -> Bool {
