@@ -6,7 +6,11 @@ import unicode
 pub fn is_visible(text: Str) -> Bool {
   claim if text.is_blank() { not result }
 
-  text.chars.any(c => not (c.is_space() or is_unseen(c)))
+  for c in text.chars {
+    if not (c.is_space() or is_unseen(c)) { return true }
+  }
+
+  false
 }
 
 // Unicode doesn't count the blank braille cell as a space, but it's drawn as one.

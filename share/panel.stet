@@ -25,15 +25,15 @@ pub fn Words.tidied(self) -> Words {
   claim result.is_silent() == @is_silent()
 
   Words {
-    caption: if @caption.is_blank() { "" } else { @caption },
-    lines: @lines.filter(line => not line.text.is_blank()),
+    caption: if is_visible(@caption) { @caption } else { "" },
+    lines: @lines.filter(line => is_visible(line.text)),
   }
 }
 
 pub fn Words.is_silent(self) -> Bool {
   claim result == not (is_visible(@caption) or any line in @lines { is_visible(line.text) })
 
-  @caption.is_blank() and @lines.all(line => line.text.is_blank())
+  not (is_visible(@caption) or @lines.any(line => is_visible(line.text)))
 }
 
 // Whether everyone and everything that the panel mentions is in the cast.

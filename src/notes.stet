@@ -1,10 +1,12 @@
 // The writers' room, where a strip's writers leave notes for each other.
 import server/backend { Tx, User }
+import ../share/lettering { is_visible }
 import ./access
 import ./account
 import ./state { Note, State }
 
-pub type NoteText = state.NoteText
+// The saved type lets some invisible text by, so that older notes can still be read.
+pub type NoteText = state.NoteText where is_visible(it), "Write a note of up to 500 characters."
 
 pub data ShownNote { key id: Text, author: Text, text: Text, at: Moment, may_remove: Bool }
 

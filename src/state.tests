@@ -132,7 +132,8 @@ test "a new title, panel, note or name can be seen" {
   expect is_allowed("ann", current => current.names.put("ann", text)) == may
 
   heading = Heading { title: text }
-  (retitled, new) = (Strip { ..sample_strip(), heading }, Strip("ann", heading, sample_setup()))
+  retitled = Strip { ..sample_strip(), heading }
+  new = Strip { ..Strip("ann", Heading { title: "Tea" }, sample_setup()), heading }
   expect is_allowed("ann", current => current.strips.put("1", retitled)) == may
   expect is_allowed("ann", current => current.strips.put("2", new)) == may
 }

@@ -6,6 +6,7 @@ import server/store
 import ../share/cast { Cast }
 import ../share/continuity { fit, is_bridgeable }
 import ../share/heading { Heading }
+import ../share/lettering { is_visible }
 import ../share/panel { Panel, Words }
 import ../share/scene { Scene, one_change_apart }
 import ../share/setup { Setup, max_length, min_length }
@@ -55,10 +56,11 @@ fn scenes_in(slots: [Slot]) -> List<Scene?> { slots.map(slot => slot.scene()) }
 pub fn Strip.scenes(self) -> List<Scene?> { scenes_in(@slots) }
 
 pub fn Strip.new(host_id: Str, heading: Heading, setup: Setup) -> Strip {
-  claim fails == (setup.problem() is not none)
+  claim succeeds == (is_visible(heading.title) and setup.problem() is none)
   claim if succeeds { result.is_fresh_from(host_id, heading, setup) }
   claim never panics
 
+  check_title(heading)
   if setup.problem() is some(problem) { fail calls.invalid(problem) }
   var slots = List.filled(setup.length, Slot.empty)
   slots[0] = written_by(host_id, setup.opening)
@@ -73,6 +75,15 @@ pub spec fn Strip.is_fresh_from(self, host_id: Str, heading: Heading, setup: Set
     and @slots[0].has(host_id, setup.opening.scene, setup.opening.words)
     and @slots[setup.length - 1].has(host_id, setup.ending.scene, setup.ending.words)
     and every position in 1..setup.length - 1 { @slots[position] is :empty }
+}
+
+pub fn Strip.retitle(edit self, heading: Heading) {
+  check_title(heading)
+  @heading = heading
+}
+
+fn check_title(heading: Heading) {
+  if not is_visible(heading.title) { fail calls.invalid("Give it a title.") }
 }
 
 fn written_by(writer_id: Str, panel: Panel) -> Slot {
@@ -196,8 +207,9 @@ pub fn Strip.reword(edit self, position: Size, words: Words) {
 
 // Whether only the cast speaks, and something is said unless this is the opening or the ending.
 pub spec fn Strip.may_say(self, position: Size, words: Words) -> Bool {
-  (every line in words.lines { line.text.is_blank() or line.speaker < @cast.characters.size })
-    and (position == 0 or position == @slots.size - 1 or not words.is_silent())
+  (every line in words.lines {
+    not is_visible(line.text) or line.speaker < @cast.characters.size
+  }) and (position == 0 or position == @slots.size - 1 or not words.is_silent())
 }
 
 pub fn Strip.clear(edit self, position: Size) {

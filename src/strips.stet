@@ -3,6 +3,7 @@ import calls { Edit, Seen }
 import server/backend { Now, Tx, User }
 import ../share/cast { Cast }
 import ../share/heading { Heading }
+import ../share/lettering { is_visible }
 import ../share/panel { Panel }
 import ../share/setup { Pitch }
 import ./access
@@ -96,7 +97,7 @@ fn status_of(db: State, user: User, now: Moment, slot: Slot) -> Status {
 
 // Returns the new strip's id.
 export mutation host(user: User, edit db: State, edit tx: Tx, pitch: Pitch) -> Text {
-  claim succeeds == (pitch.setup.problem() is none)
+  claim succeeds == (is_visible(pitch.heading.title) and pitch.setup.problem() is none)
   claim if succeeds {
     db.strips.row(result) is some(strip)
       and strip.is_fresh_from(user.id, pitch.heading, pitch.setup)
@@ -109,7 +110,7 @@ export mutation host(user: User, edit db: State, edit tx: Tx, pitch: Pitch) -> T
 
 export mutation retitle(user: User, edit db: State, id: Text, heading: Edit<Heading>) -> Heading {
   var strip = access.strip_to_manage(db, user, id)
-  strip.heading = heading.over(strip.heading)
+  strip.retitle(heading.over(strip.heading))
   db.strips.put(id, strip)
   strip.heading
 }
