@@ -31,3 +31,11 @@ test "names can't be blank, or the same but for their case" {
   cast.characters[1].name = "FOX"
   expect cast.problem() == "Two characters are called “FOX”."
 }
+
+test "two places can't look the same, and none can have a name that draws nothing" {
+  var cast = sample_cast()
+  cast.places[1].name = each("the  den", "the\u{a0}den", "the den\u{200b}")
+  expect cast.problem() is some(problem) and problem.starts_with("Two places are called")
+  cast.places[1].name = "\u{ad}"
+  expect cast.problem() == "Give every place a name."
+}
