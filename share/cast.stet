@@ -1,5 +1,6 @@
 // The characters, places and objects that a host chooses for a strip.
 import unicode
+import ./lettering { is_visible }
 import ./scene { Scene }
 
 pub const min_characters = 2
@@ -74,7 +75,7 @@ pub fn Cast.problem(self) -> Text? {
 
 spec fn are_told_apart(names: [Text]) -> Bool {
   every later, name in names {
-    not unicode.name_key(name).is_blank()
+    is_visible(name)
       and every earlier in 0..later { unicode.name_key(names[earlier]) != unicode.name_key(name) }
   }
 }

@@ -1,3 +1,5 @@
+import ./lettering { characters }
+
 // The cast of most of the tests.
 pub fn sample_cast() -> Cast {
   Cast {
@@ -38,4 +40,23 @@ test "two places can't look the same, and none can have a name that draws nothin
   expect cast.problem() is some(problem) and problem.starts_with("Two places are called")
   cast.places[1].name = "\u{ad}"
   expect cast.problem() == "Give every place a name."
+}
+
+test "a name is the same whatever space or invisible character is put in it" {
+  set_time_limit(120s)
+  (ignorable, spaces) = (characters("Default_Ignorable_Code_Point"), characters("White_Space"))
+  lookalikes: List<Text> = ignorable.map(c => "{c}the {c} d{c}en{c}")
+    + spaces.flat_map(c => ["the{c}den", "{c}the{c}{c}den{c}"])
+
+  var cast = sample_cast()
+  for lookalike in lookalikes {
+    cast.places[1].name = lookalike
+    expect cast.problem() is some(problem) and problem.starts_with("Two places are called")
+  }
+}
+
+test "names that a reader can tell apart are all allowed" {
+  var cast = sample_cast()
+  cast.places[1].name = each("theden", "the dén", "the den 2", "the-den", "🏠", "洞穴")
+  expect cast.problem() is none
 }
