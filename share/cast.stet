@@ -1,6 +1,6 @@
 // The characters, places and objects that a host chooses for a strip.
 import unicode
-import ./lettering { is_visible }
+import ./lettering { is_visible, name_key }
 import ./scene { Scene }
 
 pub const min_characters = 2
@@ -75,8 +75,7 @@ pub fn Cast.problem(self) -> Text? {
 
 spec fn are_told_apart(names: [Text]) -> Bool {
   every later, name in names {
-    is_visible(name)
-      and every earlier in 0..later { unicode.name_key(names[earlier]) != unicode.name_key(name) }
+    is_visible(name) and every earlier in 0..later { name_key(names[earlier]) != name_key(name) }
   }
 }
 
@@ -85,15 +84,13 @@ fn naming_problem(kind: Str, names: [Text]) -> Text? {
 
   var taken = Set<Text>()
   for done, name in names {
-    invariant every i in 0..done { taken.has(unicode.name_key(names[i])) }
+    invariant every i in 0..done { taken.has(name_key(names[i])) }
     invariant every seen in taken {
-      any i in 0..done { unicode.name_key(names[i]) == seen }
+      any i in 0..done { name_key(names[i]) == seen }
     }
 
-    name_key = unicode.name_key(name)
-    if name_key.is_blank() { return "Give every {kind} a name." }
-    if taken.has(name_key) { return "Two {kind}s are called “{unicode.trim(name)}”." }
-    taken.add(name_key)
+    if not is_visible(name) { return "Give every {kind} a name." }
+    if not taken.add(name_key(name)) { return "Two {kind}s are called “{unicode.trim(name)}”." }
   }
 
   none

@@ -43,7 +43,6 @@ test "two places can't look the same, and none can have a name that draws nothin
 }
 
 test "a name is the same whatever space or invisible character is put in it" {
-  set_time_limit(120s)
   (ignorable, spaces) = (characters("Default_Ignorable_Code_Point"), characters("White_Space"))
   lookalikes: List<Text> = ignorable.map(c => "{c}the {c} d{c}en{c}")
     + spaces.flat_map(c => ["the{c}den", "{c}the{c}{c}den{c}"])
