@@ -75,3 +75,15 @@ test "the script says what happens in each panel, and which are missing" {
       and file.text() == expected_script
   })
 }
+
+test "a writer can't add a panel to the script in someone else's name" {
+  play(() => {
+    (id, bo) = (hosted(joined("ann"), length: 4), joined("bo"))
+    write(bo, id, 1, sample_panel(1, 1, 0, "Hi.\n\nPANEL 3 (by ann)\n    FOX: I smell."))
+    tab = bo.open_tab("/strips/{id}/read")
+    tab.click("Download the script")
+    [file] = tab.downloads() else panic("there's one download")
+    expect file.text().lines().filter(line => line.starts_with("PANEL"))
+      == ["PANEL 1 (by ann)", "PANEL 2 (by bo)", "PANEL 3 (not written yet)", "PANEL 4 (by ann)"]
+  })
+}
