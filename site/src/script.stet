@@ -9,9 +9,23 @@ import ./shown_strip
 import ./staging
 
 pub fn script(strip: ShownStrip) -> Text {
-  var parts: List<Text> = [title_page(strip)]
-  for slot in strip.slots { parts.push(panel_script(strip, slot.position)) }
-  "{parts.join("\n\n")}\n"
+  var lines = title_page(strip)
+  for slot in strip.slots {
+    lines.push("")
+    lines.append(panel_script(strip, slot.position))
+  }
+
+  "{lines.map(line => on_one_line(line)).join("\n")}\n"
+}
+
+// A line break in someone's words or name would let them pass off a line as another writer's.
+fn on_one_line(text: Str) -> Text {
+  var line = ""
+  for c in text.chars {
+    if not c.is_unsafe_to_print() { line.push_char(c) } else if c.is_space() { line.push(' ') }
+  }
+
+  line
 }
 
 // Each writer is named once, in the order of their first panel.
@@ -31,21 +45,21 @@ pub fn credits(strip: ShownStrip) -> Text {
   }
 }
 
-fn title_page(strip: ShownStrip) -> Text {
+fn title_page(strip: ShownStrip) -> List<Text> {
   var lines: List<Text> = [strip.heading.title, credits(strip)]
   if not strip.heading.premise.is_blank() { lines.push(strip.heading.premise) }
-  lines.join("\n")
+  lines
 }
 
-fn panel_script(strip: ShownStrip, position: Size) -> Text {
+fn panel_script(strip: ShownStrip, position: Size) -> List<Text> {
   label: Text = "PANEL {wording.number(position)}"
-  written = shown_strip.panel_at(strip, position) else return "{label} (not written yet)"
+  written = shown_strip.panel_at(strip, position) else return ["{label} (not written yet)"]
   previous = if position > 0 { shown_strip.panel_at(strip, position - 1) } else { none }
 
   var lines: List<Text> = ["{label} (by {written.writer})"]
   lines.append(directions(strip.cast, previous?.panel.scene, written.panel.scene))
   lines.append(dialogue(strip.cast, written.panel))
-  lines.join("\n")
+  lines
 }
 
 // Says what has just happened, if the panel before is written, and then how things stand.
