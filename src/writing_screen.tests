@@ -187,6 +187,42 @@ test "a writer who types without a pause keeps their claim" {
   })
 }
 
+test "a writer's work keeps their claim, at the last moment or in an outage" {
+  play(() => {
+    (ann, bo) = (joined("ann"), joined("bo"))
+    id = hosted(ann)
+    tab = claim_by_page(bo, id, 2)
+    wait(5s)
+    bo.send(Server.panels.renew(id, 1))
+    if each(true, false) {
+      wait(29m + 58s)
+      tab.type("Line 1", "Just in time.")
+      wait(2500ms)
+    } else {
+      wait(25m)
+      tab.set_network(:offline)
+      tab.type("Line 1", "In a tunnel.")
+      wait(2m)
+      tab.set_network(:ok)
+      wait(4m)
+    }
+
+    expect outline(ann, id)[1] == "held by bo"
+  })
+}
+
+test "someone else's panel doesn't renew the claim of a writer who has walked away" {
+  play(() => {
+    (ann, bo) = (joined("ann"), joined("bo"))
+    id = hosted(ann)
+    _ = claim_by_page(bo, id, 4)
+    wait(25m)
+    write(ann, id, 1, sample_panel(0, 1, 1))
+    wait(6m)
+    expect outline(ann, id)[3] == "open"
+  })
+}
+
 test "a draft lasts through a reload, and through losing the claim" {
   play(() => {
     (ann, bo) = (joined("ann"), joined("bo"))
