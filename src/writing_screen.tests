@@ -223,6 +223,73 @@ test "someone else's panel doesn't renew the claim of a writer who has walked aw
   })
 }
 
+type Work = types | moves_fox | changes_tone
+type Event = works(Work) | works_offline(Work) | works_twice(Work) | idles | neighbor_changes
+type Events = List<Event> where it.size <= 8
+
+// Each of these changes the panel, however it stands.
+fn do_work(tab: BrowserTab, work: Work) {
+  match work {
+    :types => tab.type("Line 1", "{tab.value("Line 1")}o")
+    :moves_fox => {
+      is_in_den = tab.attribute("Fox: the den", "aria-pressed") == "true"
+      tab.click(if is_in_den { "Fox: the wood" } else { "Fox: the den" })
+    }
+    :changes_tone =>
+      tab.type("Tone 1", if tab.value("Tone 1") == "says" { "thinks" } else { "says" })
+  }
+}
+
+fn renewed_at(writer: TestClient, id: Str, position: Size) -> Moment {
+  status = copy writer.send(Server.strips.get(id)).slots[position].status
+  :claimed(held) = status else panic("nobody else claims it")
+  held.until - 30m
+}
+
+test "a claim is renewed by all of its writer's work, and by nothing else" (events: Events) {
+  set_time_limit(120s)
+  play(() => {
+    (ann, bo) = (joined("ann"), joined("bo"))
+    id = hosted(ann)
+    tab = claim_by_page(bo, id, 4)
+    wait(5s)
+    for event in events {
+      (was, start) = (renewed_at(bo, id, 3), Clock.now())
+      match event {
+        :works(work) => {
+          do_work(tab, work)
+          wait(1s)
+          expect renewed_at(bo, id, 3) >= start
+        }
+        :works_offline(work) => {
+          tab.set_network(:offline)
+          do_work(tab, work)
+          wait(45s)
+          tab.set_network(:ok)
+          expect becomes_true(30s, () => renewed_at(bo, id, 3) >= start)
+        }
+        :works_twice(work) => {
+          do_work(tab, work)
+          wait(1s)
+          again = Clock.now()
+          do_work(tab, work)
+          wait(3s)
+          expect renewed_at(bo, id, 3) >= again
+        }
+        :idles => wait(1m)
+        :neighbor_changes => if saved_panel(ann, id, 1) is none {
+          write(ann, id, 1, sample_panel(0, 1, 1))
+        } else {
+          ann.send(clearing(ann, id, 1))
+        }
+      }
+
+      wait(10s)
+      if event is :idles | :neighbor_changes { expect renewed_at(bo, id, 3) == was }
+    }
+  })
+}
+
 test "a draft lasts through a reload, and through losing the claim" {
   play(() => {
     (ann, bo) = (joined("ann"), joined("bo"))
