@@ -240,10 +240,11 @@ fn do_work(tab: BrowserTab, work: Work) {
   }
 }
 
-fn renewed_at(writer: TestClient, id: Str, position: Size) -> Moment {
+// In whole milliseconds, as the store keeps it.
+fn renewed_at(writer: TestClient, id: Str, position: Size) -> Int {
   status = copy writer.send(Server.strips.get(id)).slots[position].status
   :claimed(held) = status else panic("nobody else claims it")
-  held.until - 30m
+  (held.until - 30m).ms()
 }
 
 test "a claim is renewed by all of its writer's work, and by nothing else" (events: Events) {
@@ -254,7 +255,7 @@ test "a claim is renewed by all of its writer's work, and by nothing else" (even
     tab = claim_by_page(bo, id, 4)
     wait(5s)
     for event in events {
-      (was, start) = (renewed_at(bo, id, 3), Clock.now())
+      (was, start) = (renewed_at(bo, id, 3), Clock.now().ms())
       match event {
         :works(work) => {
           do_work(tab, work)
@@ -271,7 +272,7 @@ test "a claim is renewed by all of its writer's work, and by nothing else" (even
         :works_twice(work) => {
           do_work(tab, work)
           wait(1s)
-          again = Clock.now()
+          again = Clock.now().ms()
           do_work(tab, work)
           wait(3s)
           expect renewed_at(bo, id, 3) >= again

@@ -2,6 +2,7 @@
 // another writer adds a neighbor.
 import drafts
 import editing { Draft }
+import form_state
 import router
 import widgets/toasts
 import /share/continuity
@@ -31,26 +32,38 @@ pub view PanelEditor(strip: ShownStrip, position: Size, is_mine: Bool) {
 
   live fit = continuity.fit(@scenes, position, @panel.scene)
 
+  // Until they begin, the panel follows its neighbors, which isn't their work.
+  live own_work = if form_state.is_dirty("editor") { some(@panel) } else { none }
+  var is_renewal_due = false
+
   task keep_claim {
     run while is_mine
-    restart on @panel
+    restart on @own_work
 
-    renew_soon()
+    @is_renewal_due = true
+    renew()
   }
 
-  // More typing doesn't put this off, or a writer who never paused would lose their claim.
-  action renew_soon() {
+  // Renews the claim at once, and then at most every 3 seconds.
+  action renew() {
     skip if running
 
-    await sleep(3s)
+    while @is_renewal_due {
+      @is_renewal_due = false
 
-    // A renewal that's lost is made up for by the next, so it isn't worth interrupting them for.
-    await Server.panels.renew(strip.id, position) catch _ {}
+      // The screen shows if the claim or the strip has gone, so a failure needs no message.
+      await Server.panels.renew(strip.id, position) catch error {
+        if error.kind is :unreachable | :uncertain { @is_renewal_due = true }
+      }
+
+      await sleep(3s)
+    }
   }
 
   fn make(change: Change) { @draft.scene.set(@panel.scene.after(change)) }
 
   <form
+    id="editor"
     class="editor"
     edits={edit @draft}
     key={position}
