@@ -94,3 +94,28 @@ test "an idea fills in the form, and asks before it replaces anything" {
     expect tab.texts(css("#progress")) == ["Hosted by ann · 2 of 7 panels written"]
   })
 }
+
+test "an idea asks before it replaces a premise" {
+  play(() => {
+    tab = joined("ann").open_tab("/host")
+    tab.type("Premise", "Nobody has seen the key since Monday.")
+    tab.click("Start from an idea")
+    tab.click("One Last Gig")
+    expect tab.is_visible("Replace what you have so far?")
+  })
+}
+
+test "a host is asked before a character's lines go with them" {
+  play(() => {
+    tab = joined("ann").open_tab("/host")
+    tab.click("Another character")
+    tab.click(css("#ending .add"))
+    tab.type("Line 1", "I knew it all along.")
+    tab.click("Remove character 1")
+    expect tab.is_visible("Remove Fox?")
+    is_sure = each(true, false)
+    tab.click(if is_sure { "Remove" } else { "Cancel" })
+    expect tab.value("Character 1") == if is_sure { "Robot" } else { "Fox" }
+    expect tab.count(css(".line")) == if is_sure { 0 } else { 1 }
+  })
+}
