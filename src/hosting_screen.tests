@@ -119,3 +119,39 @@ test "a host is asked before a character's lines go with them" {
     expect tab.count(css(".line")) == if is_sure { 0 } else { 1 }
   })
 }
+
+test "no press drops what's typed elsewhere in the form, unless the host has agreed" {
+  set_time_limit(120s)
+  play(() => {
+    tab = joined("ann").open_tab("/host")
+    field = each(
+      ".heading-fields input",
+      "textarea",
+      "[aria-label='Character 2']",
+      "[aria-label='Place 1']",
+      "[aria-label='Object 1']",
+      "#opening [aria-label=Caption]",
+      "#ending [aria-label=Caption]",
+      "#opening .line input",
+      "#ending .line input",
+    )
+
+    if field.ends_with(".line input") { tab.click(css(field.replace(".line input", ".add"))) }
+    tab.type(css(field), "Precious")
+    if each(false, true) {
+      wait(2s)
+      tab.reload()
+    }
+
+    presses = each(
+      ["Start from an idea", "One Last Gig"],
+      ["Another character", "Remove character 1"],
+      ["Another place", "Remove place 2"],
+      ["Another object", "Remove object 2"],
+    )
+
+    for press in presses { tab.click(press) }
+    if tab.is_visible("Cancel") { tab.click("Cancel") }
+    expect tab.screen().contains("\"Precious\"")
+  })
+}
