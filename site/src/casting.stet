@@ -50,6 +50,12 @@ fn unused<T: Equal + Copy>(all: [T], used: [T]) -> T {
   all.first_where(it => not used.has(it)) else panic("there are more drawings than a cast can use")
 }
 
+// Whether removing this character would take any words along.
+pub fn has_lines(setup: Setup, character: Size) -> Bool {
+  lines = setup.opening.words.tidied().lines + setup.ending.words.tidied().lines
+  lines.any(line => line.speaker == character)
+}
+
 pub fn remove(edit setup: Setup, part: Part, position: Size) {
   match part {
     :character => _ = setup.cast.characters.remove(position)

@@ -1,6 +1,7 @@
 // Where a host sets up a strip.
 import drafts
 import editing { Draft }
+import form_state
 import icons { Icon }
 import router
 import widgets/dialog
@@ -31,8 +32,16 @@ view HostingScreen() at "/host" in Shell {
     @draft.setup.set(changed)
   }
 
-  fn remove(part: Part, position: Size) {
+  action remove(part: Part, position: Size) {
+    skip if running
+
     var changed = copy @setup else return
+    if part is :character and casting.has_lines(changed, position) {
+      title: Text = "Remove {changed.cast.characters[position].name}?"
+      detail = "Their lines in the opening and the ending will be lost."
+      if not await dialog.confirm(title, detail, accept: "Remove", is_destructive: true) { return }
+    }
+
     casting.remove(edit changed, part, position)
     @draft.setup.set(changed)
   }
@@ -40,7 +49,7 @@ view HostingScreen() at "/host" in Shell {
   action start_from(idea: Pitch) {
     skip if running
 
-    is_untouched = @draft.heading.title.text().is_empty() and @setup == casting.first_setup()
+    is_untouched = not form_state.is_dirty("pitch")
     if is_untouched or await dialog.confirm("Replace what you have so far?", accept: "Replace") {
       @draft.set(idea)
     }
@@ -63,6 +72,7 @@ view HostingScreen() at "/host" in Shell {
     </menus.Menu>
   </header>
   <form
+    id="pitch"
     class="pitch"
     edits={edit @draft}
     key={1}
