@@ -155,3 +155,13 @@ test "no press drops what's typed elsewhere in the form, unless the host has agr
     expect tab.screen().contains("\"Precious\"")
   })
 }
+
+test "a double click on Remove takes one character" {
+  play(() => {
+    tab = joined("ann").open_tab("/host")
+    tab.click("Another character")
+    tab.click("Another character")
+    tab.double_click("Remove character 1")
+    expect tab.value("Character 1") == "Robot"
+  })
+}
