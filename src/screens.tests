@@ -1,5 +1,5 @@
 // What every screen has to stand up to.
-import test_tabs { css }
+import test_tabs { BrowserTab, css }
 import server/scenarios
 import server/scenarios { TestClient }
 import ../share/cast { Cast, Character, Object, Place }
@@ -65,5 +65,46 @@ test "no screen panics or hangs, whatever is pressed" {
     id = hosted(ann)
     ann.send(Server.panels.reserve(id, 2))
     ann.open_tab(each("/host", "/strips/{id}", "/strips/{id}/panels/3")).run_random_steps(60)
+  })
+}
+
+// Opens a screen on which each list has several rows.
+fn with_rows(writer: TestClient, is_hosting: Bool) -> BrowserTab {
+  if is_hosting {
+    tab = writer.open_tab("/host")
+    for part in ["character", "place", "object"] {
+      for _ in 0..2 { tab.click("Another {part}") }
+    }
+
+    return tab
+  }
+
+  id = hosted(writer)
+  writer.send(Server.panels.reserve(id, 2))
+  tab = writer.open_tab("/strips/{id}/panels/3")
+  for _ in 0..2 { tab.click("Add a line") }
+  tab
+}
+
+test "a button that removes its row takes just that row on a double click" {
+  set_time_limit(2m)
+  play(() => {
+    (is_hosting, rows) = each(
+      (true, "[aria-label=Characters] .member"),
+      (true, "[aria-label=Places] .member"),
+      (true, "[aria-label=Objects] .member"),
+      (false, ".line"),
+      (false, "#after .change"),
+      (false, "#before .change"),
+    )
+
+    tab = with_rows(joined("ann"), is_hosting)
+    if rows == "#before .change" {
+      for choice in ["Fox: the quay", "Owl: the den", "the key: Owl"] { tab.click(choice) }
+    }
+
+    count = tab.count(css(rows))
+    tab.double_click(css("{rows}:nth-child(1 of {rows}) > button.ghost"))
+    expect count >= 3 and tab.count(css(rows)) == count - 1
   })
 }
