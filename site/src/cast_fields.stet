@@ -13,6 +13,8 @@ import ./casting { Part }
 // How one of the cast is drawn.
 type Look = figure(Figure) | backdrop(Backdrop) | shape(Shape)
 
+// Each row's key is the size of its list. So a removal draws new rows, and the second half of a
+// double click is dropped and doesn't take the next.
 pub view CastFields(edit cast: Draft<Cast>, on.add: Part, on.remove: (Part, Size)) {
   <div class="cast">
     <Group
@@ -23,6 +25,7 @@ pub view CastFields(edit cast: Draft<Cast>, on.add: Part, on.remove: (Part, Size
     >
       for i in 0..@cast.characters.size {
         <Member
+          key={@cast.characters.size}
           title="Character {i + 1}"
           name={edit @cast.characters[i].name}
           look={@cast.characters[i].figure.value().map(it => Look.figure(it))}
@@ -41,6 +44,7 @@ pub view CastFields(edit cast: Draft<Cast>, on.add: Part, on.remove: (Part, Size
     >
       for i in 0..@cast.places.size {
         <Member
+          key={@cast.places.size}
           title="Place {i + 1}"
           name={edit @cast.places[i].name}
           look={@cast.places[i].backdrop.value().map(it => Look.backdrop(it))}
@@ -59,6 +63,7 @@ pub view CastFields(edit cast: Draft<Cast>, on.add: Part, on.remove: (Part, Size
     >
       for i in 0..@cast.objects.size {
         <Member
+          key={@cast.objects.size}
           title="Object {i + 1}"
           name={edit @cast.objects[i].name}
           look={@cast.objects[i].shape.value().map(it => Look.shape(it))}

@@ -111,7 +111,7 @@ view Side(strip: ShownStrip, gap: Gap, is_before: Bool, on.make: Change, ...div)
     }
     <GapHeading gap={gap} title={@title}/>
     if gap.changes.is_empty() { <p class="muted">"Nothing changes."</p> }
-    for i, change in gap.changes key i {
+    for change in gap.changes key change {
       <div class="change">
         <ChangeText cast={strip.cast} change={change}/>
         <button

@@ -90,7 +90,10 @@ pub view WordsFields(cast: Cast, edit words: Draft<Words>) {
             if i + 1 == @words.lines.size and i + 1 < max_lines { add_line() }
           }
         />
+        // The key makes this a new button after a removal, so a double click doesn't take two
+        // lines.
         <button
+          key={@words.lines.size}
           type="button"
           class="ghost icon"
           aria-label="Remove line {i + 1}"
