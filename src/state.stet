@@ -4,6 +4,8 @@ import server/members
 import server/saved_state
 import server/store
 import ../share/lettering { is_visible }
+import ./allowance
+import ./allowance { Tally, notes_a_day, strips_a_day }
 import ./roles { Role }
 import ./strip_rules {
   claims_fairly, claims_for_30_minutes, clears_own, keeps_frame, manages_own, shows_its_text,
@@ -44,6 +46,7 @@ pub type State {
   pub names: store.Table<Text, UserName> = store.Table(),
   pub strips: store.Table<Text, Strip, store.InMemory, StripIndexes> = store.Table(),  // by id
   pub notes: store.Table<(Text, Text), Note> = store.Table(),  // by strip and id
+  pub tallies: store.Table<Text, Tally> = store.Table(),  // by user id
 }
 
 pub State is store.Tables
@@ -69,7 +72,7 @@ pub State is saved_state.Stored {
   // This runs after every change, whichever mutation, job or sign-up made it. If a rule is broken,
   // nothing is saved.
   fn rules(before: State, after: State, edit tx: saved_state.Tx) {
-    State { names, strips, notes } = after
+    State { names, strips, notes, tallies } = after
     is_staff = tx.role >= Role.staff.rank()
 
     only_own_name = names.all_changes(before.names, (member_id, _, _) => member_id == tx.user_id)
@@ -121,6 +124,19 @@ pub State is saved_state.Stored {
       and names.all_new_values(before.names, name => name, name => is_visible(name))
     kept_showing = tx.keeps_rule("a new title, panel, note or name can be seen", showing)
     proved require kept_showing
+
+    earlier = allowance.today(before.tallies.get(tx.user_id), tx.now)
+    tally = allowance.today(tallies.get(tx.user_id), tx.now)
+    is_counted = tallies.all_changes(before.tallies, (member_id, _, _) => member_id == tx.user_id)
+      and is_within(
+        strips_a_day,
+        strips.size() - before.strips.size(),
+        earlier.strips,
+        tally.strips,
+      )
+      and is_within(notes_a_day, notes.size() - before.notes.size(), earlier.notes, tally.notes)
+    kept_count = tx.keeps_rule("nobody adds more than a day's strips or notes", is_counted)
+    proved require kept_count
   }
 
   fn invariants(before: State, after: State, edit checks: saved_state.Checks) {
@@ -136,4 +152,10 @@ pub State is saved_state.Stored {
     kept_strip = checks.keeps_rule("a note's strip exists", has_strip and none_left)
     proved require kept_strip
   }
+}
+
+// Whether a count has gone up by just the rows that were added, and those didn't take it past its
+// limit.
+fn is_within(limit: Int, added: Int, was: Int, count: Int) -> Bool {
+  if added > 0 { count == was + added and count <= limit } else { count == was }
 }

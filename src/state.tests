@@ -1,5 +1,6 @@
 // These tests break each rule in `State.rules` on purpose. The mutations never do, so nothing else
 // would notice if a rule were weakened or removed.
+import time
 import ./slot { Hold, Slot, Written }
 import ../share/heading { Heading }
 import ../share/panel { Panel }
@@ -23,13 +24,24 @@ fn written(writer_id: Str, panel: Panel) -> Slot { :written(Written { writer_id,
 
 fn note_by(author_id: Str, text: NoteText = "Hello.") -> Note { Note { author_id, text, at: now } }
 
-// Returns whether the rules let `user_id` make this edit.
+fn sample_state() -> State {
+  var state = State {}
+  state.strips.insert("1", sample_strip())
+  state.notes.insert(("1", "a"), note_by("bo"))
+  state
+}
+
+// Returns whether the rules let `user_id` make this edit, with whatever it adds put on their tally.
 fn is_allowed(user_id: Str, role: Int = 0, make_edit: fn(edit State)) -> Bool {
-  var before = State {}
-  before.strips.insert("1", sample_strip())
-  before.notes.insert(("1", "a"), note_by("bo"))
-  var after = copy before, tx = saved_state.fake_tx(user_id, now, role)
+  var after = sample_state()
   make_edit(edit after)
+  (strips, notes) = (max(0, after.strips.size() - 1), max(0, after.notes.size() - 1))
+  after.tallies.put(user_id, Tally { day: time.date(now), strips, notes })
+  obeys_rules(user_id, role, sample_state(), after)
+}
+
+fn obeys_rules(user_id: Str, role: Int, before: State, after: State) -> Bool {
+  var tx = saved_state.fake_tx(user_id, now, role)
   saved_state.run_rules(before, after, edit tx)
   tx.broken_rule is none  // It's an Error, whose text() is the rule's message, or else its name.
 }
@@ -144,4 +156,37 @@ test "invisible text that an earlier build saved doesn't stop work on its strip"
   var claimed = copy strip
   claimed.slots[3] = held("ed")
   expect shows_its_text(strip, claimed)
+}
+
+test "nobody adds more than a day's strips or notes" {
+  (is_strip, limit) = each((true, 100), (false, 1000))
+  (days_ago, was, count, may) = each(
+    (0, limit - 1, limit, true),
+    (0, limit, limit + 1, false),
+    (0, 5, 5, false),
+    (0, limit, 1, false),
+    (1, limit, 1, true),
+  )
+
+  var before = sample_state(), after = sample_state()
+  if is_strip {
+    after.strips.put("2", Strip("cy", Heading { title: "Tea" }, sample_setup()))
+  } else {
+    after.notes.put(("1", "b"), note_by("cy"))
+  }
+
+  before.tallies.put("cy", tally_of(is_strip, was, now - 24h * days_ago))
+  after.tallies.put("cy", tally_of(is_strip, count, now))
+  expect obeys_rules("cy", 0, before, after) == may
+}
+
+test "nobody wipes a tally, whether it's their own or not" {
+  var before = sample_state()
+  before.tallies.put("cy", tally_of(true, 100, now))
+  expect not obeys_rules(each("cy", "ann"), 0, before, sample_state())
+}
+
+fn tally_of(is_strip: Bool, count: Int, at: Moment) -> Tally {
+  day = time.date(at)
+  if is_strip { Tally { day, strips: count } } else { Tally { day, notes: count } }
 }
