@@ -3,6 +3,7 @@ import server/backend { Tx, User }
 import ../share/lettering { is_visible }
 import ./access
 import ./account
+import ./allowance
 import ./state { Note, State }
 
 // The saved type lets some invisible text by, so that older notes can still be read.
@@ -32,6 +33,7 @@ export query list(user: User, db: State, strip_id: Text, before: Text?) -> Room 
 
 export mutation add(user: User, edit db: State, edit tx: Tx, strip_id: Text, text: NoteText) {
   _ = access.strip(db, user, strip_id)
+  allowance.count_note(edit db, user.id, tx.now)
   db.notes.insert((strip_id, tx.new_id()), Note { author_id: user.id, text, at: tx.now })
 }
 

@@ -11,7 +11,8 @@ import ./shelves
 import ./state { database }
 import ./strips
 
-// To keep one user from filling the server, add `calls_per_tenant` (`stet doc OVERLOAD`).
+// allowance.stet limits what one user can save. To limit how fast they can call too, add
+// `calls_per_tenant_per_second`.
 pub fn config() -> http.Config {
   http.Config {
     logged_params: ["id"],  // The log shows each mutation's id, so it mustn't be a secret.

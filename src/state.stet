@@ -125,8 +125,8 @@ pub State is saved_state.Stored {
     kept_showing = tx.keeps_rule("a new title, panel, note or name can be seen", showing)
     proved require kept_showing
 
-    earlier = allowance.today(before.tallies.get(tx.user_id), tx.now)
-    tally = allowance.today(tallies.get(tx.user_id), tx.now)
+    earlier = allowance.today(before, tx.user_id, tx.now)
+    tally = allowance.today(after, tx.user_id, tx.now)
     is_counted = tallies.all_changes(before.tallies, (member_id, _, _) => member_id == tx.user_id)
       and is_within(
         strips_a_day,

@@ -8,6 +8,7 @@ import ../share/panel { Panel }
 import ../share/setup { Pitch }
 import ./access
 import ./account
+import ./allowance
 import ./slot { Slot }
 import ./state { State }
 import ./strip { Strip }
@@ -97,12 +98,13 @@ fn status_of(db: State, user: User, now: Moment, slot: Slot) -> Status {
 
 // Returns the new strip's id.
 export mutation host(user: User, edit db: State, edit tx: Tx, pitch: Pitch) -> Text {
-  claim succeeds == (is_visible(pitch.heading.title) and pitch.setup.problem() is none)
+  claim succeeds == (is_visible(pitch.heading.title) and pitch.setup.problem() is none and allowance.today(old db, user.id, tx.now).strips < 100)
   claim if succeeds {
     db.strips.row(result) is some(strip)
       and strip.is_fresh_from(user.id, pitch.heading, pitch.setup)
   }
 
+  allowance.count_strip(edit db, user.id, tx.now)
   id = tx.new_id()
   db.strips.insert(id, Strip(user.id, pitch.heading, pitch.setup))
   id
