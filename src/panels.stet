@@ -5,6 +5,7 @@ import server/backend { Tx, User }
 import ../share/continuity { is_bridgeable }
 import ../share/panel { Panel, Words }
 import ./access
+import ./roles { Role }
 import ./slot { Hold, Slot }
 import ./state { State }
 import ./strips { Occupant }
@@ -16,6 +17,17 @@ spec fn saved_slot(db: State, id: Str, position: Size) -> Slot? {
   strip.slots.get(position)
 }
 
+// `State.rules` would let any of a host's requests take out other writers' panels. So each mutation
+// also claims that it changes no slot but its own, in any strip.
+spec fn leaves_the_rest(before: State, after: State, id: Str, position: Size) -> Bool {
+  every other_id: Text {
+    every other: Size {
+      (other_id == id and other == position)
+        or saved_slot(after, other_id, other) == saved_slot(before, other_id, other)
+    }
+  }
+}
+
 export mutation reserve(user: User, edit db: State, edit tx: Tx, id: Text, position: Size) {
   claim succeeds
     == ((old db).strips.row(id) is some(was)
@@ -25,6 +37,8 @@ export mutation reserve(user: User, edit db: State, edit tx: Tx, id: Text, posit
   claim if succeeds {
     saved_slot(db, id, position) == some(:held(Hold { writer_id: user.id, until: tx.now + 30m }))
   }
+
+  claim leaves_the_rest(old db, db, id, position)
 
   var strip = access.strip(db, user, id)
   strip.hold(user.id, position, tx.now)
@@ -41,6 +55,8 @@ export mutation renew(user: User, edit db: State, edit tx: Tx, id: Text, positio
     } else {
       was
     }
+
+  claim leaves_the_rest(old db, db, id, position)
 
   var strip = access.strip(db, user, id)
   if not strip.slot(position).is_held_by(user.id) { return }
@@ -59,6 +75,8 @@ export mutation hand_in(user: User, edit db: State, id: Text, position: Size, pa
   claim if succeeds {
     saved_slot(db, id, position) is some(slot) and slot.has(user.id, panel.scene, panel.words)
   }
+
+  claim leaves_the_rest(old db, db, id, position)
 
   var strip = access.strip(db, user, id)
   strip.write(user.id, position, panel)
@@ -85,6 +103,8 @@ export mutation reword(
       and slot.has(user.id, earlier.panel.scene, asked)
   }
 
+  claim leaves_the_rest(old db, db, id, position)
+
   var strip = access.strip(db, user, id)
   saved = strip.written(position).panel.words
   access.check_may_reword(user, strip, position)
@@ -102,6 +122,18 @@ spec fn asked_for(words: Edit<Words>, saved: Words) -> Words? {
 // compared.
 export mutation clear(user: User, edit db: State, seen: Seen<Occupant>) {
   spec was = saved_slot(old db, seen.value.strip_id, seen.value.position)
+
+  // A claim can always be given back or freed, and a panel taken out, from a screen that shows it.
+  claim succeeds
+    == ((old db).strips.row(seen.value.strip_id) is some(saved)
+      and was is some(slot)
+      and (slot is :empty
+        or ((slot.writer_id() == user.id
+            or saved.host_id == user.id
+            or user.role >= Role.staff.rank())
+          and 0 < seen.value.position < saved.slots.size - 1
+          and slot.writer_id() == seen.value.writer_id
+          and slot.panel() == seen.value.panel)))
   claim if succeeds {
     saved_slot(db, seen.value.strip_id, seen.value.position) == some(:empty)
   }
@@ -111,6 +143,8 @@ export mutation clear(user: User, edit db: State, seen: Seen<Occupant>) {
     slot.writer_id() == seen.value.writer_id
       and (slot is :written(_)) == (seen.value.panel is not none)
   }
+
+  claim leaves_the_rest(old db, db, seen.value.strip_id, seen.value.position)
 
   (id, position) = (seen.value.strip_id, seen.value.position)
   var strip = access.strip(db, user, id)

@@ -98,7 +98,10 @@ fn status_of(db: State, user: User, now: Moment, slot: Slot) -> Status {
 
 // Returns the new strip's id.
 export mutation host(user: User, edit db: State, edit tx: Tx, pitch: Pitch) -> Text {
-  claim succeeds == (is_visible(pitch.heading.title) and pitch.setup.problem() is none and allowance.today(old db, user.id, tx.now).strips < 100)
+  claim succeeds
+    == (is_visible(pitch.heading.title)
+      and pitch.setup.problem() is none
+      and allowance.today(old db, user.id, tx.now).strips < 100)
   claim if succeeds {
     db.strips.row(result) is some(strip)
       and strip.is_fresh_from(user.id, pitch.heading, pitch.setup)
@@ -111,6 +114,10 @@ export mutation host(user: User, edit db: State, edit tx: Tx, pitch: Pitch) -> T
 }
 
 export mutation retitle(user: User, edit db: State, id: Text, heading: Edit<Heading>) -> Heading {
+  claim if succeeds {
+    (old db).strips.row(id) is some(was) and db.strips.row(id) == Strip { ..was, heading: result }
+  }
+
   var strip = access.strip_to_manage(db, user, id)
   strip.retitle(heading.over(strip.heading))
   db.strips.put(id, strip)
@@ -135,6 +142,11 @@ pub proof fn a_loss_has_every_panel(id: Str, shown: Strip, saved: Strip, positio
 export mutation delete(user: User, edit db: State, seen: Seen<Loss>) {
   claim if succeeds {
     (old db).strips.row(seen.value.id) is some(was) and seen.value == Loss(seen.value.id, was)
+  }
+
+  claim if succeeds { db.strips.row(seen.value.id) is none }
+  claim every other_id: Text {
+    other_id == seen.value.id or db.strips.row(other_id) == (old db).strips.row(other_id)
   }
 
   id = seen.value.id
