@@ -2,11 +2,20 @@
 
 ## Open questions
 1. **Must two characters be in the same place for an object to change hands?** The brief doesn't
-   say so, so they needn't be. It can be thrown, posted or stolen, and the writer explains how.
+   say so, so they needn't be. It can be thrown, posted or stolen, and the writer explains how. So
+   a key can get from the den to the Moon in one panel, with nobody moving.
 2. **May nothing change between two panels?** "Only one" is read as "at most one", so a strip with
    room to spare can have a pause, or a detour that a later panel undoes.
 3. **How long does a claim last?** The brief doesn't say. A writer who walks away mustn't stall the
    strip, so a claim is safe for 30 minutes after its writer last worked on it.
+4. **May a host keep a writer out of a strip?** Not today. One writer can fill every panel, or renew
+   a claim for ever, and can claim again as soon as the host frees it. Only staff can stop them, by
+   disabling their account.
+5. **Must members' names differ?** They needn't today. So someone can join under another writer's
+   name, or as "Admin", and a strip's credits list two writers of the same name once.
+6. **How much may one member add?** The brief sets no limit, but without one a single account can
+   fill the server in seconds. So it's 100 strips and 1,000 notes a day. That's for each account,
+   and anyone can open more unless joining is by invitation.
 
 ## Rules that always hold
 - Between one panel and the next, at most one character moves or one object changes hands.
@@ -18,6 +27,7 @@
   or staff free it. Their time is 30 minutes from when they claimed it or last renewed the claim.
 - Only the writer who holds a panel can write it, and it's credited to them.
 - Every written panel between the opening and the ending has a caption or a line of dialogue.
+- Deleting a strip never destroys a panel that wasn't on the screen of whoever deleted it.
 - A strip's length, cast, opening and ending never change. Nor does how things stand in a written
   panel, for as long as it's there. Only its writer can change its words.
 - A note in the writers' room is its author's, and is never edited.
@@ -35,11 +45,19 @@
 - A writer holds one panel of a strip at a time.
 - When a claim's time is up, anyone may take the panel over. Until someone does, its writer can
   still hand it in.
-- Opening a panel's editor or changing anything in it renews the writer's claim within 3 seconds.
+- Opening a panel's editor or changing anything in it renews the writer's claim at once, or within
+  3 seconds if it has just been renewed. In an outage, the page tries until that gets through.
+  Nothing that another writer does renews it.
 - The opening and the ending may be silent.
-- A panel has at most four lines, of up to 140 characters each. Blank lines are dropped, and text
-  is blank if it has only spaces and zero-width characters.
-- Two characters can't have the same name, whatever its case. Nor can two places, or two objects.
+- A panel has at most four lines, of up to 140 characters each. Blank lines are dropped.
+- Text is blank if it has only spaces, control characters and others that aren't drawn. A title, a
+  note or a name can't be blank, but one that an earlier build saved stays.
+- Two characters can't have the same name, whatever its case, spacing or invisible characters. Nor
+  can two places, or two objects. Letters of two alphabets differ, even if they look alike.
+- A host is asked before an idea replaces anything, or a character's lines are removed with them.
+- In the script, a line break in what someone typed becomes a space, and other control characters
+  and direction marks are left out.
+- A day's allowance of strips and notes starts over at midnight UTC, and deleting doesn't restore it.
 - A character who moves takes what they hold along, as one change.
 - A writer starts from the scene of the panel before, with the fewest changes that make it fit.
 - A writer who loses their claim keeps their draft, and can claim the panel again if it's free.

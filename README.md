@@ -14,18 +14,20 @@ That needs no settings or data. Create an account, and choose "Host a strip" and
 - **What's listed as unexplained is right.** A writer's two lists go back to the nearest written panel and on to the next. A strip's list has every stretch of empty panels, once and in order. Each has every difference once, and nothing else. Putting them into words and on the screen is only tested.
 - **The scene that a writer is offered fits,** and none that fits is fewer changes from the nearest written panel before it. That the editor opens with it is only tested.
 - **Keeping to the cast** means that each character is in exactly one of its places, each object has exactly one of them as its holder, and only they speak.
-- **Having words** means a caption or a line with something besides spaces and zero-width characters.
-- **A new strip's names** aren't blank, and no two of a kind are the same by `unicode.name_key`. That this ignores case is only tested.
+- **Having words** means a caption or a line that's visible by `lettering.is_visible`. Which characters count as visible is only tested, against Unicode's lists.
+- **A new strip's names** are visible, and no two of a kind are the same by `lettering.name_key`. That this ignores case, spacing and invisible characters is only tested.
 
 **Every saved strip** (src/strip.stet and its proofs)
 - It can be finished, its panels keep to the cast, those between the ends have words, no object is in two places, and no writer holds two panels. A slot has no way to have two holders.
-- Starting a strip, claiming, writing, rewording and clearing are proved to keep that true. For any other code, a strip's type checks it at run time. That check still takes a zero-width character for a word, as earlier builds did.
+- Starting a strip, claiming, writing, rewording and clearing are proved to keep that true. For any other code, a strip's type checks it at run time. That check takes an invisible character for a word, so that what earlier builds saved can be read. A rule below keeps out new ones.
 
 **What a request does** (src/panels.stet and src/strips.stet)
 - **A panel is accepted just when** its writer holds it, it keeps to the cast, it has words, and the strip as it's then saved can still be finished with it. What's saved is that scene and those words, less any that are blank, in that writer's name.
 - **A claim is granted just when** the panel is already that writer's, or is free and they hold no other in the strip. A rival is refused for 30 minutes from then or from its last renewal, unless it is given back or freed, and for no longer. That the page renews it as they work is only tested.
-- **Hosting and rewording** are accepted just when they're valid, and save what was sent, less any blank words.
-- **Clearing** empties the slot, and never an end. It's refused if the slot has since gone to another writer, or from claimed to written. That it's accepted from those who may is only tested.
+- **Hosting and rewording** are accepted just when they're valid, and for hosting, within the day's allowance. They save what was sent, less any blank words.
+- **Clearing** a claim or a panel is accepted just when it's by its writer, the host or staff, it isn't an end, and the slot still has the writer and the panel that they saw. It empties the slot.
+- **Claiming, renewing, handing in, rewording and clearing change no other panel or claim,** in any strip.
+- **Deleting a strip** destroys no panel but those in what the caller says they saw, and leaves the other strips alone. Retitling changes nothing else in its strip.
 - **The page is sent the panels that are saved,** and works out the same scenes from them.
 
 **No mutation, now or later, breaks these rules** (src/state.stet and src/strip_rules.stet)
@@ -34,6 +36,8 @@ That needs no settings or data. Create an account, and choose "Host a strip" and
 - A strip's host, cast and length never change, nor how things stand at its ends.
 - Only the host or staff retitle or delete a strip, or clear someone else's claim, panel or note.
 - A note is its author's, is never edited, and doesn't outlast its strip.
+- A title, a note, a member's name or a panel between the ends has visible text when it's added or changed.
+- Whatever makes the store's strips or notes grow is put on the caller's tally for the day, which can't be lowered or taken past its limit.
 
 The proofs take Stet's store, sign-in and clock on trust. The rules about changes say nothing of rows that another release saved.
 
@@ -41,7 +45,7 @@ The proofs take Stet's store, sign-in and clock on trust. The rules about change
 That only staff set someone else's name, and the limits on a cast's size and a text's length.
 
 ## What's only tested
-The page's screens, including the drawings and the script. The shelves, whose name and claim a slot is shown with, and the refusals' wording. That retitling, deleting and notes work for those who may. That a visitor sees no strips, and that only staff see email addresses.
+The page's screens, including the drawings, the script, and that a host's typing isn't dropped unasked. The shelves, whose name and claim a slot is shown with, and the refusals' wording. That retitling, deleting and notes work for those who may. That a visitor sees no strips, and that only staff see email addresses.
 
 src/relay.tests has three people work on a strip at random, and compares the server with a plain model after each step. Races, old screens, lost replies, crashes and restarts are tested in simulation.
 
@@ -52,7 +56,7 @@ src/relay.tests has three people work on a strip at random, and compares the ser
 
 No table is private, since everyone who is signed in may read every strip and note. A draft stays on its writer's device until it's handed in.
 
-Anyone can join, unless share/joining.stet says otherwise. Staff invite and disable members, and admins give roles. Any admin can demote or disable another.
+Anyone can join, unless share/joining.stet says otherwise. src/allowance.stet limits what each member adds in a day, to about 6 MB, but someone with many email addresses has an allowance for each. Staff invite and disable members, and admins give roles. Any admin can demote or disable another.
 
 The page uses Stet's look, icons, avatars, dialogs, menus, tabs, toasts, relative times and drafts. It leaves out extra/sortable, since a scene is a choice for each character and has no order to drag, and extra/data_table, since the shelves are pictures with nothing to sort by column.
 
@@ -66,4 +70,4 @@ For a hosting service, run `stet release --verify --target x86_64-linux-gnu` and
 - ADMIN_EMAIL and ADMIN_PASSWORD add an admin. Use an address that's yours, since its mail can reset the password. If no admin can sign in, a new address adds another.
 - SMTP is the mail relay's HOST:PORT, and SMTP_LOGIN is user:password@HOST if it needs a login. MAIL_FROM is the sender's address, and SITE_URL is where a mail's links lead. Without SMTP a built server lets nobody join, and `SMTP=log` prints the mail instead.
 
-Strips are saved at version 2. Older data is read as it is, but going back to a build from before that takes a backup.
+Older data is read as it is. A build from before the daily allowance refuses this one's data, so going back takes a backup.
