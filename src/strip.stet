@@ -65,6 +65,8 @@ pub fn Strip.new(host_id: Str, heading: Heading, setup: Setup) -> Strip {
   var slots = List.filled(setup.length, Slot.empty)
   slots[0] = written_by(host_id, setup.opening)
   slots[setup.length - 1] = written_by(host_id, setup.ending)
+  prove slots.all(slot => slot.keeps_to(setup.cast))
+  prove is_bridgeable(scenes_in(slots))
   Strip { host_id, heading, cast: setup.cast, slots }
 }
 
