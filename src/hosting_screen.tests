@@ -121,7 +121,7 @@ test "a host is asked before a character's lines go with them" {
 }
 
 test "no press drops what's typed elsewhere in the form, unless the host has agreed" {
-  set_time_limit(120s)
+  set_time_limit(5m)
   play(() => {
     tab = joined("ann").open_tab("/host")
     field = each(

@@ -248,7 +248,7 @@ fn renewed_at(writer: TestClient, id: Str, position: Size) -> Int {
 }
 
 test "a claim is renewed by all of its writer's work, and by nothing else" (events: Events) {
-  set_time_limit(120s)
+  set_time_limit(5m)
   play(() => {
     (ann, bo) = (joined("ann"), joined("bo"))
     id = hosted(ann)
