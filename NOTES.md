@@ -1,26 +1,16 @@
 # Notes
 
 ## Open questions
-1. **Must two characters be in the same place for an object to change hands?** The brief doesn't
-   say so, so they needn't be. It can be thrown, posted or stolen, and the writer explains how. So
-   a key can get from the den to the Moon in one panel, with nobody moving.
-2. **May nothing change between two panels?** "Only one" is read as "at most one", so a strip with
-   room to spare can have a pause, or a detour that a later panel undoes.
-3. **How long does a claim last?** The brief doesn't say. A writer who walks away mustn't stall the
-   strip, so a claim is safe for 30 minutes after its writer last worked on it.
-4. **May a host keep a writer out of a strip?** Not today. One writer can fill every panel, or renew
-   a claim for ever, and can claim again as soon as the host frees it. Only staff can stop them, by
-   disabling their account.
-5. **Must members' names differ?** They needn't today. So someone can join under another writer's
-   name, or as "Admin", and a strip's credits list two writers of the same name once.
-6. **How much may one member add?** The brief sets no limit, but without one a single account can
-   fill the server in seconds. So it's 100 strips and 1,000 notes a day. That's for each account,
-   and anyone can open more unless joining is by invitation.
+None.
 
 ## Rules that always hold
 - Between one panel and the next, at most one character moves or one object changes hands.
-- A panel is accepted only if the gaps on both sides can still be bridged in the panels left,
-  counting any that someone else has just added. So a strip can always be finished.
+- In a face-to-face strip, no object ever changes hands from one panel to the next unless both
+  characters are in the same place.
+- A panel is accepted just when the strip can still be finished under its own rule, counting any
+  panel that someone else has just added. So a strip can always be finished.
+- Doing a face-to-face list's steps in order leads from one scene to the other within the rule, and
+  no shorter way exists.
 - No object is ever in two places. In every panel each object has exactly one holder, and each
   character is in exactly one place.
 - Only one writer holds a panel. Nobody can take it over before their time is up, unless the host
@@ -28,8 +18,8 @@
 - Only the writer who holds a panel can write it, and it's credited to them.
 - Every written panel between the opening and the ending has a caption or a line of dialogue.
 - Deleting a strip never destroys a panel that wasn't on the screen of whoever deleted it.
-- A strip's length, cast, opening and ending never change. Nor does how things stand in a written
-  panel, for as long as it's there. Only its writer can change its words.
+- A strip's length, cast, opening and ending never change, nor whether it's face to face. Nor does
+  how things stand in a written panel, for as long as it's there. Only its writer can change its words.
 - A note in the writers' room is its author's, and is never edited.
 
 ## Who may do what
@@ -40,8 +30,23 @@
   between the first and the last, remove any note, and delete the strip. They can write panels like anyone else.
 - **Staff and admins** can do all that a host can in every strip, and look after the accounts.
 
+## Face to face
+- A host chooses it when starting a strip. It's on in a fresh form and in the three ideas, and off
+  in every strip that was saved before there was a choice. The strip's page, its editor and its
+  script say when it's on.
+- Without it, an object can change hands between two places with nobody moving.
+- A gap needs the fewest changes that cross it under the rule. That counts trips that neither end
+  shows, and handovers to a third character who carries the object.
+- A list shows one shortest way, in an order in which it could happen, and says that it's only one.
+  The same two scenes always give the same list.
+- A refusal says that the characters have to meet just when the whole panel or strip would have
+  fitted without the rule. A strip that's too short is told how many panels would do.
+- "Do it now" and "Undo" are beside just the steps that can be done, or undone, in the writer's
+  scene, and that leave that list one shorter.
+
 ## Other rules
 - A strip has 3 to 12 panels, 2 to 4 characters, 2 to 4 places and 1 to 3 objects.
+- A panel may change nothing, and any place is one move from any other.
 - A writer holds one panel of a strip at a time.
 - When a claim's time is up, anyone may take the panel over. Until someone does, its writer can
   still hand it in.
@@ -57,9 +62,15 @@
 - A host is asked before an idea replaces anything, or a character's lines are removed with them.
 - In the script, a line break in what someone typed becomes a space, and other control characters
   and direction marks are left out.
-- A day's allowance of strips and notes starts over at midnight UTC, and deleting doesn't restore it.
+- Each account may add 100 strips and 1,000 notes a day. That starts over at midnight UTC, and
+  deleting doesn't restore it.
+- A host can't bar a writer, and members' names needn't differ. Invitations and staff are the remedy
+  for abuse.
 - A character who moves takes what they hold along, as one change.
-- A writer starts from the scene of the panel before, with the fewest changes that make it fit.
+- A writer starts from the scene of the panel before, with the fewest changes that make it fit,
+  counted under the strip's rule. "Make it fit" goes back to that scene.
+- The editor keeps its verdict and "Hand it in" in view, and clear of the field being typed in.
+- A field shows the whole of its line or caption, which wraps but takes no line breaks.
 - A writer who loses their claim keeps their draft, and can claim the panel again if it's free.
 - A strip is finished while every panel is written. Taking one out makes it unfinished again.
 - Deleting a strip deletes its panels and its notes, for everyone.
