@@ -1,21 +1,24 @@
+import ./way { changes_needed, one_change_on }
+
 // Two characters and one object. From `start` to `end`, both move and the object changes hands.
 const start = Scene { places: [0, 1], holders: [0] }
 const end = Scene { places: [1, 2], holders: [1] }
 const halfway = Scene { places: [1, 1], holders: [1] }
 
 test "three changes take four panels" {
-  expect not is_bridgeable([start, none, end])
-  expect is_bridgeable([start, none, none, end])
+  expect not is_bridgeable(:anywhere, [start, none, end])
+  expect is_bridgeable(:anywhere, [start, none, none, end])
 }
 
 test "a strip needs both its ends, and the same cast throughout" {
-  expect not is_bridgeable([]) and not is_bridgeable([start])
-  expect not is_bridgeable([none, none, none, end]) and not is_bridgeable([start, none, none])
-  expect not is_bridgeable([start, none, Scene { places: [0], holders: [0] }])
+  expect not is_bridgeable(:anywhere, []) and not is_bridgeable(:anywhere, [start])
+  expect not is_bridgeable(:anywhere, [none, none, none, end])
+    and not is_bridgeable(:anywhere, [start, none, none])
+  expect not is_bridgeable(:anywhere, [start, none, Scene { places: [0], holders: [0] }])
 }
 
 test "a panel is checked against the nearest written ones, and not the ends" {
-  result = fit([start, none, halfway, none, none, end], 1, start)
+  result = fit(:anywhere, [start, none, halfway, none, none, end], 1, start)
   expect result.before == Gap { from: 0, to: 1, changes: [] }
   expect result.after == Gap { from: 1, to: 2, changes: [:moves(0, 0, 1), :changes_hands(0, 0, 1)] }
   expect result.after.spare() == -1 and not result.is_good()
@@ -23,50 +26,62 @@ test "a panel is checked against the nearest written ones, and not the ends" {
 
 test "a detour fits only if there's room to come back" {
   detour = Scene { places: [0, 0], holders: [0] }
-  expect not fit([start, none, none, end], 1, detour).is_good()
-  expect fit([start, none, none, none, end], 1, detour).is_good()
+  expect not fit(:anywhere, [start, none, none, end], 1, detour).is_good()
+  expect fit(:anywhere, [start, none, none, none, end], 1, detour).is_good()
 }
 
 test "a suggestion changes as little as it can" {
   scenes: List<Scene?> = [start, none, none, none, end]
-  expect suggest(scenes, 1) == start
-  expect suggest(scenes, 3) == Scene { places: [1, 2], holders: [0] }
+  expect suggest(:anywhere, scenes, 1) == start
+  expect suggest(:anywhere, scenes, 3) == Scene { places: [1, 2], holders: [0] }
 }
 
 test "a gap is listed for each stretch of empty panels" {
-  expect gaps([start, none, halfway, halfway, none, none, end]) == [
+  expect gaps(:anywhere, [start, none, halfway, halfway, none, none, end]) == [
     Gap { from: 0, to: 2, changes: [:moves(0, 0, 1), :changes_hands(0, 0, 1)] },
     Gap { from: 3, to: 6, changes: [:moves(1, 1, 2)] },
   ]
-  expect gaps([halfway, end]).is_empty()
+  expect gaps(:anywhere, [halfway, end]).is_empty()
+}
+
+// ## Face to face
+
+// The first two are in one place and the third in another. The object goes from first to third.
+const apart = Scene { places: [0, 0, 1], holders: [0] }
+const delivered = Scene { places: [0, 1, 1], holders: [2] }
+
+test "a gap needs room for handovers that neither of its ends shows" {
+  expect is_bridgeable(:anywhere, [apart, none, delivered])
+  expect not is_bridgeable(:face_to_face, [apart, none, delivered])
+  expect suggest(:face_to_face, [apart, none, none, delivered], 1)
+    == Scene { ..apart, holders: [1] }
+}
+
+test "a panel would have fitted without meeting only if both its gaps would" {
+  (scenes, jump) =
+    ([some(apart), none, none, none, some(delivered)], Scene { ..apart, holders: [2] })
+  result = fit(:face_to_face, scenes, 1, jump)
+  expect not result.is_good() and result.is_good_without_meeting
+  strayed = Scene { places: [2, 0, 1], holders: [2] }
+  expect not fit(:face_to_face, scenes, each(1, 3), strayed).is_good_without_meeting
 }
 
 // ## Against a search
 // This plays the strip out, one change at a time, and knows nothing of distances.
 
-type Place = Int where 0 <= it < 3
-type Holder = Int where 0 <= it < 2
-data Drawn { first: Place, second: Place, holder: Holder }
+type Three = Int where 0 <= it < 3
+data Drawn { first: Three, second: Three, third: Three, holder: Three }
 type Stretch = Int where 0 <= it <= 3
 
-fn Drawn.scene(self) -> Scene { Scene { places: [@first, @second], holders: [@holder] } }
-
-fn one_panel_on(scene: Scene) -> List<Scene> {
-  var next: List<Scene> = [scene]
-  for place in 0..3 {
-    next.push(Scene { ..scene, places: [place, scene.places[1]] })
-    next.push(Scene { ..scene, places: [scene.places[0], place] })
-  }
-
-  for holder in 0..2 { next.push(Scene { ..scene, holders: [holder] }) }
-  next
+fn Drawn.scene(self) -> Scene {
+  Scene { places: [@first, @second, @third], holders: [@holder] }
 }
 
-pub fn can_be_played_out(scenes: [Scene?]) -> Bool {
+pub fn can_be_played_out(rule: Rule, scenes: [Scene?]) -> Bool {
   var possible: List<Scene> = [scenes[0] else panic("there's an opening")]
   for written in scenes[1..] {
     var reached = List<Scene>()
-    for next in possible.flat_map(one_panel_on) {
+    for next in possible + possible.flat_map(scene => one_change_on(rule, scene, place_count: 3)) {
       if (written is none or written == next) and not reached.has(next) { reached.push(next) }
     }
 
@@ -77,6 +92,7 @@ pub fn can_be_played_out(scenes: [Scene?]) -> Bool {
 }
 
 test "a panel fits just when a search can finish the strip with it" (
+  rule: Rule,
   opening: Drawn,
   middle: Drawn,
   ending: Drawn,
@@ -86,10 +102,30 @@ test "a panel fits just when a search can finish the strip with it" (
   var scenes = List<Scene?>.filled(before + after + 3, none)
   scenes[0] = opening.scene()
   scenes[before + after + 2] = ending.scene()
-  expect is_bridgeable(scenes) == can_be_played_out(scenes)
-  if not is_bridgeable(scenes) { return }
+  expect is_bridgeable(rule, scenes) == can_be_played_out(rule, scenes)
+  if not is_bridgeable(rule, scenes) { return }
 
-  is_good = fit(scenes, before + 1, middle.scene()).is_good()
+  result = fit(rule, scenes, before + 1, middle.scene())
   scenes[before + 1] = middle.scene()
-  expect is_good == can_be_played_out(scenes)
+  expect result.is_good() == can_be_played_out(rule, scenes)
+  expect result.is_good_without_meeting == can_be_played_out(:anywhere, scenes)
+}
+
+test "a suggestion is as near as any scene that a search finds to fit" (
+  rule: Rule,
+  opening: Drawn,
+  ending: Drawn,
+  before: Stretch,
+  after: Stretch,
+) {
+  var scenes = List<Scene?>.filled(before + after + 3, none)
+  scenes[0] = opening.scene()
+  scenes[before + after + 2] = ending.scene()
+  if not is_bridgeable(rule, scenes) { return }
+
+  (since, until) =
+    (changes_needed(rule, opening.scene(), 3), changes_needed(rule, ending.scene(), 3))
+  suggestion = suggest(rule, scenes, before + 1)
+  expect since[suggestion] <= before + 1 and until[suggestion] <= after + 1
+  expect since.all((scene, count) => count >= since[suggestion] or until[scene] > after + 1)
 }

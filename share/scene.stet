@@ -100,17 +100,6 @@ pub fn Scene.after(self, change: Change) -> Scene {
   next
 }
 
-// Makes the first of the changes that lead to `goal`, if there are any.
-pub fn Scene.step_toward(self, goal: Scene) -> Scene {
-  require @is_like(goal)
-  claim result.is_like(self) and result.is_mix_of(self, goal)
-  claim distance(self, result) <= 1
-  claim distance(result, goal) == max(0, distance(self, goal) - 1)
-
-  change = changes(self, goal).first() else return self
-  @after(change)
-}
-
 // Whether each character and object stands as in one of two other scenes.
 pub spec fn Scene.is_mix_of(self, one: Scene, other: Scene) -> Bool {
   (every i, place in @places { one.places.get(i) == place or other.places.get(i) == place })

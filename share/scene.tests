@@ -6,18 +6,9 @@ test "the changes are the characters who moved, and then the objects that change
   expect distance(start, end) == 3
 }
 
-test "nothing has to change between a scene and itself" {
-  expect changes(start, start).is_empty()
-  expect start.step_toward(start) == start
-}
+test "nothing has to change between a scene and itself" { expect changes(start, start).is_empty() }
 
 test "a character who moves takes their objects along, as one change" {
   moved = Scene { places: [1, 1, 1], holders: [0, 2] }
   expect changes(start, moved) == [:moves(0, 0, 1)]
-}
-
-test "each step makes one change, until the goal is reached" {
-  first = start.step_toward(end)
-  expect first == Scene { places: [2, 1, 1], holders: [0, 2] }
-  expect first.step_toward(end).step_toward(end) == end
 }

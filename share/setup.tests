@@ -33,3 +33,15 @@ test "the opening and the ending have to use the cast" {
     each(Setup { ..sample_setup(), opening: stray }, Setup { ..sample_setup(), ending: stray })
   expect setup.problem() == "The opening and the ending have to use this strip's cast."
 }
+
+test "a face-to-face strip is told how many panels would do, and to meet if that's the reason" {
+  var setup = Setup { ..sample_setup(length: 3), rule: :face_to_face }
+  shortfall = "3 things would have to change between panels 1 and 3, and there's only room for 2."
+  advice = "4 panels would do. Add panels, or bring the ending closer to the opening."
+  expect setup.problem() == "{shortfall} {advice}"
+  setup.ending = sample_panel(0, 1, 1)
+  expect setup.problem()
+    == "{shortfall} The characters have to meet for an object to change hands. {advice}"
+  setup.length = 4
+  expect setup.problem() is none
+}

@@ -1,4 +1,6 @@
 // The shortest way from one scene to another, under a strip's rule.
+part way_spec
+
 import ./scene { Change, Scene, changes, distance }
 
 // Between whom an object may change hands: any two characters, or only two in the same place.
@@ -29,6 +31,11 @@ fn are_together(scene: Scene, one: Size, other: Size) -> Bool {
 // One of the shortest ways, in an order in which it could happen.
 pub fn shortest_way(rule: Rule, from: Scene, to: Scene) -> List<Change> {
   require rule.connects(from, to)
+  claim is_way(rule, from, result, to)
+  claim result.size == fewest(rule, from, to)
+  claim if rule is :anywhere { result == changes(from, to) }
+  claim never panics
+  claim terminates
 
   if rule is :anywhere { return changes(from, to) }
   for room in distance(from, to)..=most_needed(from) {
@@ -44,8 +51,23 @@ fn most_needed(scene: Scene) -> Int { 2 * scene.holders.size + scene.places.size
 // Whether some way takes at most `room` changes. That's quicker to tell than which is shortest.
 pub fn is_within(rule: Rule, from: Scene, to: Scene, room: Size) -> Bool {
   require rule.connects(from, to)
+  claim result == (fewest(rule, from, to) <= room)
+  claim never panics
+  claim terminates
 
   if rule is :anywhere { distance(from, to) <= room } else { search(from, to, room) is not none }
+}
+
+// Makes the first change on the shortest way to `goal`, if there are any.
+pub fn step_toward(rule: Rule, scene: Scene, goal: Scene) -> Scene {
+  require rule.connects(scene, goal)
+  claim rule.connects(scene, result) and last_place(result, goal) <= last_place(scene, goal)
+  claim if rule is :anywhere { result.is_mix_of(scene, goal) }
+  claim fewest(rule, scene, result) <= 1
+  claim fewest(rule, result, goal) == max(0, fewest(rule, scene, goal) - 1)
+
+  change = shortest_way(rule, scene, goal).first() else return scene
+  scene.after(change)
 }
 
 // ## The search, for a face-to-face strip

@@ -31,6 +31,15 @@ test "a change has to start as things stand, and a handover needs one place" {
   expect Rule.face_to_face.allows(scene, change) == face_to_face
 }
 
+test "each step makes one change, until the goal is reached" {
+  start = Scene { places: [0, 1, 1], holders: [0, 2] }
+  end = Scene { places: [2, 1, 0], holders: [0, 1] }
+  first = step_toward(:anywhere, start, end)
+  expect first == Scene { places: [2, 1, 1], holders: [0, 2] }
+  expect step_toward(:anywhere, step_toward(:anywhere, first, end), end) == end
+  expect step_toward(each(Rule.anywhere, Rule.face_to_face), start, start) == start
+}
+
 // ## Against a plain search
 // This tries every change in every scene, and knows nothing of meetings or distances.
 

@@ -71,7 +71,7 @@ export mutation hand_in(user: User, edit db: State, id: Text, position: Size, pa
       and hold.writer_id == user.id
       and panel.keeps_to(was.cast)
       and not panel.words.is_silent()
-      and is_bridgeable(was.scenes().with_item_at(position, panel.scene)))
+      and is_bridgeable(was.rule, was.scenes().with_item_at(position, panel.scene)))
   claim if succeeds {
     saved_slot(db, id, position) is some(slot) and slot.has(user.id, panel.scene, panel.words)
   }

@@ -6,6 +6,7 @@ import server/scenarios { TestClient, kill, start, wait }
 import ../share/continuity { can_be_played_out }
 import ../share/panel { Line, Panel, Words }
 import ../share/setup { sample_panel, sample_setup }
+import ../share/way { Rule }
 import ./account { joined, signed_in }
 import ./main { play }
 import ./panels
@@ -24,13 +25,13 @@ type Step = reserve | renew | hand_in(Panel) | reword(Words) | clear
 
 type ModelSlot = empty | held(by: Person, minutes_idle: Int) | written(by: Person, panel: Panel)
 
-type Model { slots: List<ModelSlot> }
+type Model { rule: Rule, slots: List<ModelSlot> }
 
-fn Model.new() -> Model {
+fn Model.new(rule: Rule) -> Model {
   var slots = List.filled(length, ModelSlot.empty)
   slots[0] = :written(:ann, sample_setup().opening)
   slots[length - 1] = :written(:ann, sample_setup().ending)
-  Model { slots }
+  Model { rule, slots }
 }
 
 fn ModelSlot.is_held_by(self, who: Person) -> Bool { self is :held(by, _) and by == who }
@@ -55,7 +56,9 @@ fn Model.take_step(edit self, who: Person, at: Size, step: Step) -> Bool {
     :hand_in(panel) => {
       var scenes = @slots.map(it => it.panel()?.scene)
       scenes[at] = panel.scene
-      if not slot.is_held_by(who) or panel.words == Words {} or not can_be_played_out(scenes) {
+      if not slot.is_held_by(who)
+          or panel.words == Words {}
+          or not can_be_played_out(@rule, scenes) {
         return false
       }
 
@@ -136,16 +139,16 @@ fn draw_step(edit rng: random.Rng, number: Int) -> Step {
 
 test "the server agrees with a plain model of a strip" {
   set_time_limit(120s)
-  seed = each(0..16)
+  (seed, rule) = (each(0..16), each(Rule.anywhere, Rule.face_to_face))
   play(() => {
     clients = Person.all.map(person => joined(person.name))
-    id = hosted(clients[0], length: length)
+    id = hosted(clients[0], length: length, rule: rule)
     members = signed_in("admin").send(Server.people.list())
     user_ids = Person.all.map(person => {
       members.first_where(it => it.name == person.name)?.id else panic("they've joined")
     })
 
-    var model = Model(), rng = random.new(u64(seed))
+    var model = Model(rule), rng = random.new(u64(seed))
     for number in 0..150 {
       // No sum of these is 30, where the time that the calls take would decide.
       if rng.below(6) == 0 {

@@ -83,7 +83,7 @@ pub State is saved_state.Stored {
     proved require kept_start
 
     frame = strips.all_changes(before.strips, (_, was, strip) => keeps_frame(was, strip))
-    kept_frame = tx.keeps_rule("a strip's host, cast, length and ends never change", frame)
+    kept_frame = tx.keeps_rule("a strip's host, cast, rule, length and ends never change", frame)
     proved require kept_frame
 
     managing = strips.all_changes(before.strips, (_, was, strip) => manages_own(was, strip, tx))

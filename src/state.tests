@@ -66,13 +66,14 @@ test "nobody starts a strip in someone else's name" {
   expect not is_allowed("ann", current => current.strips.put("2", strip))
 }
 
-test "a strip's host, cast, length and ends never change" {
+test "a strip's host, cast, rule, length and ends never change" {
   var strip = sample_strip()
-  match each(0..5) {
+  match each(0..6) {
     0 => strip.host_id = "bo"
     1 => strip.cast.characters[0].name = "Wolf"
     2 => strip.slots.push(written("ann", sample_panel(1, 2, 1)))
     3 => strip.slots[0] = written("ann", sample_panel(1, 1, 0))
+    4 => strip.rule = :face_to_face
     else => strip.slots[5] = written("ann", sample_panel(1, 1, 1))
   }
 

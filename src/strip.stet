@@ -8,17 +8,23 @@ import ../share/continuity { fit, is_bridgeable }
 import ../share/heading { Heading }
 import ../share/lettering { is_visible }
 import ../share/panel { Panel, Words }
-import ../share/scene { Scene, one_change_apart }
+import ../share/scene { Scene }
 import ../share/setup { Setup, max_length, min_length }
-import ../share/wording { number, shortfall }
+import ../share/way { Rule, one_panel_apart }
+import ../share/wording { misfit, number }
 import ./slot { Hold, Slot, Written }
 
 // How long a claim is safe for, after its writer last worked on the panel.
 const hold_time = 30m
 
 // A strip that can't be finished can't be made, let alone saved.
-pub data Strip { host_id: Text, heading: Heading, cast: Cast, slots: List<Slot> }
-  where is_sound(cast, slots)
+pub data Strip {
+  host_id: Text,
+  heading: Heading,
+  cast: Cast,
+  slots: List<Slot>,
+  rule: Rule = :anywhere,  // The default is for strips that were saved before there was a choice.
+} where is_sound(rule, cast, slots)
 
 pub Strip is store.Row {
   version = 2
@@ -31,14 +37,14 @@ pub Strip is store.Row {
 // A strip as it was saved before `is_sound` asked for words. `write` and `reword` already refused a
 // panel that had none, so every such strip is sound as it is.
 data StripV1 { host_id: Text, heading: Heading, cast: Cast, slots: List<Slot> }
-  where is_sound(cast, slots)
+  where is_sound(:anywhere, cast, slots)
 
 pub StripV1 is store.Row
 
-fn is_sound(cast: Cast, slots: [Slot]) -> Bool {
+fn is_sound(rule: Rule, cast: Cast, slots: [Slot]) -> Bool {
   min_length <= slots.size <= max_length
     and slots.all(slot => slot.keeps_to(cast))
-    and is_bridgeable(scenes_in(slots))
+    and is_bridgeable(rule, scenes_in(slots))
     and has_one_hold_each(slots)
     and every position in 1..slots.size - 1 { not slots[position].is_wordless() }
 }
@@ -66,13 +72,13 @@ pub fn Strip.new(host_id: Str, heading: Heading, setup: Setup) -> Strip {
   slots[0] = written_by(host_id, setup.opening)
   slots[setup.length - 1] = written_by(host_id, setup.ending)
   prove slots.all(slot => slot.keeps_to(setup.cast))
-  prove is_bridgeable(scenes_in(slots))
-  Strip { host_id, heading, cast: setup.cast, slots }
+  prove is_bridgeable(setup.rule, scenes_in(slots))
+  Strip { host_id, heading, cast: setup.cast, slots, rule: setup.rule }
 }
 
 // Whether it's as this host set it up, with nothing yet between its ends.
 pub spec fn Strip.is_fresh_from(self, host_id: Str, heading: Heading, setup: Setup) -> Bool {
-  (@host_id, @heading, @cast) == (host_id, heading, setup.cast)
+  (@host_id, @heading, @cast, @rule) == (host_id, heading, setup.cast, setup.rule)
     and @slots.size == setup.length
     and @slots[0].has(host_id, setup.opening.scene, setup.opening.words)
     and @slots[setup.length - 1].has(host_id, setup.ending.scene, setup.ending.words)
@@ -94,7 +100,7 @@ fn written_by(writer_id: Str, panel: Panel) -> Slot {
 }
 
 spec fn Strip.differs_only_at(self, before: Strip, position: Size) -> Bool {
-  (@host_id, @heading, @cast) == (before.host_id, before.heading, before.cast)
+  (@host_id, @heading, @cast, @rule) == (before.host_id, before.heading, before.cast, before.rule)
     and @slots.size == before.slots.size
     and every other, slot in @slots { other == position or slot == before.slots[other] }
 }
@@ -151,7 +157,7 @@ pub fn Strip.write(edit self, writer_id: Str, position: Size, panel: Panel) {
       and before.slots[position].is_held_by(writer_id)
       and panel.keeps_to(before.cast)
       and not panel.words.is_silent()
-      and is_bridgeable(before.scenes().with_item_at(position, panel.scene)))
+      and is_bridgeable(before.rule, before.scenes().with_item_at(position, panel.scene)))
   claim if succeeds {
     @scenes() == before.scenes().with_item_at(position, panel.scene)
   }
@@ -167,8 +173,8 @@ pub fn Strip.write(edit self, writer_id: Str, position: Size, panel: Panel) {
   }
 
   @check_contents(position, panel)
-  if fit(@scenes(), position, panel.scene).broken_gap() is some(gap) {
-    fail calls.invalid("This doesn't fit the strip as it is now: {shortfall(gap)}.")
+  if misfit(fit(@rule, @scenes(), position, panel.scene)) is some(reason) {
+    fail calls.invalid("This doesn't fit the strip as it is now: {reason}")
   }
 
   @slots[position] = written_by(writer_id, panel)

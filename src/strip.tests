@@ -3,9 +3,9 @@ import ../share/panel { Line }
 import ../share/setup { sample_panel, sample_setup }
 
 // Whether the sample strip, at five panels, could be saved with these as its second and third.
-fn may_have(second: Slot, third: Slot) -> Bool {
+fn may_have(second: Slot, third: Slot, rule: Rule = :anywhere) -> Bool {
   strip = Strip("ann", Heading { title: "The Key" }, sample_setup(length: 5))
-  is_sound(strip.cast, [strip.slots[0], second, third, :empty, strip.slots[4]])
+  is_sound(rule, strip.cast, [strip.slots[0], second, third, :empty, strip.slots[4]])
 }
 
 fn written(fox: Size, owl: Size, holder: Size) -> Slot {
@@ -22,6 +22,12 @@ test "two panels in a row can't be two changes apart" {
 test "a panel can't leave too much for the panels after it" {
   expect may_have(written(0, 1, 0), :empty)
   expect not may_have(:empty, written(0, 1, 0))
+}
+
+test "an object can't jump between places, if the strip is face to face" {
+  expect may_have(written(0, 1, 1), :empty, rule: :anywhere)
+  expect not may_have(written(0, 1, 1), :empty, rule: :face_to_face)
+  expect may_have(written(1, 1, 0), written(1, 1, 1), rule: :face_to_face)
 }
 
 test "an object can't be held by someone who isn't in the cast" {
@@ -48,5 +54,5 @@ test "a panel between the ends needs words, but the ends don't" {
 
   scene = slots[position].scene() else panic("every panel is written")
   slots[position] = :written(Written { writer_id: "bo", panel: Panel { scene, words } })
-  expect is_sound(strip.cast, slots) == (has_words or position is 0 | 3)
+  expect is_sound(strip.rule, strip.cast, slots) == (has_words or position is 0 | 3)
 }

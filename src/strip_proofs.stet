@@ -36,7 +36,22 @@ pub proof fn one_change_between_neighbors(strip: Strip, position: Size) {
   }
 
   if strip.slots[position] is :written(one) and strip.slots[position + 1] is :written(next) {
-    one_change_apart(one.panel.scene, next.panel.scene)
+    one_panel_apart(strip.rule, one.panel.scene, next.panel.scene)
+  }
+}
+
+pub proof fn handovers_are_face_to_face(strip: Strip, position: Size, object: Size) {
+  require strip.rule is :face_to_face
+  require position + 1 < strip.slots.size, object < strip.cast.objects.size
+  claim if strip.slots[position] is :written(one) and strip.slots[position + 1] is :written(next) {
+    (before, after) = (one.panel.scene, next.panel.scene)
+    (giver, taker) = (before.holders[object], after.holders[object])
+    giver == taker
+      or (before.places[giver] == before.places[taker] and after.places == before.places)
+  }
+
+  if strip.slots[position] is :written(one) and strip.slots[position + 1] is :written(next) {
+    one_panel_apart(strip.rule, one.panel.scene, next.panel.scene)
   }
 }
 

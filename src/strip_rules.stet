@@ -21,6 +21,7 @@ pub fn keeps_frame(before: Strip?, after: Strip?) -> Bool {
   last = was.slots.size - 1
   strip.host_id == was.host_id
     and strip.cast == was.cast
+    and strip.rule == was.rule
     and strip.slots.size == was.slots.size
     and strip.slots[0].scene() == was.slots[0].scene()
     and strip.slots[last].scene() == was.slots[last].scene()

@@ -6,6 +6,7 @@ import ../share/heading { Heading }
 import ../share/lettering { is_visible }
 import ../share/panel { Panel }
 import ../share/setup { Pitch }
+import ../share/way { Rule }
 import ./access
 import ./account
 import ./allowance
@@ -19,6 +20,7 @@ pub data ShownStrip {
   heading: Heading,
   host: Text,
   cast: Cast,
+  rule: Rule,
   slots: List<ShownSlot>,
   may_manage: Bool,
   loss: Loss,
@@ -54,6 +56,7 @@ export query get(user: User, db: State, now: Now, id: Text) -> ShownStrip {
   claim if succeeds {
     db.strips.row(id) is some(saved)
       and result.cast == saved.cast
+      and result.rule == saved.rule
       and result.loss == Loss(id, saved)
       and result.slots.size == saved.slots.size
       and every i, shown in result.slots { shown.position == i and shown.shows(saved.slots[i]) }
@@ -79,6 +82,7 @@ export query get(user: User, db: State, now: Now, id: Text) -> ShownStrip {
     heading: strip.heading,
     host: account.name_of(db, strip.host_id),
     cast: strip.cast,
+    rule: strip.rule,
     slots,
     may_manage: access.may_manage(user, strip),
     loss: Loss(id, strip),

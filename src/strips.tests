@@ -1,6 +1,6 @@
 import calls { ExportCall }
 import server/scenarios { TestClient, anonymous, kill, start }
-import ../share/setup { Length, sample_panel, sample_setup }
+import ../share/setup { Length, Setup, sample_panel, sample_setup }
 import ./account { joined, signed_in }
 import ./main { play }
 import ./panels
@@ -10,10 +10,15 @@ import ./shelves
 with scenarios
 
 // Starts the sample strip, and returns its id.
-pub fn hosted(by_whom: TestClient, length: Length = 6, title: Str = "The Key") -> Text {
+pub fn hosted(
+  by_whom: TestClient,
+  length: Length = 6,
+  title: Str = "The Key",
+  rule: Rule = :anywhere,
+) -> Text {
   by_whom.send(Server.strips.host(Pitch {
     heading: Heading { title },
-    setup: sample_setup(length),
+    setup: Setup { ..sample_setup(length), rule },
   }))
 }
 

@@ -9,7 +9,7 @@ import /share/continuity
 import /share/continuity { Fit, Gap }
 import /share/panel { Line, Panel, Words }
 import /share/scene { Change }
-import /share/wording { number, shortfall }
+import /share/wording { misfit, number }
 import /src/panels
 import /src/strips { ShownStrip }
 import ./drawing { Drawing }
@@ -20,7 +20,7 @@ import ./shown_strip
 pub view PanelEditor(strip: ShownStrip, position: Size, is_mine: Bool) {
   live scenes = shown_strip.scenes(strip)
   live suggestion = Panel {
-    scene: continuity.suggest(@scenes, position),
+    scene: continuity.suggest(strip.rule, @scenes, position),
     words: Words { lines: [Line { speaker: 0 }] },
   }
 
@@ -30,7 +30,7 @@ pub view PanelEditor(strip: ShownStrip, position: Size, is_mine: Bool) {
     words: @draft.words.value() else Words {},
   }
 
-  live fit = continuity.fit(@scenes, position, @panel.scene)
+  live fit = continuity.fit(strip.rule, @scenes, position, @panel.scene)
 
   // Until they begin, the panel follows its neighbors, which isn't their work.
   live own_work = if form_state.is_dirty("editor") { some(@panel) } else { none }
@@ -127,8 +127,8 @@ view Side(strip: ShownStrip, gap: Gap, is_before: Bool, on.make: Change, ...div)
 }
 
 view Verdict(fit: Fit) {
-  if fit.broken_gap() is some(gap) {
-    <p id="verdict" class="status danger" role="status">"It doesn't fit: {shortfall(gap)}."</p>
+  if misfit(fit) is some(reason) {
+    <p id="verdict" class="status danger" role="status">"It doesn't fit: {reason}"</p>
   } else {
     <p id="verdict" class="status success" role="status">
       "It fits. The strip can still be finished."

@@ -23,6 +23,7 @@ fn strip_saying(text: Str) -> ShownStrip {
     heading: Heading { title: text, premise: text },
     host: text,
     cast,
+    rule: :anywhere,
     slots,
     may_manage: false,
     loss: Loss { id: "1", panels: [] },

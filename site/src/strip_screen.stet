@@ -43,7 +43,7 @@ view StripScreen(id: Text) at "/strips/{id}" in Shell {
 }
 
 view Unexplained(strip: ShownStrip) {
-  live gaps = continuity.gaps(shown_strip.scenes(strip))
+  live gaps = continuity.gaps(strip.rule, shown_strip.scenes(strip))
 
   <section id="unexplained" class="card stack">
     if @gaps.is_empty() {
