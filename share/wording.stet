@@ -19,6 +19,9 @@ pub fn shortfall(gap: Gap) -> Text {
   "{gap.changes.size} things would have to change {between}, and there's only room for {gap.room()}"
 }
 
+pub const face_to_face_rule =
+  "An object changes hands only between two characters in the same place."
+
 // For when something would have fitted if the strip weren't face to face.
 pub const have_to_meet = "The characters have to meet for an object to change hands."
 

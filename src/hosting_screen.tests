@@ -27,6 +27,7 @@ test "a host sets the cast, the ends and the length, and the strip has just thos
     choose(tab, "ending", "the key: Wanda")
     tab.type(css("#opening [aria-label=Caption]"), "Monday.")
     tab.type(css("[type=range]"), "7")
+    tab.click("Face to face")
     expect tab.texts(css(".gap li")) == [
       "Fox goes from the room to the street",
       "Robot goes from the street to the room",
@@ -39,6 +40,7 @@ test "a host sets the cast, the ends and the length, and the strip has just thos
 
     strip = ann.send(Server.strips.get(tab.address().cut_last('/').1 else ""))
     expect strip.heading.title == "Lost Property" and strip.slots.size == 7
+    expect strip.rule is :anywhere
     expect strip.cast.characters[2] == Character { name: "Wanda", figure: :ghost }
     expect strip.slots[0].status is :written(first)
       and first.panel.scene == Scene { places: [0, 1, 0], holders: [0] }
@@ -61,6 +63,46 @@ test "a host is told why a strip can't start" {
     tab.click("Start the strip")
     expect tab.is_visible("Give it a title of up to 60 characters.") and tab.address() == "/host"
   })
+}
+
+test "a host is told how many panels it takes to meet, and can turn the rule off" {
+  play(() => {
+    tab = joined("ann").open_tab("/host")
+    expect tab.is_checked("Face to face")
+    tab.type("Title", "The Key")
+    choose(tab, "ending", "Fox: the room")
+    choose(tab, "ending", "Robot: the street")
+    tab.type(css("[type=range]"), "3")
+    expect tab.is_disabled("Start the strip")
+      and tab.texts(css("#verdict")) == [
+        "3 things would have to change between panels 1 and 3, and there's only room for 2. The characters have to meet for an object to change hands. 4 panels would do. Add panels, or bring the ending closer to the opening.",
+      ]
+
+    is_on = each(true, false)
+    if is_on { tab.type(css("[type=range]"), "4") } else { tab.click("Face to face") }
+    wait(2s)
+    tab.reload()
+    expect tab.is_checked("Face to face") == is_on
+    expect_the_key_listed(tab, is_on)
+    tab.click("Start the strip")
+    expect_the_key_listed(tab, is_on)
+    expect tab.texts(css("#rule .badge")) == if is_on { ["Face to face"] } else { [] }
+  })
+}
+
+fn expect_the_key_listed(tab: BrowserTab, is_face_to_face: Bool) {
+  if is_face_to_face {
+    expect tab.texts(css(".gap li")) == [
+      "Robot goes from the street to the room",
+      "Robot gets the key from Fox",
+      "Robot goes from the room to the street",
+    ]
+    expect tab.is_visible("No room to spare")
+  } else {
+    expect tab.texts(css(".gap li")) == ["Robot gets the key from Fox"]
+  }
+
+  expect tab.is_visible("This is only one way. Writers may take any that fits.") == is_face_to_face
 }
 
 test "a cast can't grow or shrink past its limits, and lasts through a reload" {
@@ -90,7 +132,7 @@ test "an idea fills in the form, and asks before it replaces anything" {
     expect tab.value("Title") == "One Last Gig"
     tab.click("Replace")
     tab.click("Start the strip")
-    expect tab.texts(css("h1")) == ["Uneasy Lies the Head"]
+    expect tab.texts(css("h1")) == ["Uneasy Lies the Head"] and tab.is_visible("Face to face")
     expect tab.texts(css("#progress")) == ["Hosted by ann · 2 of 7 panels written"]
   })
 }

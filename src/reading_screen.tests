@@ -76,6 +76,21 @@ test "the script says what happens in each panel, and which are missing" {
   })
 }
 
+test "the script says that a strip is face to face" {
+  play(() => {
+    ann = joined("ann")
+    tab = ann.open_tab("/strips/{hosted(ann, rule: :face_to_face)}/read")
+    tab.click("Download the script")
+    [file] = tab.downloads() else panic("there's one download")
+    expect file.text().lines()[..4] == [
+      "The Key",
+      "Written by ann",
+      "Face to face. An object changes hands only between two characters in the same place.",
+      "",
+    ]
+  })
+}
+
 test "a writer can't add a panel to the script in someone else's name" {
   play(() => {
     (id, bo) = (hosted(joined("ann"), length: 4), joined("bo"))

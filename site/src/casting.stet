@@ -11,6 +11,7 @@ pub type Part = character | place | object
 pub fn first_setup() -> Setup {
   Setup {
     length: 6,
+    rule: :face_to_face,
     cast: Cast {
       characters: [new_character(:fox), new_character(:robot)],
       places: [new_place(:room), new_place(:street)],

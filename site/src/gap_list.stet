@@ -2,6 +2,7 @@
 import /share/cast { Cast }
 import /share/continuity { Gap }
 import /share/scene { Change }
+import /share/way { Rule }
 import /share/wording
 import ./art/figures { Portrait }
 import ./art/shapes { Token }
@@ -24,6 +25,19 @@ pub view GapList(cast: Cast, gap: Gap) {
   <ul class="changes">
     for i, change in gap.changes key i { <li><ChangeText cast={cast} change={change}/></li> }
   </ul>
+}
+
+// Without the rule, a list has just what differs, and there's no choice of way to speak of.
+pub view OneWayNote(rule: Rule, gap: Gap) {
+  if rule is :face_to_face and not gap.changes.is_empty() {
+    <small class="muted one-way">"This is only one way. Writers may take any that fits."</small>
+  }
+}
+
+pub view RuleNote(rule: Rule) {
+  if rule is :face_to_face {
+    <p id="rule"><span class="badge">"Face to face"</span>" {wording.face_to_face_rule}"</p>
+  }
 }
 
 pub view ChangeText(cast: Cast, change: Change) {

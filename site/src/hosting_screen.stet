@@ -10,12 +10,13 @@ import /share/cast { Cast }
 import /share/heading { Heading }
 import /share/panel { Panel }
 import /share/setup { Pitch, Setup, max_length, min_length }
+import /share/wording
 import /src/strips
 import ./cast_fields { CastFields }
 import ./casting
 import ./casting { Part }
 import ./drawing { Drawing }
-import ./gap_list { GapHeading, GapList }
+import ./gap_list { GapHeading, GapList, OneWayNote }
 import ./ideas { ideas }
 import ./layout { Field, Shell }
 import ./panel_fields { SceneFields, WordsFields }
@@ -115,14 +116,34 @@ view HostingScreen() at "/host" in Shell {
       <section class="card stack">
         <h2>"In between"</h2>
         <div class="ends">
-          <label>
-            "Length"
-            <input type="range" min={min_length} max={max_length} value={edit @draft.setup.length}/>
-            <LengthPicture length={setup.length}/>
-          </label>
+          <div class="stack">
+            <label>
+              "Length"
+              <input
+                type="range"
+                min={min_length}
+                max={max_length}
+                value={edit @draft.setup.length}
+              />
+              <LengthPicture length={setup.length}/>
+            </label>
+            <div>
+              <label>
+                <input
+                  type="checkbox"
+                  aria-describedby="rule-hint"
+                  checked={setup.rule is :face_to_face}
+                  on.change={@draft.setup.rule.set(if checked { :face_to_face } else { :anywhere })}
+                />
+                "Face to face"
+              </label>
+              <small id="rule-hint" class="muted">{wording.face_to_face_rule}</small>
+            </div>
+          </div>
           <div class="gap">
             <GapHeading gap={setup.gap()} title="For the writers to explain"/>
             <GapList cast={setup.cast} gap={setup.gap()}/>
+            <OneWayNote rule={setup.rule} gap={setup.gap()}/>
           </div>
         </div>
       </section>

@@ -14,6 +14,7 @@ const cake_at_sea = Pitch {
   },
   setup: Setup {
     length: 8,
+    rule: :face_to_face,
     cast: Cast {
       characters: [
         Character { name: "Juniper", figure: :fox },
@@ -45,6 +46,7 @@ pub const last_gig = Pitch {
   heading: Heading { title: "One Last Gig", premise: "The booking just said “somewhere dusty”." },
   setup: Setup {
     length: 5,
+    rule: :face_to_face,
     cast: Cast {
       characters: [
         Character { name: "Clover", figure: :rabbit },
@@ -71,6 +73,7 @@ const uneasy_head = Pitch {
   heading: Heading { title: "Uneasy Lies the Head", premise: "A kingdom changes hands, politely." },
   setup: Setup {
     length: 7,
+    rule: :face_to_face,
     cast: Cast {
       characters: [
         Character { name: "Queen Hester", figure: :cat },

@@ -48,6 +48,7 @@ pub fn credits(strip: ShownStrip) -> Text {
 fn title_page(strip: ShownStrip) -> List<Text> {
   var lines: List<Text> = [strip.heading.title, credits(strip)]
   if not strip.heading.premise.is_blank() { lines.push(strip.heading.premise) }
+  if strip.rule is :face_to_face { lines.push("Face to face. {wording.face_to_face_rule}") }
   lines
 }
 

@@ -3,7 +3,7 @@ import icons { Icon }
 import /share/continuity
 import /share/wording { number }
 import /src/strips { ShownStrip }
-import ./gap_list { GapHeading, GapList }
+import ./gap_list { GapHeading, GapList, OneWayNote, RuleNote }
 import ./host_menu { HostMenu }
 import ./layout { Shell }
 import ./shown_strip
@@ -22,6 +22,7 @@ view StripScreen(id: Text) at "/strips/{id}" in Shell {
         "Hosted by {@strip.host} · "
         "{shown_strip.written_count(@strip)} of {@strip.slots.size} panels written"
       </p>
+      <RuleNote rule={@strip.rule}/>
     </hgroup>
     <div class="row">
       <a class="button" class.primary={shown_strip.is_finished(@strip)} href="/strips/{id}/read">
@@ -55,6 +56,7 @@ view Unexplained(strip: ShownStrip) {
         <div class="gap">
           <GapHeading gap={gap} title="Panels {number(gap.from)} to {number(gap.to)}"/>
           <GapList cast={strip.cast} gap={gap}/>
+          <OneWayNote rule={strip.rule} gap={gap}/>
         </div>
       }
       <small class="muted">

@@ -4,6 +4,7 @@ import widgets/relative_time { RelativeTime }
 import /share/wording { number }
 import /src/panels
 import /src/strips { ShownSlot, ShownStrip }
+import ./gap_list { RuleNote }
 import ./layout { Shell }
 import ./panel_editor { PanelEditor }
 import ./slot_card { ClearButton }
@@ -16,6 +17,7 @@ view WritingScreen(id: Text, panel: Size) at "/strips/{id}/panels/{panel}" in Sh
     <hgroup>
       <a class="back" href="/strips/{id}"><Icon name={icons.arrow_left}/>{@strip.heading.title}</a>
       <h1>"Panel {panel} of {@strip.slots.size}"</h1>
+      <RuleNote rule={@strip.rule}/>
     </hgroup>
     if @strip.slots.get(panel - 1) is some(slot) { <ClaimStatus strip={@strip} slot={slot}/> }
   </header>
