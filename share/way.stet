@@ -70,6 +70,23 @@ pub fn step_toward(rule: Rule, scene: Scene, goal: Scene) -> Scene {
   scene.after(change)
 }
 
+// Whether a step can be made in `scene` as it stands, and leaves a shorter way on to `goal`.
+pub fn can_do_now(rule: Rule, scene: Scene, goal: Scene, step: Change) -> Bool {
+  require rule.connects(scene, goal)
+
+  rule.allows(scene, step)
+    and shortest_way(rule, scene.after(step), goal).size < shortest_way(rule, scene, goal).size
+}
+
+// Whether a step can be taken back in `scene` as it stands, and leaves a shorter way from `start`.
+pub fn can_undo(rule: Rule, start: Scene, scene: Scene, step: Change) -> Bool {
+  require rule.connects(start, scene)
+
+  back = step.undone()
+  rule.allows(scene, back)
+    and shortest_way(rule, start, scene.after(back)).size < shortest_way(rule, start, scene).size
+}
+
 // ## The search, for a face-to-face strip
 // A move can always be put off until its character's next handover, or to the end. So the search
 // only chooses meetings, and drops any that leave too little room for what still differs.

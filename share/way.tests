@@ -115,3 +115,21 @@ test "so does the way to every scene of the largest cast" {
 
   expect_shortest_ways(:face_to_face, from, place_count: 4)
 }
+
+test "a step is offered just when a plain search can make it, and is then one change nearer" {
+  rule = each(Rule.anywhere, Rule.face_to_face)
+  neighbor = Scene { places: [0, each(0..2), each(0..3)], holders: [each(0..3), 1] }
+  needed = changes_needed(rule, neighbor, place_count: 3)
+  for scene, count in needed {
+    nearer = one_change_on(rule, scene, place_count: 3).filter(next => needed[next] == count - 1)
+    offered = nearer.flat_map(next => changes(scene, next))
+    for step in shortest_way(rule, scene, neighbor) {
+      expect can_do_now(rule, scene, neighbor, step) == offered.has(step)
+      expect rule is :face_to_face or offered.has(step)
+    }
+
+    for step in shortest_way(rule, neighbor, scene) {
+      expect can_undo(rule, neighbor, scene, step) == offered.has(step.undone())
+    }
+  }
+}

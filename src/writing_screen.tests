@@ -3,8 +3,10 @@
 import test_tabs { BrowserTab, css }
 import server/scenarios { TestClient, becomes_true, wait }
 import ../share/panel { Line, Panel, Words }
+import ../share/scene { Scene }
 import ../share/setup { sample_panel }
 import ./account { joined }
+import ./face_to_face { fox_has_it, hosted_between, robot_has_it, saying }
 import ./main { play }
 import ./panels
 import ./panels { clearing, write }
@@ -317,5 +319,117 @@ test "an address for a panel that's written, or isn't there, says so" {
     expect ann.open_tab("/strips/{id}/panels/1").is_visible("ann has written this panel.")
     expect ann.open_tab("/strips/{id}/panels/{each(0, 7)}")
       .is_visible("This strip has no such panel.")
+  })
+}
+
+// ## Face to face
+
+// Starts "The Cake That Went to Sea", and returns its id.
+fn hosted_cake(host: TestClient) -> Text {
+  tab = host.open_tab("/host")
+  for press in ["Start from an idea", "The Cake That Went to Sea", "Start the strip"] {
+    tab.click(press)
+  }
+
+  tab.address().cut_last('/').1 else panic("it ends with the id")
+}
+
+// The steps on one side that have a button.
+fn offered(tab: BrowserTab, side: Str) -> List<Text> {
+  tab.texts(css("#{side} .change:has(button) > span:not(.token)"))
+}
+
+test "a cake can't jump to the harbor, but there's time to carry it there by panel 4" {
+  play(() => {
+    (id, bo, cy) = (hosted_cake(joined("ann")), joined("bo"), joined("cy"))
+    reason = "3 things would have to change between panels 1 and 2, and there's only room for 1. The characters have to meet for an object to change hands."
+    early = claim_by_page(bo, id, 2)
+    early.click("the cake: Mrs. Pike")
+    expect early.texts(css("#verdict")) == ["It doesn't fit: {reason}"]
+    expect early.is_disabled("Hand it in") and early.is_visible("Face to face")
+    jump = saying("Mine!", Scene { places: [0, 0, 2], holders: [2, 2] })
+    expect bo.send(Server.panels.hand_in(id, 1, jump)) fails e and e.message.ends_with(reason)
+
+    tab = claim_by_page(cy, id, 4)
+    tab.click("the cake: Mrs. Pike")
+    expect unexplained(tab).0.size == 3 and unexplained(tab).1.size == 3
+    expect tab.texts(css(".neighbor .badge")) == ["No room to spare", "Room for 1 more"]
+    expect tab.count(css(".neighbor .one-way")) == 2
+    tab.type("Line 1", "Mine!")
+    tab.click("Hand it in")
+    expect saved_panel(cy, id, 3) == jump
+  })
+}
+
+test "only the steps that can be done or undone now have a button" {
+  play(() => {
+    tab = claim_by_page(joined("bo"), hosted_cake(joined("ann")), 2)
+    juniper = "Juniper goes from the bakery to the harbor"
+    bolt = "Bolt goes from the bakery to the harbor"
+    handovers: List<Text> = [
+      "Mrs. Pike gets the cake from Juniper",
+      "Juniper gets the umbrella from Mrs. Pike",
+    ]
+    expect unexplained(tab) == ([], [juniper, handovers[0], handovers[1], bolt])
+    expect offered(tab, "after") == [juniper, bolt]
+
+    tab.click(css("#after .change:nth-child(1 of .change) button"))
+    expect unexplained(tab) == ([juniper], [handovers[0], handovers[1], bolt])
+    expect tab.texts(css(".change button")) == ["Undo", "Do it now", "Do it now", "Do it now"]
+
+    // She can't take back her trip until she has the cake again.
+    tab.click("the cake: Mrs. Pike")
+    expect unexplained(tab).0 == [juniper, handovers[0]]
+      and offered(tab, "before") == [handovers[0]]
+    tab.click("Undo")
+    expect offered(tab, "before") == [juniper]
+  })
+}
+
+test "a writer starts with the key on its way, in the hands of whoever will carry it" {
+  play(() => {
+    (ann, opening) = (joined("ann"), Scene { places: [0, 1, 0], holders: [0] })
+    ending = Scene { places: [0, 1, 1], holders: [1] }
+    expect hosted_between(ann, opening, ending, 3) fails e and e.message.contains("have to meet")
+    tab = ann.open_tab("/strips/{hosted_between(ann, opening, ending, 4)}")
+    expect tab.texts(css(".gap li")) == [
+      "Cat gets the key from Fox",
+      "Cat goes from the room to the street",
+      "Robot gets the key from Cat",
+    ]
+
+    tab.click("Claim panel 2")
+    start: List<Text> = ["the room", "the street", "the room", "Cat"]
+    expect tab.texts(css(".choices [aria-pressed=true]")) == start
+    tab.click("the key: Robot")
+    tab.click("Make it fit")
+    expect tab.texts(css(".choices [aria-pressed=true]")) == start
+  })
+}
+
+test "a writer whose panel leaves no room to meet, after another's, keeps their claim and words" {
+  play(() => {
+    (bo, cy) = (joined("bo"), joined("cy"))
+    id = hosted_between(joined("ann"), fox_has_it, robot_has_it, 5)
+    (first, second) = (claim_by_page(bo, id, 2), claim_by_page(cy, id, 4))
+    second.click("Robot: the street")
+    second.click("the key: Robot")
+    for tab in [first, second] {
+      tab.type("Line 1", "Well?")
+      expect tab.is_visible("It fits. The strip can still be finished.")
+    }
+
+    second.set_network(:late_request(2s))
+    second.click("Hand it in")
+    first.click("Hand it in")
+    expect becomes_true(
+      10s,
+      () => second.has_text(
+        css("body"),
+        "as it is now: 3 things would have to change between panels 2 and 4, and there's only room for 2. The characters have to meet",
+      ),
+    )
+    expect second.value("Line 1") == "Well?"
+    expect outline(cy, id) == ["by ann", "by bo", "open", "held by cy", "by ann"]
   })
 }

@@ -8,12 +8,13 @@ import widgets/toasts
 import /share/continuity
 import /share/continuity { Fit, Gap }
 import /share/panel { Line, Panel, Words }
-import /share/scene { Change }
+import /share/scene { Change, Scene }
+import /share/way { can_do_now, can_undo }
 import /share/wording { misfit, number }
 import /src/panels
 import /src/strips { ShownStrip }
 import ./drawing { Drawing }
-import ./gap_list { ChangeText, GapHeading }
+import ./gap_list { ChangeText, GapHeading, OneWayNote }
 import ./panel_fields { SceneFields, WordsFields }
 import ./shown_strip
 
@@ -91,13 +92,13 @@ pub view PanelEditor(strip: ShownStrip, position: Size, is_mine: Bool) {
         <button class="primary" disabled={not (is_mine and @fit.is_good())}>"Hand it in"</button>
       </div>
     </div>
-    <Side id="before" strip={strip} gap={@fit.before} is_before={true} on.make={make(value)}/>
-    <Side id="after" strip={strip} gap={@fit.after} is_before={false} on.make={make(value)}/>
+    <Side id="before" strip={strip} scene={@panel.scene} gap={@fit.before} is_before={true} on.make={make(value)}/>
+    <Side id="after" strip={strip} scene={@panel.scene} gap={@fit.after} is_before={false} on.make={make(value)}/>
   </form>
 }
 
 // The nearest written panel on one side, and what's unexplained between that and the writer's.
-view Side(strip: ShownStrip, gap: Gap, is_before: Bool, on.make: Change, ...div) {
+view Side(strip: ShownStrip, scene: Scene, gap: Gap, is_before: Bool, on.make: Change, ...div) {
   live neighbor = if is_before { gap.from } else { gap.to }
   live title = if is_before {
     "Since panel {number(@neighbor)}"
@@ -106,23 +107,23 @@ view Side(strip: ShownStrip, gap: Gap, is_before: Bool, on.make: Change, ...div)
   }
 
   <div class="neighbor" tabindex="-1" ...>
-    if shown_strip.panel_at(strip, @neighbor) is some(written) {
-      <Drawing cast={strip.cast} panel={written.panel}/>
-    }
+    written = shown_strip.panel_at(strip, @neighbor) else panic("a gap ends at a written panel")
+    <Drawing cast={strip.cast} panel={written.panel}/>
     <GapHeading gap={gap} title={@title}/>
     if gap.changes.is_empty() { <p class="muted">"Nothing changes."</p> }
-    for change in gap.changes key change {
+
+    // Nothing rules out the same trip twice in a way, so a row's key counts the earlier ones.
+    for i, change in gap.changes key (change, gap.changes[..i].count(it => it == change)) {
       <div class="change">
         <ChangeText cast={strip.cast} change={change}/>
-        <button
-          type="button"
-          class="ghost small"
-          on.click={on.make(if is_before { change.undone() } else { change })}
-        >
-          if is_before { "Undo" } else { "Do it now" }
-        </button>
+        if is_before and can_undo(strip.rule, written.panel.scene, scene, change) {
+          <button type="button" class="ghost small" on.click={on.make(change.undone())}>"Undo"</button>
+        } else if not is_before and can_do_now(strip.rule, scene, written.panel.scene, change) {
+          <button type="button" class="ghost small" on.click={on.make(change)}>"Do it now"</button>
+        }
       </div>
     }
+    <OneWayNote rule={strip.rule} gap={gap}/>
   </div>
 }
 
