@@ -168,17 +168,17 @@ test "no press drops what's typed elsewhere in the form, unless the host has agr
     tab = joined("ann").open_tab("/host")
     field = each(
       ".heading-fields input",
-      "textarea",
+      ".heading-fields textarea",
       "[aria-label='Character 2']",
       "[aria-label='Place 1']",
       "[aria-label='Object 1']",
       "#opening [aria-label=Caption]",
       "#ending [aria-label=Caption]",
-      "#opening .line input",
-      "#ending .line input",
+      "#opening .line textarea",
+      "#ending .line textarea",
     )
 
-    if field.ends_with(".line input") { tab.click(css(field.replace(".line input", ".add"))) }
+    if field.ends_with(".line textarea") { tab.click(css(field.replace(".line textarea", ".add"))) }
     tab.type(css(field), "Precious")
     if each(false, true) {
       wait(2s)

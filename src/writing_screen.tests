@@ -225,6 +225,17 @@ test "someone else's panel doesn't renew the claim of a writer who has walked aw
   })
 }
 
+test "a line or a caption takes no line breaks, from Enter or a paste" {
+  play(() => {
+    bo = joined("bo")
+    tab = claim_by_page(bo, hosted(bo), 2)
+    field = each("Caption", "Line 1")
+    tab.paste(field, "One\ntwo.")
+    tab.press_in(field, each("enter", "shift+enter"))
+    expect tab.value(field) == "One two." and tab.is_visible("Hand it in")
+  })
+}
+
 type Work = types | moves_fox | changes_tone
 type Event = works(Work) | works_offline(Work) | works_twice(Work) | idles | neighbor_changes
 type Events = List<Event> where it.size <= 8

@@ -92,8 +92,22 @@ pub view PanelEditor(strip: ShownStrip, position: Size, is_mine: Bool) {
         <button class="primary" disabled={not (is_mine and @fit.is_good())}>"Hand it in"</button>
       </div>
     </div>
-    <Side id="before" strip={strip} scene={@panel.scene} gap={@fit.before} is_before={true} on.make={make(value)}/>
-    <Side id="after" strip={strip} scene={@panel.scene} gap={@fit.after} is_before={false} on.make={make(value)}/>
+    <Side
+      id="before"
+      strip={strip}
+      scene={@panel.scene}
+      gap={@fit.before}
+      is_before={true}
+      on.make={make(value)}
+    />
+    <Side
+      id="after"
+      strip={strip}
+      scene={@panel.scene}
+      gap={@fit.after}
+      is_before={false}
+      on.make={make(value)}
+    />
   </form>
 }
 
@@ -117,7 +131,9 @@ view Side(strip: ShownStrip, scene: Scene, gap: Gap, is_before: Bool, on.make: C
       <div class="change">
         <ChangeText cast={strip.cast} change={change}/>
         if is_before and can_undo(strip.rule, written.panel.scene, scene, change) {
-          <button type="button" class="ghost small" on.click={on.make(change.undone())}>"Undo"</button>
+          <button type="button" class="ghost small" on.click={on.make(change.undone())}>
+            "Undo"
+          </button>
         } else if not is_before and can_do_now(strip.rule, scene, written.panel.scene, change) {
           <button type="button" class="ghost small" on.click={on.make(change)}>"Do it now"</button>
         }

@@ -16,15 +16,19 @@
 }
 
 .words-fields { display: grid; gap: 0.5rem; outline: none }
-.words-fields > input { width: 100% }
-.line { display: flex; flex-wrap: wrap; gap: 0.25rem }
+.words-fields textarea { min-height: 0; max-height: none; overflow-wrap: anywhere; resize: none }
+.words-fields > textarea { width: 100% }
+.line { display: flex; flex-wrap: wrap; gap: 0.25rem; align-items: start }
 .line > select { flex: 0 1 auto; width: auto; max-width: 8.5rem }
-.line > input { flex: 1 1 11rem; width: 0 }
+.line > textarea { flex: 1 1 11rem; width: 0 }
 .add { justify-self: start }
 
 @media (width < 36rem) {
   .scene-fields { grid-template-columns: minmax(0, 1fr); gap: 0.3rem }
   .choices { margin-bottom: 0.5rem }
   .line > button { margin-inline-start: auto }
-  .line > input { flex-basis: 100%; order: 1 }
+  .line > textarea { flex-basis: 100%; order: 1 }
 }
+
+/* An older browser can't grow a field, so there it has room for a full line from the start. */
+@supports not (field-sizing: content) { .words-fields textarea { min-height: 7lh } }

@@ -3,7 +3,7 @@ import editing { Draft }
 import icons { Icon }
 import page
 import /share/cast { Cast }
-import /share/panel { Line, Tone, Words, max_lines, max_text_length }
+import /share/panel { Line, PanelText, Tone, Words, max_lines, max_text_length }
 import /share/scene { Scene }
 import ./art/figures { Portrait }
 import ./art/shapes { Token }
@@ -62,12 +62,11 @@ pub view WordsFields(cast: Cast, edit words: Draft<Words>) {
   }
 
   <div class="words-fields" tabindex="-1">
-    <input
+    <TextField
       aria-label="Caption"
       placeholder="A caption, such as “Meanwhile…”"
-      maxlength={max_text_length}
-      value={edit @words.caption}
-      on.keydown.enter.prevent={}
+      text={edit @words.caption}
+      on.enter={}
     />
     for i in 0..@words.lines.size {
       <div class="line">
@@ -79,16 +78,13 @@ pub view WordsFields(cast: Cast, edit words: Draft<Words>) {
         <select aria-label="Tone {i + 1}" value={edit @words.lines[i].tone}>
           for tone in Tone.all { <option value={tone.name}>{tone.name}</option> }
         </select>
-        <input
+        <TextField
           id="line-{@id}-{i}"
           aria-label="Line {i + 1}"
           placeholder="…what?"
           autocomplete="off"
-          maxlength={max_text_length}
-          value={edit @words.lines[i].text}
-          on.keydown.enter.prevent={
-            if i + 1 == @words.lines.size and i + 1 < max_lines { add_line() }
-          }
+          text={edit @words.lines[i].text}
+          on.enter={if i + 1 == @words.lines.size and i + 1 < max_lines { add_line() }}
         />
         // The key makes this a new button after a removal, so a double click doesn't take two
         // lines.
@@ -110,4 +106,21 @@ pub view WordsFields(cast: Cast, edit words: Draft<Words>) {
       </button>
     }
   </div>
+}
+
+// A field that wraps and grows, to show all of its text. Like an input, it takes no line breaks.
+view TextField(edit text: Draft<PanelText>, on.enter, ...textarea) {
+  <textarea
+    rows="1"
+    maxlength={max_text_length}
+    value={edit @text}
+    on.keydown={
+      if event.key == "Enter" {
+        event.prevent_default()
+        on.enter()
+      }
+    }
+    on.input={if value.has('\n') { @text.set(value.replace("\n", " ")) }}
+    ...
+  ></textarea>
 }
