@@ -72,6 +72,11 @@ hgroup .premise { max-width: 44rem; color: var(--foreground); font-size: 1.1rem 
 
 .verdict-bar > p { flex: 1 1 15rem; justify-content: start; margin: 0; white-space: normal }
 
+/* What's scrolled to has to stay clear of the top bar, and of the verdict's at its tallest. */
+:root:has(#editor) { scroll-padding-block: 4rem 7rem }
+
+@media (width < 48rem) { :root:has(#editor) { scroll-padding-bottom: 15rem } }
+
 .preview { align-self: center; justify-self: center; width: min(100%, 24rem) }
 dialog.roomy { width: 36rem }
 .gap { display: grid; gap: 0.5rem }

@@ -1,16 +1,19 @@
 // What every screen has to stand up to.
 import test_tabs { BrowserTab, css }
 import server/scenarios
-import server/scenarios { TestClient }
+import server/scenarios { TestClient, becomes_true }
 import ../share/cast { Cast, Character, Object, Place }
 import ../share/heading { Heading }
 import ../share/panel { Line, Panel, Words }
 import ../share/scene { Scene }
 import ../share/setup { Pitch, Setup }
+import ../share/way { Rule }
 import ./account { joined }
 import ./main { play }
 import ./notes
 import ./panels
+import ./face_to_face { fox_has_it, hosted_between, robot_has_it, saying }
+import ./panels { write }
 import ./strips
 import ./strips { hosted }
 
@@ -55,6 +58,80 @@ test "the largest strip fits a phone's width, on every screen" {
 
     tab.visit("/")
     expect not tab.overflows_horizontally(css("html"))
+  })
+}
+
+// Whether all of it is in the window, and under none of the bars that stay there.
+fn is_in_view(tab: BrowserTab, target: Str, height: Int) -> Bool {
+  (box, top, nav) = (
+    tab.bounding_box(target),
+    tab.bounding_box(css(".shell > header")),
+    tab.bounding_box(css("nav")),
+  )
+  box.y >= top.y + top.height and box.y + box.height <= F64(height) and not box.overlaps(nav)
+}
+
+test "a writer sees a new verdict, and all that they're typing, without scrolling" {
+  set_time_limit(3m)
+  play(() => {
+    (ann, bo) = (joined("ann"), joined("bo"))
+    (width, height, rule, field, is_low) = each(
+      (1280, 800, Rule.face_to_face, "Line 1", true),
+      (1280, 800, Rule.anywhere, "Line 1", false),
+      (390, 800, Rule.face_to_face, "Line 1", true),
+      (390, 800, Rule.anywhere, "Line 1", false),
+      (320, 640, Rule.face_to_face, "Caption", true),
+      (320, 640, Rule.face_to_face, "Caption", false),
+    )
+
+    id = hosted_between(ann, fox_has_it, robot_has_it, 5, rule)
+    bo.send(Server.panels.reserve(id, 1))
+    tab = bo.open_tab("/strips/{id}/panels/2")
+    tab.resize(width, height)
+    expect is_in_view(tab, css(".verdict-bar"), height)
+    for _ in 0..3 { tab.click("Add a line") }
+    tab.type(field, "W")
+    one_row = tab.bounding_box(field).height
+    tab.type(field, "Well, what now? ".repeat(9)[..140])
+    expect not tab.bounding_box(field).overlaps(tab.bounding_box(css(".verdict-bar")))
+
+    // The bar is about to grow, so try it with the field just above it too.
+    (box, bar) = (tab.bounding_box(field), tab.bounding_box(css(".verdict-bar")))
+    if is_low {
+      tab.scroll_by(css("html"), 0.0, box.y + box.height + 2.0 - bar.y)
+    }
+
+    if rule is :face_to_face {
+      write(ann, id, 3, saying("Ha!", robot_has_it))
+    } else {
+      write(ann, id, 2, saying("Ha!", Scene { places: [1, 1], holders: [1] }))
+    }
+
+    expect becomes_true(3s, () => tab.has_text(css("#verdict"), "It doesn't fit"))
+    expect tab.is_disabled("Hand it in") and tab.is_focused(field)
+    for target in [css("#verdict"), "Hand it in", field] { expect is_in_view(tab, target, height) }
+    expect not tab.bounding_box(field).overlaps(tab.bounding_box(css(".verdict-bar")))
+    expect tab.bounding_box(field).height > 1.5 * one_row and not tab.overflows_horizontally(field)
+
+    for distance in [-5000.0, 5000.0] {
+      tab.scroll_by(css("html"), 0.0, distance)
+      expect is_in_view(tab, css(".verdict-bar"), height)
+    }
+  })
+}
+
+test "a refusal is in view too, wherever the writer had scrolled to" {
+  set_time_limit(2m)
+  play(() => {
+    bo = joined("bo")
+    id = hosted(bo)
+    bo.send(Server.panels.reserve(id, 1))
+    tab = bo.open_tab("/strips/{id}/panels/2")
+    tab.resize(each(1280, 390), 800)
+    tab.click("Hand it in")
+    refusal = css("#editor > *", text: "Add a line of dialogue or a caption first.")
+    expect is_in_view(tab, refusal, 800)
+    expect not tab.bounding_box(refusal).overlaps(tab.bounding_box("Hand it in"))
   })
 }
 

@@ -1,16 +1,25 @@
+.editor { display: flex; flex-direction: column; gap: 1rem; align-items: stretch; max-width: none }
+
+/* On a phone it sits on the nav, which is what's left of the look's bars without the top one. */
+.verdict-bar {
+  position: sticky;
+  z-index: 1;
+  bottom: calc(max(0px, var(--look-bars) - 3.25rem, var(--keyboard)) + 0.25rem);
+}
+
 /* The lists on either side grow and shrink, so each has a column, and the controls stay put. */
-.editor {
+.spread {
+  isolation: isolate;
   display: grid;
   grid-template-columns: repeat(auto-fit, minmax(min(100%, 17rem), 1fr));
   gap: 1.5rem;
   align-items: start;
-  max-width: none;
 }
 
 .desk { display: grid; grid-column: 1 / -1; grid-template-columns: minmax(0, 1fr); gap: 1rem }
 
 @media (width >= 66rem) {
-  .editor { grid-template-columns: minmax(0, 1fr) minmax(0, 1.8fr) minmax(0, 1fr) }
+  .spread { grid-template-columns: minmax(0, 1fr) minmax(0, 1.8fr) minmax(0, 1fr) }
   #before { grid-area: 1 / 1 }
   .desk { grid-area: 1 / 2 }
   #after { grid-area: 1 / 3 }

@@ -1,5 +1,6 @@
 // The form for one panel. It checks the panel as the server will, at every change and whenever
 // another writer adds a neighbor.
+import browser
 import drafts
 import editing { Draft }
 import form_state
@@ -61,6 +62,26 @@ pub view PanelEditor(strip: ShownStrip, position: Size, is_mine: Bool) {
     }
   }
 
+  // Typing makes a field taller, and a new verdict can make its bar taller. Neither may leave the
+  // field under the bar.
+  task keep_field_clear {
+    restart on @panel.words, misfit(@fit), @keyboard_height
+
+    for (id, has_focus) in Window.find("#editor textarea", "id") {
+      if has_focus { Window.scroll_into_view(id) }
+    }
+  }
+
+  // A phone's keyboard covers the foot of the window, so the bar has to sit above it.
+  var keyboard_height = 0.0
+
+  fn follow_keyboard() {
+    if not Window.matches_media("(any-pointer: coarse)") { return }
+    viewport = window.visual_viewport else return
+    viewport.on_resize(_ => @keyboard_height = hidden_below(viewport))
+    viewport.on_scroll(_ => @keyboard_height = hidden_below(viewport))
+  }
+
   fn make(change: Change) { @draft.scene.set(@panel.scene.after(change)) }
 
   <form
@@ -75,40 +96,46 @@ pub view PanelEditor(strip: ShownStrip, position: Size, is_mine: Bool) {
       router.push("/strips/{strip.id}")
     }
   >
-    <div class="desk">
-      <div id="preview"><Drawing cast={strip.cast} panel={@panel}/></div>
-      <div class="card stack">
-        <SceneFields cast={strip.cast} scene={@panel.scene} on.change={@draft.scene.set(value)}/>
-        <WordsFields cast={strip.cast} words={edit @draft.words}/>
+    <div class="spread">
+      <div class="desk">
+        <div id="preview"><Drawing cast={strip.cast} panel={@panel}/></div>
+        <div class="card stack">
+          <SceneFields cast={strip.cast} scene={@panel.scene} on.change={@draft.scene.set(value)}/>
+          <WordsFields cast={strip.cast} words={edit @draft.words}/>
+        </div>
+        <drafts.Autosave name="panel"/>
       </div>
-      <drafts.Autosave name="panel"/>
-      <div class="verdict-bar">
-        <Verdict fit={@fit}/>
-        if not @fit.is_good() {
-          <button type="button" on.click={@draft.scene.set(@suggestion.scene)}>
-            "Make it fit"
-          </button>
-        }
-        <button class="primary" disabled={not (is_mine and @fit.is_good())}>"Hand it in"</button>
-      </div>
+      <Side
+        id="before"
+        strip={strip}
+        scene={@panel.scene}
+        gap={@fit.before}
+        is_before={true}
+        on.make={make(value)}
+      />
+      <Side
+        id="after"
+        strip={strip}
+        scene={@panel.scene}
+        gap={@fit.after}
+        is_before={false}
+        on.make={make(value)}
+      />
     </div>
-    <Side
-      id="before"
-      strip={strip}
-      scene={@panel.scene}
-      gap={@fit.before}
-      is_before={true}
-      on.make={make(value)}
-    />
-    <Side
-      id="after"
-      strip={strip}
-      scene={@panel.scene}
-      gap={@fit.after}
-      is_before={false}
-      on.make={make(value)}
-    />
+    <div class="verdict-bar" style.--keyboard="{@keyboard_height}px" on.mount={follow_keyboard()}>
+      <Verdict fit={@fit}/>
+      if not @fit.is_good() {
+        <button type="button" on.click={@draft.scene.set(@suggestion.scene)}>"Make it fit"</button>
+      }
+      <button class="primary" disabled={not (is_mine and @fit.is_good())}>"Hand it in"</button>
+    </div>
   </form>
+}
+
+// Zooming in also hides part of the window, but the bar shouldn't follow that.
+fn hidden_below(viewport: VisualViewport) -> F64 {
+  if viewport.scale > 1.01 { return 0.0 }
+  F64(window.inner_height) - viewport.offset_top - viewport.height
 }
 
 // The nearest written panel on one side, and what's unexplained between that and the writer's.

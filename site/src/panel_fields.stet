@@ -63,6 +63,7 @@ pub view WordsFields(cast: Cast, edit words: Draft<Words>) {
 
   <div class="words-fields" tabindex="-1">
     <TextField
+      id="caption-{@id}"
       aria-label="Caption"
       placeholder="A caption, such as “Meanwhile…”"
       text={edit @words.caption}
