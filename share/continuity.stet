@@ -6,7 +6,7 @@
 part continuity_proofs
 
 import ./cast { Cast }
-import ./scene { Change, Scene, changes, distance }
+import ./scene { Change, Scene, changes, distance, no_shortcut }
 import ./way {
   Rule, fewest, is_way, is_within, last_place, no_shorter_by, one_panel_apart, shortest_way,
   step_toward,
@@ -15,27 +15,7 @@ import ./way {
 // Whether the strip has both its ends, and there are enough panels between any two that are
 // written for all that has to change. continuity_proofs.stet shows that this is just when it can be
 // finished.
-pub fn is_bridgeable(rule: Rule, scenes: [Scene?]) -> Bool {
-  claim result == are_all_within_reach(rule, scenes)
-  claim never panics
-  claim terminates
-
-  // This runs whenever a strip is read, so it only searches from each written panel to the next.
-  if scenes.size < 2 or scenes[0] is none or scenes[scenes.size - 1] is none { return false }
-  var previous = 0
-  for position in 1..scenes.size {
-    (some(start), some(end)) = (scenes[previous], scenes[position]) else continue
-    if not (rule.connects(start, end) and is_within(rule, start, end, position - previous)) {
-      return false
-    }
-
-    previous = position
-  }
-
-  true
-}
-
-spec fn are_all_within_reach(rule: Rule, scenes: [Scene?]) -> Bool {
+pub spec fn is_bridgeable(rule: Rule, scenes: [Scene?]) -> Bool {
   scenes.size >= 2
     and scenes[0] is not none
     and scenes[scenes.size - 1] is not none
@@ -49,6 +29,43 @@ spec fn are_all_within_reach(rule: Rule, scenes: [Scene?]) -> Bool {
 spec fn can_reach(rule: Rule, from: Scene?, to: Scene?, steps: Int) -> Bool {
   (some(start), some(end)) = (from, to) else return true
   rule.connects(start, end) and fewest(rule, start, end) <= steps
+}
+
+// Works that out. A strip's type runs this, so it only searches from each written panel to the
+// next.
+pub fn has_room_for_every_gap(rule: Rule, scenes: [Scene?]) -> Bool {
+  claim result == is_bridgeable(rule, scenes)
+  claim never panics
+  claim terminates
+
+  if scenes.size < 2 or scenes[0] is none or scenes[scenes.size - 1] is none { return false }
+  var previous = 0
+  for position in 1..scenes.size {
+    invariant 0 <= previous < position and scenes[previous] is not none
+    invariant every between in previous + 1..position { scenes[between] is none }
+    invariant every later in 0..position {
+      every earlier in 0..later {
+        can_reach(rule, scenes[earlier], scenes[later], later - earlier)
+      }
+    }
+
+    (some(start), some(end)) = (scenes[previous], scenes[position]) else continue
+    if not (rule.connects(start, end) and is_within(rule, start, end, position - previous)) {
+      return false
+    }
+
+    prove every earlier in 0..position {
+      can_reach(rule, scenes[earlier], scenes[position], position - earlier)
+    } by {
+      if earlier < previous and scenes[earlier] is some(far) {
+        no_shorter_by(rule, far, start, end)
+      }
+    }
+
+    previous = position
+  }
+
+  true
 }
 
 // What's unexplained between the panels at two positions, as one shortest way across.
@@ -94,7 +111,7 @@ pub fn Fit.is_good(self) -> Bool { @broken_gap() is none }
 
 // Whether `position` is an empty panel of a strip that can be finished.
 pub fn is_open(rule: Rule, scenes: [Scene?], position: Size) -> Bool {
-  is_bridgeable(rule, scenes) and position < scenes.size and scenes[position] is none
+  has_room_for_every_gap(rule, scenes) and position < scenes.size and scenes[position] is none
 }
 
 // A written panel's position and scene.
@@ -140,6 +157,7 @@ pub fn fit(rule: Rule, scenes: [Scene?], position: Size, scene: Scene) -> Fit {
 
   (previous, next) = (anchor_before(rule, scenes, position), anchor_after(rule, scenes, position))
   proof nearest_are_enough(rule, scenes, position, scene)
+  proof nearest_are_enough_without_meeting(rule, scenes, position, scene)
   Fit {
     before: Gap {
       from: previous.position,
@@ -203,6 +221,8 @@ pub fn suggest(rule: Rule, scenes: [Scene?], position: Size) -> Scene {
     scene = closer
   }
 
+  prove every place in scene.places { place <= last_place(start, end) }
+
   // Any scene that fits has to come at least as near to the next panel's.
   prove every other: Scene {
     if rule.connects(other, start) and is_bridgeable(rule, scenes.with_item_at(position, other)) {
@@ -221,7 +241,7 @@ pub fn suggest(rule: Rule, scenes: [Scene?], position: Size) -> Scene {
 
 // The stretches of panels that aren't written yet, in order.
 pub fn gaps(rule: Rule, scenes: [Scene?]) -> List<Gap> {
-  require is_bridgeable(rule, scenes)
+  require has_room_for_every_gap(rule, scenes)
   claim every gap in result { gap.is_true_of(rule, scenes) and gap.to - gap.from >= 2 }
   claim every i in 1..result.size { result[i - 1].to <= result[i].from }
 

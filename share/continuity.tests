@@ -6,15 +6,16 @@ const end = Scene { places: [1, 2], holders: [1] }
 const halfway = Scene { places: [1, 1], holders: [1] }
 
 test "three changes take four panels" {
-  expect not is_bridgeable(:anywhere, [start, none, end])
-  expect is_bridgeable(:anywhere, [start, none, none, end])
+  expect not has_room_for_every_gap(:anywhere, [start, none, end])
+  expect has_room_for_every_gap(:anywhere, [start, none, none, end])
 }
 
 test "a strip needs both its ends, and the same cast throughout" {
-  expect not is_bridgeable(:anywhere, []) and not is_bridgeable(:anywhere, [start])
-  expect not is_bridgeable(:anywhere, [none, none, none, end])
-    and not is_bridgeable(:anywhere, [start, none, none])
-  expect not is_bridgeable(:anywhere, [start, none, Scene { places: [0], holders: [0] }])
+  expect not has_room_for_every_gap(:anywhere, [])
+    and not has_room_for_every_gap(:anywhere, [start])
+  expect not has_room_for_every_gap(:anywhere, [none, none, none, end])
+    and not has_room_for_every_gap(:anywhere, [start, none, none])
+  expect not has_room_for_every_gap(:anywhere, [start, none, Scene { places: [0], holders: [0] }])
 }
 
 test "a panel is checked against the nearest written ones, and not the ends" {
@@ -51,8 +52,8 @@ const apart = Scene { places: [0, 0, 1], holders: [0] }
 const delivered = Scene { places: [0, 1, 1], holders: [2] }
 
 test "a gap needs room for handovers that neither of its ends shows" {
-  expect is_bridgeable(:anywhere, [apart, none, delivered])
-  expect not is_bridgeable(:face_to_face, [apart, none, delivered])
+  expect has_room_for_every_gap(:anywhere, [apart, none, delivered])
+  expect not has_room_for_every_gap(:face_to_face, [apart, none, delivered])
   expect suggest(:face_to_face, [apart, none, none, delivered], 1)
     == Scene { ..apart, holders: [1] }
 }
@@ -102,8 +103,8 @@ test "a panel fits just when a search can finish the strip with it" (
   var scenes = List<Scene?>.filled(before + after + 3, none)
   scenes[0] = opening.scene()
   scenes[before + after + 2] = ending.scene()
-  expect is_bridgeable(rule, scenes) == can_be_played_out(rule, scenes)
-  if not is_bridgeable(rule, scenes) { return }
+  expect has_room_for_every_gap(rule, scenes) == can_be_played_out(rule, scenes)
+  if not has_room_for_every_gap(rule, scenes) { return }
 
   result = fit(rule, scenes, before + 1, middle.scene())
   scenes[before + 1] = middle.scene()
@@ -121,7 +122,7 @@ test "a suggestion is as near as any scene that a search finds to fit" (
   var scenes = List<Scene?>.filled(before + after + 3, none)
   scenes[0] = opening.scene()
   scenes[before + after + 2] = ending.scene()
-  if not is_bridgeable(rule, scenes) { return }
+  if not has_room_for_every_gap(rule, scenes) { return }
 
   (since, until) =
     (changes_needed(rule, opening.scene(), 3), changes_needed(rule, ending.scene(), 3))

@@ -10,9 +10,11 @@ spec fn finishes(rule: Rule, run: [Scene], scenes: [Scene?]) -> Bool {
 }
 
 // A strip that's accepted never leaves its writers stuck: following the suggestions finishes it.
-pub spec fn finish(rule: Rule, scenes: [Scene?]) -> List<Scene> {
-  require is_bridgeable(rule, scenes)
+pub fn finish(rule: Rule, scenes: [Scene?]) -> List<Scene> {
+  proved require is_bridgeable(rule, scenes)
   claim finishes(rule, result, scenes)
+  claim never panics
+  claim terminates
 
   var filled = scenes.list(), run = List<Scene>()
   for position in 0..scenes.size {
@@ -80,6 +82,35 @@ proof fn nearest_are_enough(rule: Rule, scenes: [Scene?], position: Size, scene:
     if other is some(far) {
       no_shorter_by(rule, far, previous.scene, scene)
       no_shorter_by(rule, scene, next.scene, far)
+    }
+  }
+}
+
+// The same goes for whether it would fit without the rule, which never makes a way shorter.
+proof fn nearest_are_enough_without_meeting(
+  rule: Rule,
+  scenes: [Scene?],
+  position: Size,
+  scene: Scene,
+) {
+  require is_open(rule, scenes, position), scenes[0] is some(opening) and scene.is_like(opening)
+
+  spec previous = anchor_before(rule, scenes, position)
+  spec next = anchor_after(rule, scenes, position)
+  claim is_bridgeable(:anywhere, scenes.with_item_at(position, scene))
+    == (distance(previous.scene, scene) <= position - previous.position
+      and distance(scene, next.scene) <= next.position - position)
+
+  prove is_bridgeable(:anywhere, scenes)
+  prove every other in scenes {
+    if other is some(far) {
+      distance(far, scene) <= distance(far, previous.scene) + distance(previous.scene, scene)
+        and distance(scene, far) <= distance(scene, next.scene) + distance(next.scene, far)
+    }
+  } by {
+    if other is some(far) {
+      no_shortcut(far, previous.scene, scene)
+      no_shortcut(scene, next.scene, far)
     }
   }
 }

@@ -24,7 +24,7 @@ pub fn Scene.is_like(self, other: Scene) -> Bool {
   @places.size == other.places.size and @holders.size == other.holders.size
 }
 
-// The fewest changes that lead from one scene to the other.
+// The fewest changes that lead from one scene to the other, if nobody has to meet.
 pub fn distance(from: Scene, to: Scene) -> Int {
   require from.is_like(to)
 
@@ -81,7 +81,7 @@ pub fn changes(from: Scene, to: Scene) -> List<Change> {
 }
 
 // Whether this change starts as things stand in one scene, and ends as they stand in the other.
-spec fn Change.leads(self, start: Scene, end: Scene) -> Bool {
+pub spec fn Change.leads(self, start: Scene, end: Scene) -> Bool {
   match self {
     :moves(character, from, to) =>
       from != to and start.places.get(character) == from and end.places.get(character) == to
@@ -132,8 +132,8 @@ pub proof fn no_shortcut(from: Scene, via: Scene, to: Scene) {
   claim distance(from, to) <= distance(from, via) + distance(via, to)
 }
 
-// The editor has a button beside each unexplained change, which makes it now or undoes it. Either
-// leaves one change fewer on that side.
+// Unless a strip is face to face, the editor has a button beside each unexplained change, which
+// makes it now or undoes it. Either leaves one change fewer on that side.
 pub proof fn one_fewer(from: Scene, to: Scene, change: Change) {
   require from.is_like(to), changes(from, to).has(change)
   claim distance(from.after(change), to) == distance(from, to) - 1
@@ -151,4 +151,10 @@ proof fn one_mismatch_fewer(these: [Size], those: [Size], at: Size) {
   require these.size == those.size, at < these.size, these[at] != those[at]
   claim mismatches(these.with_item_at(at, those[at]), those) == mismatches(these, those) - 1
   claim mismatches(these, those.with_item_at(at, these[at])) == mismatches(these, those) - 1
+}
+
+pub proof fn mismatches_after(these: [Size], those: [Size], at: Size, value: Size) {
+  require these.size == those.size, at < these.size
+  claim mismatches(these.with_item_at(at, value), those)
+    == mismatches(these, those) - Int(these[at] != those[at]) + Int(value != those[at])
 }

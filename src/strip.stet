@@ -4,7 +4,7 @@ part strip_proofs
 import calls
 import server/store
 import ../share/cast { Cast }
-import ../share/continuity { fit, is_bridgeable }
+import ../share/continuity { fit, has_room_for_every_gap, is_bridgeable }
 import ../share/heading { Heading }
 import ../share/lettering { is_visible }
 import ../share/panel { Panel, Words }
@@ -44,7 +44,7 @@ pub StripV1 is store.Row
 fn is_sound(rule: Rule, cast: Cast, slots: [Slot]) -> Bool {
   min_length <= slots.size <= max_length
     and slots.all(slot => slot.keeps_to(cast))
-    and is_bridgeable(rule, scenes_in(slots))
+    and has_room_for_every_gap(rule, scenes_in(slots))
     and has_one_hold_each(slots)
     and every position in 1..slots.size - 1 { not slots[position].is_wordless() }
 }
@@ -177,7 +177,11 @@ pub fn Strip.write(edit self, writer_id: Str, position: Size, panel: Panel) {
     fail calls.invalid("This doesn't fit the strip as it is now: {reason}")
   }
 
-  @slots[position] = written_by(writer_id, panel)
+  written = written_by(writer_id, panel)
+  prove scenes_in(@slots.with_item_at(position, written))
+    == @scenes().with_item_at(position, panel.scene)
+  prove is_bridgeable(@rule, scenes_in(@slots.with_item_at(position, written)))
+  @slots[position] = written
 }
 
 // The opening and the ending may be silent, since a host only has to say how things stand.
