@@ -90,9 +90,10 @@ test "a writer sees a new verdict, and all that they're typing, without scrollin
     tab.resize(width, height)
     expect is_in_view(tab, css(".verdict-bar"), height)
     for _ in 0..3 { tab.click("Add a line") }
-    tab.type(field, "W")
-    one_row = tab.bounding_box(field).height
-    tab.type(field, "Well, what now? ".repeat(9)[..140])
+    text = "Well, what now? ".repeat(9)
+    tab.type(field, text[..100])
+    shorter = tab.bounding_box(field).height
+    tab.type(field, text[..140])
     expect not tab.bounding_box(field).overlaps(tab.bounding_box(css(".verdict-bar")))
 
     // The bar is about to grow, so try it with the field just above it too.
@@ -111,7 +112,7 @@ test "a writer sees a new verdict, and all that they're typing, without scrollin
     expect tab.is_disabled("Hand it in") and tab.is_focused(field)
     for target in [css("#verdict"), "Hand it in", field] { expect is_in_view(tab, target, height) }
     expect not tab.bounding_box(field).overlaps(tab.bounding_box(css(".verdict-bar")))
-    expect tab.bounding_box(field).height > 1.5 * one_row and not tab.overflows_horizontally(field)
+    expect tab.bounding_box(field).height > shorter and not tab.overflows_horizontally(field)
 
     for distance in [-5000.0, 5000.0] {
       tab.scroll_by(css("html"), 0.0, distance)

@@ -1,50 +1,17 @@
 #!/usr/bin/env python3
 """Writes the largest strip there can be on the built server, and reads it back after a restart."""
-import contextlib
-import json
-import os
-import subprocess
-import urllib.request
+import sys
 
-URL = os.environ["URL"]
-ACCOUNT = {"email": "admin@example.com", "password": "a-long-password"}
-browser = urllib.request.build_opener(
-    urllib.request.ProxyHandler({}), urllib.request.HTTPCookieProcessor()
-)
-
-
-@contextlib.contextmanager
-def running_server():
-    settings = {"ADMIN_EMAIL": ACCOUNT["email"], "ADMIN_PASSWORD": ACCOUNT["password"]}
-    server = subprocess.Popen(
-        [os.environ["PROGRAM"]],
-        env=os.environ | settings,
-        stdout=subprocess.PIPE,
-        stderr=subprocess.STDOUT,
-        text=True,
-    )
-    try:
-        assert any(line.startswith("ready") for line in server.stdout), "it didn't start"
-        yield
-    finally:
-        server.kill()
-        server.wait()
-
-
-def call(export, **arguments):
-    headers = {"content-type": "application/json", "origin": URL}
-    request = urllib.request.Request(f"{URL}/_calls/{export}", json.dumps(arguments).encode(), headers)
-    return json.load(browser.open(request, timeout=20))
-
-
-def screen(path):
-    request = urllib.request.Request(URL + path, headers={"accept": "text/html"})
-    return browser.open(request, timeout=20).read().decode()
+sys.dont_write_bytecode = True
+from built_server import ACCOUNT, call, running_server, screen
 
 
 def panel(changes):
     """A full panel, in which that many of the four characters and three objects have changed."""
-    standing = [int(i < changes) for i in range(7)]
+    return full_panel([int(i < changes) for i in range(7)])
+
+
+def full_panel(standing):
     text = "🎂" * 140
     return {
         "scene": {"places": standing[:4], "holders": standing[4:]},
@@ -71,3 +38,21 @@ with running_server():
 
 with running_server():
     assert "12 of 12 panels written" in screen(f"/strips/{strip}")
+
+# Face to face, the fourth character fetches an object from each of the others, and goes home. Each
+# scene is four places and then three holders.
+way = ["0123012", "0120012", "0120312", "0121312", "0121332", "0122332", "0122333"] + ["0123333"] * 5
+panels = [full_panel([int(digit) for digit in standing]) for standing in way]
+setup |= {"rule": "face_to_face", "opening": panels[0], "ending": panels[-1]}
+
+with running_server():
+    strip = call("strips/host", pitch={"heading": {"title": "T" * 60}, "setup": setup})
+    assert "Room for 4 more" in screen(f"/strips/{strip}")
+    for position in [5, 10, 1, 8, 3, 2, 9, 4, 7, 6]:
+        call("panels/reserve", id=strip, position=position)
+        assert "It fits." in screen(f"/strips/{strip}/panels/{position + 1}")
+        call("panels/hand_in", id=strip, position=position, panel=panels[position])
+
+with running_server():
+    page = screen(f"/strips/{strip}")
+    assert "12 of 12 panels written" in page and "Face to face" in page
