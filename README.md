@@ -1,24 +1,27 @@
 # The Panel in Between
 
-A relay comic that starts with its first and last panels. A host picks a cast, a length, an opening and an ending. Writers claim the empty panels, choose how things stand in them and add dialogue. From one panel to the next only one character can move or one object change hands, so the app lists what's unexplained on either side as they write, and accepts a panel only if the strip can still be finished. It draws each panel too, and a strip can be read, printed, or downloaded as a script.
+A relay comic that starts with its first and last panels. A host picks a cast, a length, an opening and an ending. Writers claim the empty panels, choose how things stand in them and add dialogue. From one panel to the next only one character can move or one object change hands, so the app lists what's unexplained on either side as they write, and accepts a panel only if the strip can still be finished. In a face-to-face strip, an object changes hands only where its two characters meet. The app draws each panel too, and a strip can be read, printed, or downloaded as a script.
 
     stet run --watch    # serves it at http://127.0.0.1:8081, and prints the code that it would mail you
     stet test           # needs Node 22.15 or later, and Chromium for a few tests
     stet prove
 
-That needs no settings or data. Create an account, and choose "Host a strip" and then "Start from an idea". NOTES.md has the rules, who may do what, and the questions that the brief left open.
+That needs no settings or data. Create an account, and choose "Host a strip" and then "Start from an idea". NOTES.md has the rules, and who may do what.
 
 ## What's proved
 **The rules of the game** (share/)
-- **The check is exact.** A strip passes it just when its empty panels can be filled with at most one move or handover from each to the next. Looking at the nearest written panel on each side is enough to tell.
-- **What's listed as unexplained is right.** A writer's two lists go back to the nearest written panel and on to the next. A strip's list has every stretch of empty panels, once and in order. Each has every difference once, and nothing else. Putting them into words and on the screen is only tested.
-- **The scene that a writer is offered fits,** and none that fits is fewer changes from the nearest written panel before it. That the editor opens with it is only tested.
+- **The check is exact.** A strip passes it just when its empty panels can be filled with at most one move or handover from each to the next, and if it's face to face, with no handover between two places. Looking at the nearest written panel on each side is enough to tell.
+- **What's listed as unexplained is right.** A writer's two lists go back to the nearest written panel and on to the next. A strip's list has every stretch of empty panels, once and in order. Doing a list's steps in order leads from one scene to the other within the strip's rule, and no shorter way exists. Unless the strip is face to face, it has every difference once, and nothing else. Putting them into words and on the screen is only tested.
+- **A step can be done now, or undone,** just when the rule allows that in the writer's scene and it leaves that side one change shorter. That the editor's buttons follow this is only tested.
+- **Whether a panel would have fitted without meeting** is worked out exactly. That its refusal then says so is only tested, as is what a host is told.
+- **The scene that a writer is offered fits** and keeps to the cast, and none that fits is fewer changes, under the strip's rule, from the nearest written panel before it. That the editor opens with it is only tested.
 - **Keeping to the cast** means that each character is in exactly one of its places, each object has exactly one of them as its holder, and only they speak.
 - **Having words** means a caption or a line that's visible by `lettering.is_visible`. Which characters count as visible is only tested, against Unicode's lists.
 - **A new strip's names** are visible, and no two of a kind are the same by `lettering.name_key`. That this ignores case, spacing and invisible characters is only tested.
 
 **Every saved strip** (src/strip.stet and its proofs)
-- It can be finished, its panels keep to the cast, those between the ends have words, no object is in two places, and no writer holds two panels. A slot has no way to have two holders.
+- It can be finished under its own rule, its panels keep to the cast, those between the ends have words, no object is in two places, and no writer holds two panels. A slot has no way to have two holders.
+- If it's face to face, an object that changes hands from one written panel to the next goes between two characters who are in the same place in both.
 - Starting a strip, claiming, writing, rewording and clearing are proved to keep that true. For any other code, a strip's type checks it at run time. That check takes an invisible character for a word, so that what earlier builds saved can be read. A rule below keeps out new ones.
 
 **What a request does** (src/panels.stet and src/strips.stet)
@@ -28,12 +31,12 @@ That needs no settings or data. Create an account, and choose "Host a strip" and
 - **Clearing** a claim or a panel is accepted just when it's by its writer, the host or staff, it isn't an end, and the slot still has the writer and the panel that they saw. It empties the slot.
 - **Claiming, renewing, handing in, rewording and clearing change no other panel or claim,** in any strip.
 - **Deleting a strip** destroys no panel but those in what the caller says they saw, and leaves the other strips alone. Retitling changes nothing else in its strip.
-- **The page is sent the panels that are saved,** and works out the same scenes from them.
+- **The page is sent the panels and the rule that are saved,** and works out the same scenes from them.
 
 **No mutation, now or later, breaks these rules** (src/state.stet and src/strip_rules.stet)
 - A claim runs for 30 minutes from when it's made or renewed, and isn't taken over before then.
 - Only its holder writes a panel, only its writer rewords it, and a written scene isn't edited.
-- A strip's host, cast and length never change, nor how things stand at its ends.
+- A strip's host, cast, rule and length never change, nor how things stand at its ends.
 - Only the host or staff retitle or delete a strip, or clear someone else's claim, panel or note.
 - A note is its author's, is never edited, and doesn't outlast its strip.
 - A title, a note, a member's name or a panel between the ends has visible text when it's added or changed.
@@ -45,12 +48,14 @@ The proofs take Stet's store, sign-in and clock on trust. The rules about change
 That only staff set someone else's name, and the limits on a cast's size and a text's length.
 
 ## What's only tested
-The page's screens, including the drawings, the script, and that a host's typing isn't dropped unasked. The shelves, whose name and claim a slot is shown with, and the refusals' wording. That retitling, deleting and notes work for those who may. That a visitor sees no strips, and that only staff see email addresses.
+The page's screens, including the drawings, the script, that a host's typing isn't dropped unasked, and that the editor's verdict and the field being typed in stay in view. That a strip from before face to face opens as it was. The shelves, whose name and claim a slot is shown with, and the refusals' wording. That retitling, deleting and notes work for those who may. That a visitor sees no strips, and that only staff see email addresses.
 
-src/relay.tests has three people work on a strip at random, and compares the server with a plain model after each step. Races, old screens, lost replies, crashes and restarts are tested in simulation.
+src/relay.tests has three people work on a strip at random, and compares the server with a plain model after each step. share/way.tests compares the ways with a search that tries every change. Races, old screens, lost replies, crashes and restarts are tested in simulation.
+
+Speed was measured by hand, with the largest cast: the verdict follows a press in about 20 ms, and a shelf of face-to-face strips opens as fast as one of others. The verdict's bar is meant to rise above a phone's keyboard, which has only been tried with a pretend one.
 
 ## Where things are
-- share/ has the rules of the game, which the page and the server both run. Start at scene.stet and continuity.stet.
+- share/ has the rules of the game, which the page and the server both run. Start at scene.stet, way.stet and continuity.stet.
 - src/ is the server. strip.stet changes a strip, access.stet says who may, and state.stet holds every save to the rules. Its .tests files include those that drive the page.
 - site/src/ is the page, which starts in app.stet. art/ has the drawings.
 
@@ -70,4 +75,4 @@ For a hosting service, run `stet release --verify --target x86_64-linux-gnu` and
 - ADMIN_EMAIL and ADMIN_PASSWORD add an admin. Use an address that's yours, since its mail can reset the password. If no admin can sign in, a new address adds another.
 - SMTP is the mail relay's HOST:PORT, and SMTP_LOGIN is user:password@HOST if it needs a login. MAIL_FROM is the sender's address, and SITE_URL is where a mail's links lead. Without SMTP a built server lets nobody join, and `SMTP=log` prints the mail instead.
 
-Older data is read as it is. A build from before the daily allowance refuses this one's data, so going back takes a backup.
+Older data is read as it is. A build from before face to face refuses this one's data, so going back takes a backup.
