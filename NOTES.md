@@ -1,23 +1,31 @@
 # Notes
 
 ## Open questions
-None.
+- What should happen to a panel that no longer fits when it's put back, because others were written
+  while it was out? The ticket doesn't say. A strip must always be finishable, so it's refused, with
+  the reason. It's still kept and offered, and goes back if the panel in its way is taken out.
 
 ## Rules that always hold
 - Between one panel and the next, at most one character moves or one object changes hands.
 - In a face-to-face strip, no object ever changes hands from one panel to the next unless both
   characters are in the same place.
 - A panel is accepted just when the strip can still be finished under its own rule, counting any
-  panel that someone else has just added. So a strip can always be finished.
+  panel that someone else has just added. That goes for one that's put back too. So a strip can
+  always be finished.
 - Doing a face-to-face list's steps in order leads from one scene to the other within the rule, and
   no shorter way exists.
 - No object is ever in two places. In every panel each object has exactly one holder, and each
   character is in exactly one place.
 - Only one writer holds a panel. Nobody can take it over before their time is up, unless the host
   or staff free it. Their time is 30 minutes from when they claimed it or last renewed the claim.
-- Only the writer who holds a panel can write it, and it's credited to them.
+- Only the writer who holds a panel can write it, and it's credited to them. Putting one back
+  isn't writing.
+- A panel that's put back is exactly the one that was taken out, in the same place, and credited to
+  the same writer.
+- Only the person who took a panel out can put it back, and meanwhile nobody else is sent its words.
 - Every written panel between the opening and the ending has a caption or a line of dialogue.
-- Deleting a strip never destroys a panel that wasn't on the screen of whoever deleted it.
+- Deleting a strip never destroys a panel in it that wasn't on the screen of whoever deleted it.
+  One that has been taken out isn't in it.
 - A strip's length, cast, opening and ending never change, nor whether it's face to face. Nor does
   how things stand in a written panel, for as long as it's there. Only its writer can change its words.
 - A note in the writers' room is its author's, and is never edited.
@@ -29,6 +37,20 @@ None.
 - **A strip's host** can also change its title and premise, free anyone's claim, take out any panel
   between the first and the last, remove any note, and delete the strip. They can write panels like anyone else.
 - **Staff and admins** can do all that a host can in every strip, and look after the accounts.
+- **Whoever took a panel out** can put it back, while they're its writer, the host or staff.
+
+## Putting a panel back
+- Its place on the strip's page offers "Put it back" to the person who may, and one press restores
+  its scene and the words that it last had. That needs no claim, and they may hold another panel.
+- Until then the place is empty, and anyone can claim it. While anyone holds it, even the person who
+  took the panel out, the offer is hidden and the server refuses. It returns when that claim is
+  given back, is freed or runs out. Putting the panel back ends a claim that has run out.
+- A place keeps only the last panel taken out of it. That's forgotten when it's put back, when
+  another is handed in there, or when the strip is deleted. Earlier builds kept none.
+- A refusal says why, and changes nothing. A second press is refused, and so is one from a screen
+  that offered an earlier panel than the one that's kept now.
+- A panel that an earlier build saved with only invisible words is refused, since a panel needs words.
+- The question before taking a panel out says that it can be put back.
 
 ## Face to face
 - A host chooses it when starting a strip. It's on in a fresh form and in the three ideas, and off
@@ -73,4 +95,4 @@ None.
 - A field shows the whole of its line or caption, which wraps but takes no line breaks.
 - A writer who loses their claim keeps their draft, and can claim the panel again if it's free.
 - A strip is finished while every panel is written. Taking one out makes it unfinished again.
-- Deleting a strip deletes its panels and its notes, for everyone.
+- Deleting a strip deletes its panels, those taken out of it and its notes, for everyone.
