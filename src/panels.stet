@@ -2,6 +2,7 @@
 // it counts whatever anyone else has just done, however old the caller's screen is.
 import calls { Edit, Seen }
 import server/backend { Tx, User }
+import server/private_rows { Private }
 import ../share/continuity { is_bridgeable }
 import ../share/panel { Panel, Words }
 import ./access
@@ -81,6 +82,7 @@ export mutation hand_in(user: User, edit db: State, id: Text, position: Size, pa
   var strip = access.strip(db, user, id)
   strip.write(user.id, position, panel)
   db.strips.put(id, strip)
+  db.taken_out.remove((id, position))
 }
 
 export mutation reword(
@@ -118,8 +120,8 @@ spec fn asked_for(words: Edit<Words>, saved: Words) -> Words? {
   some(words.over(saved)) catch _ { none }
 }
 
-// Ends a claim, or takes out a written panel. `seen` comes from the browser, so it's only
-// compared.
+// Ends a claim, or takes out a written panel and keeps it for them. `seen` comes from the browser,
+// so it's only compared.
 export mutation clear(user: User, edit db: State, seen: Seen<Occupant>) {
   spec was = saved_slot(old db, seen.value.strip_id, seen.value.position)
 
@@ -151,6 +153,8 @@ export mutation clear(user: User, edit db: State, seen: Seen<Occupant>) {
   occupant = strips.occupant(id, strip, position) else return
   access.check_may_clear(user, strip, position)
   seen.check_unchanged(occupant)
+  slot = strip.slot(position)
   strip.clear(position)
   db.strips.put(id, strip)
+  if slot is :written(written) { db.taken_out.put((id, position), Private(user.id, written)) }
 }

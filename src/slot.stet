@@ -1,5 +1,6 @@
 // One of a strip's places for a panel. It goes from empty, to held, to written.
 import unicode
+import server/private_rows { Private }
 import ../share/cast { Cast }
 import ../share/panel { Panel, Words }
 import ../share/scene { Scene }
@@ -9,6 +10,9 @@ import ../share/scene { Scene }
 pub data Hold { writer_id: Text, until: Moment }
 
 pub data Written { writer_id: Text, panel: Panel }
+
+// A panel that has been taken out. Its owner is whoever took it out, and only they can look inside.
+pub type TakenOut = Private<Written>
 
 // A slot has room for one Hold, so two writers can't hold a panel.
 pub type Slot = empty | held(Hold) | written(Written)

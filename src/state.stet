@@ -7,9 +7,10 @@ import ../share/lettering { is_visible }
 import ./allowance
 import ./allowance { Tally, notes_a_day, strips_a_day }
 import ./roles { Role }
+import ./slot { TakenOut }
 import ./strip_rules {
-  claims_fairly, claims_for_30_minutes, clears_own, keeps_frame, manages_own, shows_its_text,
-  starts_as_own, writes_own,
+  claims_fairly, claims_for_30_minutes, clears_own, is_kept_fairly, keeps_frame,
+  keeps_last_taken_out, manages_own, shows_its_text, starts_as_own, writes_own,
 }
 import ./strip { Strip }
 
@@ -47,6 +48,9 @@ pub type State {
   pub strips: store.Table<Text, Strip, store.InMemory, StripIndexes> = store.Table(),  // by id
   pub notes: store.Table<(Text, Text), Note> = store.Table(),  // by strip and id
   pub tallies: store.Table<Text, Tally> = store.Table(),  // by user id
+
+  // The last panel that was taken out of each place that's still unwritten, by strip and position.
+  pub taken_out: store.Table<(Text, Size), TakenOut> = store.Table(),
 }
 
 pub State is store.Tables
@@ -72,7 +76,7 @@ pub State is saved_state.Stored {
   // This runs after every change, whichever mutation, job or sign-up made it. If a rule is broken,
   // nothing is saved.
   fn rules(before: State, after: State, edit tx: saved_state.Tx) {
-    State { names, strips, notes, tallies } = after
+    State { names, strips, notes, tallies, taken_out } = after
     is_staff = tx.role >= Role.staff.rank()
 
     only_own_name = names.all_changes(before.names, (member_id, _, _) => member_id == tx.user_id)
@@ -107,6 +111,16 @@ pub State is saved_state.Stored {
     kept_clearing = tx.keeps_rule("only its writer, the host or staff clear a panel", clearing)
     proved require kept_clearing
 
+    keeping = strips.all_changes(before.strips, (id, was, strip) => {
+      keeps_last_taken_out(was, strip, tx, position => taken_out.get((id, position)))
+    })
+      and taken_out.all_changes(before.taken_out, ((id, position), _, kept) => {
+        is_kept_fairly(before.strips.get(id), strips.get(id), position, kept, tx)
+      })
+
+    kept_keeping = tx.keeps_rule("an empty place keeps the last panel taken out of it", keeping)
+    proved require kept_keeping
+
     noting = notes.all_changes(before.notes, ((strip_id, _), was, note) => match (was, note) {
       (none, some(added)) => added.author_id == tx.user_id
       (some(removed), none) => removed.author_id == tx.user_id
@@ -140,7 +154,7 @@ pub State is saved_state.Stored {
   }
 
   fn invariants(before: State, after: State, edit checks: saved_state.Checks) {
-    State { strips, notes, .. } = after
+    State { strips, notes, taken_out, .. } = after
     has_strip = notes.all_changes(
       before.notes,
       ((strip_id, _), _, note) => note is none or strips.has(strip_id),
@@ -151,6 +165,13 @@ pub State is saved_state.Stored {
     )
     kept_strip = checks.keeps_rule("a note's strip exists", has_strip and none_left)
     proved require kept_strip
+
+    none_kept = strips.all_changes(
+      before.strips,
+      (id, _, strip) => strip is not none or taken_out.count_under(id) == 0,
+    )
+    kept_none = checks.keeps_rule("a deleted strip keeps no panel", none_kept)
+    proved require kept_none
   }
 }
 

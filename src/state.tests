@@ -1,6 +1,7 @@
 // These tests break each rule in `State.rules` on purpose. The mutations never do, so nothing else
 // would notice if a rule were weakened or removed.
 import time
+import server/private_rows { Private }
 import ./slot { Hold, Slot, Written }
 import ../share/heading { Heading }
 import ../share/panel { Panel }
@@ -46,11 +47,30 @@ fn obeys_rules(user_id: Str, role: Int, before: State, after: State) -> Bool {
   tx.broken_rule is none  // It's an Error, whose text() is the rule's message, or else its name.
 }
 
-fn may_set(user_id: Str, position: Size, slot: Slot, role: Int = 0) -> Bool {
+fn with_slot(position: Size, slot: Slot) -> Strip {
   var strip = sample_strip()
   strip.slots[position] = slot
-  is_allowed(user_id, role, current => current.strips.put("1", strip))
+  strip
 }
+
+// This keeps a panel that's taken out, as the rules ask.
+fn may_set(user_id: Str, position: Size, slot: Slot, role: Int = 0) -> Bool {
+  is_allowed(user_id, role, current => {
+    current.strips.put("1", with_slot(position, slot))
+    if slot is :empty and sample_strip().slots[position] is :written(was) {
+      current.taken_out.put(("1", position), Private(user_id, was))
+    }
+  })
+}
+
+// The sample state, with a panel of Di's that someone has taken out of this place.
+fn keeping(taker_id: Str, position: Size) -> State {
+  var state = sample_state()
+  state.taken_out.put(("1", position), Private(taker_id, by_di))
+  state
+}
+
+const by_di = Written { writer_id: "di", panel: sample_panel(0, 1, 1) }
 
 test "only staff can set someone else's name" {
   expect is_allowed("ann", current => current.names.put("ann", "Ann"))
@@ -121,6 +141,42 @@ test "only its holder writes a panel, or rewords it" {
   expect may_set("di", 4, written("di", reworded))
   expect not may_set("ann", 4, written(each("ann", "di"), reworded))
   expect not may_set("di", 4, written("di", sample_panel(1, 2, 1)))
+}
+
+test "a panel that's taken out is kept as it was, in its place, for whoever took it out" {
+  was = sample_strip().written(4)
+  (position, kept, may) = each<(Size, TakenOut?, Bool)>(
+    (4, some(Private("ann", was)), true),
+    (4, none, false),
+    (3, some(Private("ann", was)), false),
+    (4, some(Private("di", was)), false),
+    (4, some(Private("ann", Written { ..was, writer_id: "ann" })), false),
+    (4, some(Private("ann", Written { ..was, panel: sample_panel(1, 1, 1, "I quit.") })), false),
+  )
+
+  expect is_allowed("ann", current => {
+    current.strips.put("1", with_slot(4, :empty))
+    if kept is some(row) { current.taken_out.put(("1", position), row) }
+  }) == may
+}
+
+test "a kept panel isn't made up, handed to someone else or forgotten early" {
+  role = Role.admin.rank()
+  expect not obeys_rules("ann", role, sample_state(), keeping("ann", each(3, 4, 9)))
+  expect not obeys_rules("ann", role, keeping("di", 3), each(keeping("ann", 3), sample_state()))
+}
+
+test "a kept panel is forgotten when another is handed in, or its strip is deleted" {
+  (is_deleted, is_forgotten) = (each(false, true), each(false, true))
+  var after = if is_forgotten { sample_state() } else { keeping("di", 1) }
+  if is_deleted {
+    after.notes.remove(("1", "a"))
+    after.strips.remove("1")
+  } else {
+    after.strips.put("1", with_slot(1, written("bo", sample_panel(0, 1, 1))))
+  }
+
+  expect obeys_rules("bo", Role.staff.rank(), keeping("di", 1), after) == is_forgotten
 }
 
 test "a note is its author's, and only they, the host or staff remove it" {

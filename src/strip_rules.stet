@@ -1,10 +1,11 @@
 // How a strip may change, whichever mutation changes it. `State.rules` holds every save to these.
 // `before` is none for a new strip, and `after` is none for one that's deleted. They decide for
 // themselves who may do what, so that a slip in access.stet can't loosen them.
+import server/private_rows { Private }
 import server/saved_state { Tx }
 import ../share/lettering { is_visible }
 import ./roles { Role }
-import ./slot { Slot }
+import ./slot { Slot, TakenOut }
 import ./strip { Strip }
 
 pub fn starts_as_own(before: Strip?, after: Strip?, tx: Tx) -> Bool {
@@ -33,7 +34,7 @@ pub fn manages_own(before: Strip?, after: Strip?, tx: Tx) -> Bool {
 }
 
 pub fn claims_fairly(before: Strip?, after: Strip?, tx: Tx) -> Bool {
-  all_changed_slots(before, after, (was, slot) => match (was, slot) {
+  all_changed_slots(before, after, (_, was, slot) => match (was, slot) {
     (:empty, :held(hold)) => hold.writer_id == tx.user_id
     (:held(earlier), :held(hold)) =>
       hold.writer_id == tx.user_id and (earlier.writer_id == tx.user_id or earlier.until <= tx.now)
@@ -45,14 +46,14 @@ pub fn claims_fairly(before: Strip?, after: Strip?, tx: Tx) -> Bool {
 // `claims_fairly` goes by the saved `until`, so a claim that ended sooner would be snatched from a
 // writer at work, and one that ended later would stall the strip.
 pub fn claims_for_30_minutes(before: Strip?, after: Strip?, tx: Tx) -> Bool {
-  all_changed_slots(before, after, (_, slot) => match slot {
+  all_changed_slots(before, after, (_, _, slot) => match slot {
     :held(hold) => hold.until == tx.now + 30m
     else => true
   })
 }
 
 pub fn writes_own(before: Strip?, after: Strip?, tx: Tx) -> Bool {
-  all_changed_slots(before, after, (was, slot) => match (was, slot) {
+  all_changed_slots(before, after, (_, was, slot) => match (was, slot) {
     (:empty, :written(_)) => false
     (:held(hold), :written(written)) =>
       hold.writer_id == tx.user_id and written.writer_id == tx.user_id
@@ -65,11 +66,33 @@ pub fn writes_own(before: Strip?, after: Strip?, tx: Tx) -> Bool {
 
 pub fn clears_own(before: Strip?, after: Strip?, tx: Tx) -> Bool {
   if before is some(strip) and is_in_charge(strip, tx) { return true }
-  all_changed_slots(before, after, (was, slot) => match (was, slot) {
+  all_changed_slots(before, after, (_, was, slot) => match (was, slot) {
     (:held(hold), :empty) => hold.writer_id == tx.user_id
     (:written(written), :empty) => written.writer_id == tx.user_id
     else => true
   })
+}
+
+// `kept_at` gives what a place keeps after the change.
+pub fn keeps_last_taken_out(
+  before: Strip?,
+  after: Strip?,
+  tx: Tx,
+  kept_at: fn(Size) -> TakenOut?,
+) -> Bool {
+  all_changed_slots(before, after, (position, was, slot) => match (was, slot) {
+    (:written(written), :empty) => kept_at(position) == Private(tx.user_id, written)
+    (:empty | :held(_), :written(_)) => kept_at(position) is none
+    else => true
+  })
+}
+
+// Whether what a place keeps may become `kept`. It can't be made up, edited, handed to someone else
+// or forgotten early.
+pub fn is_kept_fairly(before: Strip?, after: Strip?, position: Size, kept: TakenOut?, tx: Tx) -> Bool {
+  (was, slot) = (before?.slots.get(position), after?.slots.get(position))
+  if kept is none { return after is none or slot is some(:written(_)) }
+  was is some(:written(written)) and slot is some(:empty) and kept == Private(tx.user_id, written)
 }
 
 // A strip's type lets some invisible text by, so that what earlier builds saved can still be read.
@@ -91,9 +114,9 @@ fn is_in_charge(strip: Strip, tx: Tx) -> Bool {
   strip.host_id == tx.user_id or tx.role >= Role.staff.rank()
 }
 
-fn all_changed_slots(before: Strip?, after: Strip?, rule: fn(Slot, Slot) -> Bool) -> Bool {
+fn all_changed_slots(before: Strip?, after: Strip?, rule: fn(Size, Slot, Slot) -> Bool) -> Bool {
   (some(was), some(strip)) = (before, after) else return true
   every i in 0..min(was.slots.size, strip.slots.size) {
-    was.slots[i] == strip.slots[i] or rule(was.slots[i], strip.slots[i])
+    was.slots[i] == strip.slots[i] or rule(i, was.slots[i], strip.slots[i])
   }
 }

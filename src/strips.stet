@@ -157,5 +157,6 @@ export mutation delete(user: User, edit db: State, seen: Seen<Loss>) {
   strip = access.strip_to_manage(db, user, id)
   seen.check_unchanged(Loss(id, strip))
   _ = db.notes.remove_range(:under(id))
+  _ = db.taken_out.remove_range(:under(id))
   db.strips.remove(id)
 }
