@@ -2,9 +2,10 @@
 // test the user themselves.
 import calls
 import server/backend { User }
+import server/private_rows
 import server/store
 import ./roles { Role }
-import ./slot { Slot }
+import ./slot { Slot, Written }
 import ./state { Note, State }
 import ./strip { Strip }
 
@@ -54,6 +55,27 @@ pub fn check_may_clear(user: User, saved: Strip, position: Size) {
   if not may_clear(user, saved, position) {
     fail calls.forbidden("That panel is another writer's. Only they or the host can do that.")
   }
+}
+
+// The panel that they took out of this place, if they'd still be allowed to take it out. Nothing
+// else can look inside one that's kept (main.stet).
+pub fn restorable(db: State, user: User, id: Str, saved: Strip, position: Size) -> Written? {
+  kept = try db.taken_out.get((id, position))
+  written = try kept.read(private_rows.read_as(user.id))
+  if written.writer_id == user.id or may_manage(user, saved) { written } else { none }
+}
+
+pub fn panel_to_put_back(db: State, user: User, id: Str, saved: Strip, position: Size) -> Written {
+  if restorable(db, user, id, saved, position) is some(written) { return written }
+  kept = db.taken_out.get((id, position)) else fail calls.invalid(
+    "There's no panel to put back. It may be back already, or have been replaced."
+  )
+
+  if kept.owner != user.id {
+    fail calls.forbidden("Only the person who took a panel out can put it back.")
+  }
+
+  fail calls.forbidden("You can no longer take out that panel, so you can't put it back.")
 }
 
 // Not even the host can put words in a writer's mouth.

@@ -158,3 +158,19 @@ export mutation clear(user: User, edit db: State, seen: Seen<Occupant>) {
   db.strips.put(id, strip)
   if slot is :written(written) { db.taken_out.put((id, position), Private(user.id, written)) }
 }
+
+// Restores the panel that they took out. `seen` is only compared, so what comes back is what was
+// kept.
+export mutation put_back(user: User, edit db: State, edit tx: Tx, seen: Seen<Occupant>) {
+  (id, position) = (seen.value.strip_id, seen.value.position)
+  var strip = access.strip(db, user, id)
+  written = access.panel_to_put_back(db, user, id, strip, position)
+  seen.check_unchanged(
+    strips.former_occupant(id, position, written),
+    message: "You've taken another panel out of that place since. Only the last one is kept.",
+  )
+
+  strip.put_back(position, written, tx.now)
+  db.strips.put(id, strip)
+  db.taken_out.remove((id, position))
+}

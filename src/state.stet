@@ -103,22 +103,30 @@ pub State is saved_state.Stored {
     kept_timing = tx.keeps_rule("a claim runs for 30 minutes from its last renewal", timing)
     proved require kept_timing
 
-    writing = strips.all_changes(before.strips, (_, was, strip) => writes_own(was, strip, tx))
-    kept_writing = tx.keeps_rule("only its holder writes a panel, or rewords it", writing)
+    writing = strips.all_changes(before.strips, (id, was, strip) => {
+      writes_own(was, strip, tx, position => before.taken_out.get((id, position)))
+    })
+
+    kept_writing =
+      tx.keeps_rule("nobody writes, rewords or puts back what isn't theirs to", writing)
     proved require kept_writing
 
     clearing = strips.all_changes(before.strips, (_, was, strip) => clears_own(was, strip, tx))
     kept_clearing = tx.keeps_rule("only its writer, the host or staff clear a panel", clearing)
     proved require kept_clearing
 
-    keeping = strips.all_changes(before.strips, (id, was, strip) => {
+    has_last = strips.all_changes(before.strips, (id, was, strip) => {
       keeps_last_taken_out(was, strip, tx, position => taken_out.get((id, position)))
     })
-      and taken_out.all_changes(before.taken_out, ((id, position), _, kept) => {
-        is_kept_fairly(before.strips.get(id), strips.get(id), position, kept, tx)
-      })
 
-    kept_keeping = tx.keeps_rule("an empty place keeps the last panel taken out of it", keeping)
+    has_no_other = taken_out.all_changes(before.taken_out, ((id, position), _, kept) => {
+      is_kept_fairly(before.strips.get(id), strips.get(id), position, kept, tx)
+    })
+
+    kept_keeping = tx.keeps_rule(
+      "an empty place keeps the last panel taken out of it",
+      has_last and has_no_other,
+    )
     proved require kept_keeping
 
     noting = notes.all_changes(before.notes, ((strip_id, _), was, note) => match (was, note) {

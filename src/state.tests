@@ -179,6 +179,40 @@ test "a kept panel is forgotten when another is handed in, or its strip is delet
   expect obeys_rules("bo", Role.staff.rank(), keeping("di", 1), after) == is_forgotten
 }
 
+fn may_put_back(
+  taker_id: Str,
+  user_id: Str,
+  position: Size,
+  panel: Written = by_di,
+  role: Int = 0,
+) -> Bool {
+  var after = sample_state()
+  after.strips.put("1", with_slot(position, :written(panel)))
+  obeys_rules(user_id, role, keeping(taker_id, position), after)
+}
+
+test "only whoever took a panel out puts it back, while they could still take it out" {
+  staff = Role.staff.rank()
+  expect may_put_back("di", "di", 3) and may_put_back("ann", "ann", 3)
+  expect may_put_back("ed", "ed", 3, role: staff) and not may_put_back("ed", "ed", 3)
+  expect not may_put_back("ann", "di", 3) and not may_put_back("di", "ann", 3, role: staff)
+}
+
+test "a panel is put back as it was, and not over a claim that's still running" {
+  expect may_put_back("ann", "ann", 2) and not may_put_back("ann", "ann", 1)
+  other = each(
+    Written { ..by_di, writer_id: "ann" },
+    Written { ..by_di, panel: sample_panel(0, 1, 1, "I quit.") },
+    Written { ..by_di, panel: sample_panel(1, 1, 1) },
+  )
+
+  expect not may_put_back("ann", "ann", 3, panel: other)
+
+  var moved = keeping("ann", 3)
+  moved.strips.put("1", with_slot(2, :written(by_di)))
+  expect not obeys_rules("ann", 0, keeping("ann", 3), moved)
+}
+
 test "a note is its author's, and only they, the host or staff remove it" {
   expect is_allowed("cy", current => current.notes.put(("1", "b"), note_by("cy")))
   expect not is_allowed("cy", current => current.notes.put(("1", "b"), note_by("bo")))

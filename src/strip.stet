@@ -173,15 +173,37 @@ pub fn Strip.write(edit self, writer_id: Str, position: Size, panel: Panel) {
   }
 
   @check_contents(position, panel)
-  if misfit(fit(@rule, @scenes(), position, panel.scene)) is some(reason) {
-    fail calls.invalid("This doesn't fit the strip as it is now: {reason}")
-  }
-
+  @check_fit(position, panel.scene)
   written = written_by(writer_id, panel)
   prove scenes_in(@slots.with_item_at(position, written))
     == @scenes().with_item_at(position, panel.scene)
   prove is_bridgeable(@rule, scenes_in(@slots.with_item_at(position, written)))
   @slots[position] = written
+}
+
+// Restores a panel that was taken out. It has to fit again, since others may have been written
+// while it was out.
+pub fn Strip.put_back(edit self, position: Size, written: Written, now: Moment) {
+  slot = @slot(position)
+  if slot is :written(_) { fail already_written(position) }
+  if not slot.is_free(now) {
+    fail calls.invalid("Panel {number(position)} can't be put back while it's claimed.")
+  }
+
+  // An earlier build could have saved one whose words are all invisible.
+  if written.panel.words.is_silent() {
+    fail calls.invalid("That panel has no words that can be seen, so it can't be put back.")
+  }
+
+  @check_contents(position, written.panel)
+  @check_fit(position, written.panel.scene)
+  @slots[position] = :written(written)
+}
+
+fn Strip.check_fit(self, position: Size, scene: Scene) {
+  if misfit(fit(@rule, @scenes(), position, scene)) is some(reason) {
+    fail calls.invalid("This doesn't fit the strip as it is now: {reason}")
+  }
 }
 
 // The opening and the ending may be silent, since a host only has to say how things stand.

@@ -56,3 +56,14 @@ test "a panel between the ends needs words, but the ends don't" {
   slots[position] = :written(Written { writer_id: "bo", panel: Panel { scene, words } })
   expect is_sound(strip.rule, strip.cast, slots) == (has_words or position is 0 | 3)
 }
+
+test "a panel from an earlier build is put back untidied, but only if some of its words can be seen" {
+  var strip = Strip("ann", Heading { title: "The Key" }, sample_setup())
+  var kept = Written { writer_id: "bo", panel: sample_panel(0, 1, 0, "\u{200e}") }
+  expect strip.put_back(1, kept, Moment.epoch()) fails e
+    and e.message == "That panel has no words that can be seen, so it can't be put back."
+
+  kept.panel.words.caption = "Later."
+  strip.put_back(1, kept, Moment.epoch())
+  expect strip.slots[1] == :written(kept)
+}

@@ -5,7 +5,7 @@ import server/private_rows { Private }
 import server/saved_state { Tx }
 import ../share/lettering { is_visible }
 import ./roles { Role }
-import ./slot { Slot, TakenOut }
+import ./slot { Slot, TakenOut, Written }
 import ./strip { Strip }
 
 pub fn starts_as_own(before: Strip?, after: Strip?, tx: Tx) -> Bool {
@@ -52,16 +52,25 @@ pub fn claims_for_30_minutes(before: Strip?, after: Strip?, tx: Tx) -> Bool {
   })
 }
 
-pub fn writes_own(before: Strip?, after: Strip?, tx: Tx) -> Bool {
-  all_changed_slots(before, after, (_, was, slot) => match (was, slot) {
-    (:empty, :written(_)) => false
+// `kept_at` gives what a place kept before the change.
+pub fn writes_own(before: Strip?, after: Strip?, tx: Tx, kept_at: fn(Size) -> TakenOut?) -> Bool {
+  strip = before else return true
+  all_changed_slots(before, after, (position, was, slot) => match (was, slot) {
+    (:empty, :written(written)) => puts_back_own(strip, kept_at(position), written, tx)
     (:held(hold), :written(written)) =>
-      hold.writer_id == tx.user_id and written.writer_id == tx.user_id
+      (hold.writer_id == tx.user_id and written.writer_id == tx.user_id)
+        or (hold.until <= tx.now and puts_back_own(strip, kept_at(position), written, tx))
     (:written(earlier), :written(written)) => earlier.writer_id == tx.user_id
       and written.writer_id == tx.user_id
       and written.panel.scene == earlier.panel.scene
     else => true
   })
+}
+
+// Whether they took out just this panel, and still could.
+fn puts_back_own(strip: Strip, kept: TakenOut?, written: Written, tx: Tx) -> Bool {
+  kept == Private(tx.user_id, written)
+    and (written.writer_id == tx.user_id or is_in_charge(strip, tx))
 }
 
 pub fn clears_own(before: Strip?, after: Strip?, tx: Tx) -> Bool {

@@ -10,7 +10,7 @@ import ../share/way { Rule }
 import ./access
 import ./account
 import ./allowance
-import ./slot { Slot }
+import ./slot { Slot, Written }
 import ./state { State }
 import ./strip { Strip }
 
@@ -26,8 +26,9 @@ pub data ShownStrip {
   loss: Loss,
 }
 
-// `clearable` is what to pass to panels.clear, or none if they may not.
-pub data ShownSlot { key position: Size, status: Status, is_mine: Bool, clearable: Occupant? }
+// `clearable` is what to pass to panels.clear, and `restorable` to panels.put_back. Each is none if
+// they may not.
+pub data ShownSlot { key position: Size, status: Status, is_mine: Bool, clearable: Occupant?, restorable: Occupant? }
 
 pub type Status = open | claimed(ShownClaim) | written(ShownPanel)
 
@@ -50,6 +51,11 @@ pub fn occupant(strip_id: Str, strip: Strip, position: Size) -> Occupant? {
   Occupant { strip_id, position, writer_id: try slot.writer_id(), panel: slot.panel() }
 }
 
+// The same for a panel that has been taken out.
+pub fn former_occupant(strip_id: Str, position: Size, written: Written) -> Occupant {
+  Occupant { strip_id, position, writer_id: written.writer_id, panel: written.panel }
+}
+
 export query get(user: User, db: State, now: Now, id: Text) -> ShownStrip {
   // The page checks a panel against this, so it has to have just what the server will go by.
   claim succeeds == (db.strips.row(id) is not none)
@@ -68,12 +74,14 @@ export query get(user: User, db: State, now: Now, id: Text) -> ShownStrip {
     status = status_of(db, user, now, slot)
     may_clear =
       status is not :open and not strip.is_end(position) and access.may_clear(user, strip, position)
+    kept = if slot.is_free(now) { access.restorable(db, user, id, strip, position) } else { none }
 
     slots.push(ShownSlot {
       position,
       status,
       is_mine: access.is_own(user, slot),
       clearable: if may_clear { occupant(id, strip, position) } else { none },
+      restorable: kept.map(written => former_occupant(id, position, written)),
     })
   }
 

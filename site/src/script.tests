@@ -15,7 +15,7 @@ fn strip_saying(text: Str) -> ShownStrip {
   slots = List.filled_by(2, position => {
     panel = Panel { scene: Scene { places: [0, position], holders: [0] }, words }
     status = Status.written(ShownPanel { writer: text, panel })
-    ShownSlot { position, status, is_mine: false, clearable: none }
+    ShownSlot { position, status, is_mine: false, clearable: none, restorable: none }
   })
 
   ShownStrip {
