@@ -1,4 +1,4 @@
-import calls { Edit }
+import calls { Edit, Seen }
 import server/access_test { Customer }
 import server/scenarios { anonymous, as_user, checkpoint }
 import server/two_worlds
@@ -7,9 +7,10 @@ import ../share/setup { sample_panel }
 import ./account { joined, mailed_code, signed_in }
 import ./main { play }
 import ./people { invited }
-import ./strips { hosted }
+import ./strips { Occupant, hosted }
 import ./panels
 import ./panels { clearing, write }
+import ./putting_back { putting_back, take_out }
 import ./notes
 import ./shelves
 import ./strips
@@ -87,6 +88,32 @@ test "a writer's email address doesn't show in their work" with scenarios {
   )
 }
 
+// They also guess at its words in a call to put it back, in case a right guess is told apart.
+test "not even the host or an admin can tell what a withdrawn panel said" with scenarios {
+  set_time_limit(5m)
+  two_worlds.run(play, worlds => {
+    (admin, (ann, _), (bo, bo_id), (cy, _)) =
+      (signed_in("admin"), invited("ann"), invited("bo"), invited("cy"))
+    id = hosted(ann)
+    (one, other) = (sample_panel(0, 1, 0, "Shortcut!"), sample_panel(0, 1, 0, "Long way!"))
+    bo.send(Server.panels.reserve(id, 1))
+    _ = worlds.secretly_either(
+      owner: bo,
+      outsiders: [copy ann, copy cy, copy admin, anonymous()],
+      () => bo.post_call(Server.panels.hand_in(id, 1, one)),
+      () => bo.post_call(Server.panels.hand_in(id, 1, other)),
+    )
+
+    _ = take_out(bo, id, 1)
+    for outsider in [ann, cy, admin] {
+      for panel in [copy one, copy other] {
+        guess = Occupant { strip_id: id, position: 1, writer_id: bo_id, panel }
+        expect outsider.send(Server.panels.put_back(Seen.of(guess))) fails _
+      }
+    }
+  })
+}
+
 // The first test lets anyone call what's `:shared`, so this one shuts visitors out of that.
 test "a visitor can't read or change what members share" with scenarios {
   play(() => {
@@ -94,6 +121,8 @@ test "a visitor can't read or change what members share" with scenarios {
     id = hosted(ann)
     ann.send(Server.notes.add(id, "Hello."))
     note_id = ann.send(Server.notes.list(id, none)).notes[0].id
+    write(ann, id, 3, sample_panel(1, 1, 0))
+    _ = take_out(ann, id, 3)
     ann.send(Server.panels.reserve(id, 1))
     for reply in [
       visitor.post_call(Server.shelves.list(:unfinished, none)),
@@ -104,6 +133,7 @@ test "a visitor can't read or change what members share" with scenarios {
       visitor.post_call(Server.panels.reserve(id, 2)),
       visitor.post_call(Server.panels.renew(id, 1)),
       visitor.post_call(clearing(ann, id, 1)),
+      visitor.post_call(putting_back(ann, id, 3)),
     ] {
       expect reply.status() == 401
     }
@@ -127,6 +157,9 @@ fn set_up_users(name: Str) -> Customer {
   panel = sample_panel(0, 1, 0, name)
   write(user, id, 1, panel)
   _ = user.send(Server.panels.reword(id, 1, Edit.of(panel.words, Words { caption: name })))
+  user.send(take_out(user, id, 1))
+  write(user, id, 3, sample_panel(1, 1, 0, "{name} again"))
+  _ = take_out(user, id, 3)
   user.send(Server.panels.reserve(id, 2))
   user.send(Server.notes.add(id, name))
   Customer {

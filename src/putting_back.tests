@@ -1,5 +1,6 @@
 // Putting back a panel that was taken out.
 import calls { ExportCall, Seen }
+import tasks
 import server/scenarios { TestClient, kill, start, wait }
 import ../share/setup { sample_panel }
 import ./account { joined, signed_in }
@@ -156,5 +157,48 @@ test "a strip is deleted with the panels taken out of it, but not from before on
     ann.send(late)
     expect bo.send(undoing) fails e and e.message.contains("been deleted")
     expect offers(bo, other_id) == [1]
+  })
+}
+
+test "putting back races a claim, a late hand-in or a clashing neighbor, and just one wins" {
+  play(() => {
+    (ann, bo, cy) = (joined("ann"), joined("bo"), joined("cy"))
+    id = hosted(ann, length: 4)
+    write(bo, id, 1, sample_panel(1, 1, 0))
+    undoing = take_out(ann, id, 1)
+    (held, rival, if_lost, still_offered) = each<(Size, ExportCall<()>, List<Text>, List<Size>)>(
+      (1, Server.panels.reserve(id, 1), ["held by cy", "open"], []),
+      (1, Server.panels.hand_in(id, 1, sample_panel(0, 2, 0)), ["by cy", "open"], []),
+      (2, Server.panels.hand_in(id, 2, sample_panel(0, 2, 1)), ["open", "by cy"], [1]),
+    )
+
+    cy.send(Server.panels.reserve(id, held))
+    wait(31m)
+    simulate(only: [], () => {
+      statuses = tasks.map_index(2, i => match i {
+        0 => ann.post_call(undoing).status()
+        else => cy.post_call(rival).status()
+      })
+
+      expect statuses.count(status => status == 200) == 1 and statuses.all(status => status < 500)
+      if statuses[0] == 200 {
+        expect outline(ann, id)[1..3] == ["by bo", "open"] and offers(ann, id).is_empty()
+      } else {
+        expect outline(ann, id)[1..3] == if_lost and offers(ann, id) == still_offered
+      }
+    })
+  })
+}
+
+test "a panel isn't lost if the server crashes or its disk fails as it goes out or comes back" {
+  play(() => {
+    bo = joined("bo")
+    id = hosted(bo)
+    write(bo, id, 1, sample_panel(0, 1, 0))
+    at_first = bo.send(Server.strips.get(id))
+    call = if each(true, false) { clearing(bo, id, 1) } else { take_out(bo, id, 1) }
+    _ = simulate(() => bo.post_call(call))
+    if outline(bo, id)[1] == "open" { bo.send(putting_back(bo, id, 1)) }
+    expect bo.send(Server.strips.get(id)) == at_first
   })
 }
