@@ -1,6 +1,7 @@
 // One place in the strip's grid: a written panel, a claimed one, or one that's there for the
 // taking.
 import calls
+import calls { Seen }
 import icons { Icon }
 import router
 import widgets/dialog
@@ -15,7 +16,7 @@ import ./shown_strip
 pub view SlotCard(strip: ShownStrip, slot: ShownSlot) {
   <li id="panel-{number(slot.position)}" tabindex="-1">
     match slot.status {
-      :open => <OpenPanel strip={strip} position={slot.position}/>
+      :open => <OpenPanel strip={strip} position={slot.position} restorable={slot.restorable}/>
       :claimed(held) => <ClaimedPanel strip_id={strip.id} slot={slot} writer={held.writer}/>
       :written(written) => <Drawing cast={strip.cast} panel={written.panel}/>
     }
@@ -34,7 +35,7 @@ pub view SlotCard(strip: ShownStrip, slot: ShownSlot) {
   </li>
 }
 
-view OpenPanel(strip: ShownStrip, position: Size) {
+view OpenPanel(strip: ShownStrip, position: Size, restorable: Occupant?) {
   <div class="blank open">
     <span class="question" aria-hidden="true">"?"</span>
     if shown_strip.my_claim(strip) is none {
@@ -50,6 +51,7 @@ view OpenPanel(strip: ShownStrip, position: Size) {
     } else {
       <p class="muted">"Open to other writers"</p>
     }
+    if restorable is some(occupant) { <PutBackButton occupant={occupant}/> }
   </div>
 }
 
@@ -64,7 +66,20 @@ view ClaimedPanel(strip_id: Str, slot: ShownSlot, writer: Str) {
     } else {
       <p>"{writer} is writing this"</p>
     }
+    // A claim that has run out still shows to its writer, but no longer keeps the place.
+    if slot.restorable is some(occupant) { <PutBackButton occupant={occupant}/> }
   </div>
+}
+
+// Nobody else can change which panel is offered, so this needs no `deciding_on`.
+view PutBackButton(occupant: Occupant) {
+  <button
+    aria-label="Put it back as panel {number(occupant.position)}"
+    on.click={await Server.panels.put_back(Seen.of(occupant))}
+  >
+    <Icon name={icons.undo_2}/>
+    "Put it back"
+  </button>
 }
 
 view RewordButton(strip: ShownStrip, position: Size, panel: Panel) {
@@ -87,7 +102,7 @@ data Question { button: Text, title: Text, detail: Text }
 fn question(occupant: Occupant, is_mine: Bool) -> Question {
   panel: Text = "panel {number(occupant.position)}"
   if occupant.panel is not none {
-    detail = "Its words will be lost, and anyone can claim it."
+    detail = "Anyone can then claim it. It can be put back, as long as its place is free and it still fits."
     Question { button: "Take out", title: "Take out {panel}?", detail }
   } else if is_mine {
     Question {
