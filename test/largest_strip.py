@@ -56,3 +56,15 @@ with running_server():
 with running_server():
     page = screen(f"/strips/{strip}")
     assert "12 of 12 panels written" in page and "Face to face" in page
+
+    # Every panel between the ends is taken out, and put back after a restart.
+    at_first = call("strips/get", id=strip)
+    for slot in at_first["slots"][1:11]:
+        call("panels/clear", seen=slot["clearable"])
+
+with running_server():
+    assert screen(f"/strips/{strip}").count('aria-label="Put it back') == 10
+    slots = call("strips/get", id=strip)["slots"]
+    for position in [5, 10, 1, 8, 3, 2, 9, 4, 7, 6]:
+        call("panels/put_back", seen=slots[position]["restorable"])
+    assert call("strips/get", id=strip) == at_first
