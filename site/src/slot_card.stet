@@ -71,11 +71,13 @@ view ClaimedPanel(strip_id: Str, slot: ShownSlot, writer: Str) {
   </div>
 }
 
-// Nobody else can change which panel is offered, so this needs no `deciding_on`.
 view PutBackButton(occupant: Occupant) {
   <button
     aria-label="Put it back as panel {number(occupant.position)}"
-    on.click={await Server.panels.put_back(Seen.of(occupant))}
+    on.click={
+      // allow(unchecked-edit): only they can change which panel is kept, by taking out another.
+      await Server.panels.put_back(Seen.of(occupant))
+    }
   >
     <Icon name={icons.undo_2}/>
     "Put it back"
