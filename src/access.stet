@@ -3,6 +3,7 @@
 import calls
 import server/backend { User }
 import server/private_rows
+import server/private_rows { Private }
 import server/store
 import ./roles { Role }
 import ./slot { Slot, Written }
@@ -60,6 +61,8 @@ pub fn check_may_clear(user: User, saved: Strip, position: Size) {
 // The panel that they took out of this place, if they'd still be allowed to take it out. Nothing
 // else can look inside one that's kept (main.stet).
 pub fn restorable(db: State, user: User, id: Str, saved: Strip, position: Size) -> Written? {
+  claim if result is some(shown) { db.taken_out.row((id, position)) == Private(user.id, shown) }
+
   kept = try db.taken_out.get((id, position))
   written = try kept.read(private_rows.read_as(user.id))
   if written.writer_id == user.id or may_manage(user, saved) { written } else { none }

@@ -162,6 +162,19 @@ export mutation clear(user: User, edit db: State, seen: Seen<Occupant>) {
 // Restores the panel that they took out. `seen` is only compared, so what comes back is what was
 // kept.
 export mutation put_back(user: User, edit db: State, edit tx: Tx, seen: Seen<Occupant>) {
+  spec asked = seen.value
+  claim succeeds
+    == (asked.is_restorable(old db, user, tx.now)
+      and (old db).strips.row(asked.strip_id) is some(was)
+      and asked.panel is some(panel)
+      and was.would_accept(asked.position, panel))
+  claim if succeeds {
+    saved_slot(db, asked.strip_id, asked.position) is some(:written(back))
+      and (old db).taken_out.row((asked.strip_id, asked.position)) == Private(user.id, back)
+  }
+
+  claim leaves_the_rest(old db, db, asked.strip_id, asked.position)
+
   (id, position) = (seen.value.strip_id, seen.value.position)
   var strip = access.strip(db, user, id)
   written = access.panel_to_put_back(db, user, id, strip, position)

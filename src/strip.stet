@@ -184,6 +184,15 @@ pub fn Strip.write(edit self, writer_id: Str, position: Size, panel: Panel) {
 // Restores a panel that was taken out. It has to fit again, since others may have been written
 // while it was out.
 pub fn Strip.put_back(edit self, position: Size, written: Written, now: Moment) {
+  spec before = old self
+  claim succeeds
+    == (position < before.slots.size
+      and before.slots[position].is_free(now)
+      and before.would_accept(position, written.panel))
+  claim if succeeds { @slots[position] == :written(written) }
+  claim if succeeds { @differs_only_at(before, position) } else { self == before }
+  claim never panics
+
   slot = @slot(position)
   if slot is :written(_) { fail already_written(position) }
   if not slot.is_free(now) {
@@ -197,7 +206,17 @@ pub fn Strip.put_back(edit self, position: Size, written: Written, now: Moment) 
 
   @check_contents(position, written.panel)
   @check_fit(position, written.panel.scene)
+  prove scenes_in(@slots.with_item_at(position, :written(written)))
+    == @scenes().with_item_at(position, written.panel.scene)
+  prove is_bridgeable(@rule, scenes_in(@slots.with_item_at(position, :written(written))))
   @slots[position] = :written(written)
+}
+
+// Whether it keeps to the cast, has words, and would leave a strip that can be finished.
+pub spec fn Strip.would_accept(self, position: Size, panel: Panel) -> Bool {
+  panel.keeps_to(@cast)
+    and not panel.words.is_silent()
+    and is_bridgeable(@rule, @scenes().with_item_at(position, panel.scene))
 }
 
 fn Strip.check_fit(self, position: Size, scene: Scene) {

@@ -93,3 +93,32 @@ spec fn after_holding(strip: Strip, writer_id: Str, position: Size, now: Moment)
   claimed.hold(writer_id, position, now) catch _ { return none }
   claimed
 }
+
+// Someone who takes out the wrong panel loses nothing, if they put it back before anything else
+// changes.
+pub proof fn putting_back_undoes_taking_out(
+  strip: Strip,
+  position: Size,
+  written: Written,
+  now: Moment,
+) {
+  require 0 < position < strip.slots.size - 1, strip.slots[position] == :written(written)
+  require not written.panel.words.is_silent()
+  claim after_clearing(strip, position) is some(emptied)
+    and after_putting_back(emptied, position, written, now) == strip
+}
+
+// Each of these is none if it's refused.
+fn after_clearing(strip: Strip, position: Size) -> Strip? {
+  require position < strip.slots.size
+
+  var emptied = copy strip
+  emptied.clear(position) catch _ { return none }
+  emptied
+}
+
+fn after_putting_back(strip: Strip, position: Size, written: Written, now: Moment) -> Strip? {
+  var restored = copy strip
+  restored.put_back(position, written, now) catch _ { return none }
+  restored
+}

@@ -57,9 +57,9 @@ pub fn writes_own(before: Strip?, after: Strip?, tx: Tx, kept_at: fn(Size) -> Ta
   strip = before else return true
   all_changed_slots(before, after, (position, was, slot) => match (was, slot) {
     (:empty, :written(written)) => puts_back_own(strip, kept_at(position), written, tx)
-    (:held(hold), :written(written)) =>
-      (hold.writer_id == tx.user_id and written.writer_id == tx.user_id)
-        or (hold.until <= tx.now and puts_back_own(strip, kept_at(position), written, tx))
+    (:held(hold), :written(written)) => (hold.writer_id == tx.user_id
+        and written.writer_id == tx.user_id)
+      or (hold.until <= tx.now and puts_back_own(strip, kept_at(position), written, tx))
     (:written(earlier), :written(written)) => earlier.writer_id == tx.user_id
       and written.writer_id == tx.user_id
       and written.panel.scene == earlier.panel.scene
@@ -98,7 +98,13 @@ pub fn keeps_last_taken_out(
 
 // Whether what a place keeps may become `kept`. It can't be made up, edited, handed to someone else
 // or forgotten early.
-pub fn is_kept_fairly(before: Strip?, after: Strip?, position: Size, kept: TakenOut?, tx: Tx) -> Bool {
+pub fn is_kept_fairly(
+  before: Strip?,
+  after: Strip?,
+  position: Size,
+  kept: TakenOut?,
+  tx: Tx,
+) -> Bool {
   (was, slot) = (before?.slots.get(position), after?.slots.get(position))
   if kept is none { return after is none or slot is some(:written(_)) }
   was is some(:written(written)) and slot is some(:empty) and kept == Private(tx.user_id, written)

@@ -1,6 +1,7 @@
 // Reading a strip, and what its host does.
 import calls { Edit, Seen }
 import server/backend { Now, Tx, User }
+import server/private_rows { Private }
 import ../share/cast { Cast }
 import ../share/heading { Heading }
 import ../share/lettering { is_visible }
@@ -10,6 +11,7 @@ import ../share/way { Rule }
 import ./access
 import ./account
 import ./allowance
+import ./roles { Role }
 import ./slot { Slot, Written }
 import ./state { State }
 import ./strip { Strip }
@@ -28,7 +30,13 @@ pub data ShownStrip {
 
 // `clearable` is what to pass to panels.clear, and `restorable` to panels.put_back. Each is none if
 // they may not.
-pub data ShownSlot { key position: Size, status: Status, is_mine: Bool, clearable: Occupant?, restorable: Occupant? }
+pub data ShownSlot {
+  key position: Size,
+  status: Status,
+  is_mine: Bool,
+  clearable: Occupant?,
+  restorable: Occupant?,
+}
 
 pub type Status = open | claimed(ShownClaim) | written(ShownPanel)
 
@@ -56,6 +64,17 @@ pub fn former_occupant(strip_id: Str, position: Size, written: Written) -> Occup
   Occupant { strip_id, position, writer_id: written.writer_id, panel: written.panel }
 }
 
+// Whether this is the panel that they last took out of its place, they could still take it out, and
+// the place is free.
+pub spec fn Occupant.is_restorable(self, db: State, user: User, now: Moment) -> Bool {
+  (some(strip), some(panel)) = (db.strips.row(@strip_id), @panel) else return false
+  db.taken_out.row((@strip_id, @position))
+      == Private(user.id, Written { writer_id: @writer_id, panel })
+    and (@writer_id == user.id or strip.host_id == user.id or user.role >= Role.staff.rank())
+    and strip.slots.get(@position) is some(slot)
+    and slot.is_free(now)
+}
+
 export query get(user: User, db: State, now: Now, id: Text) -> ShownStrip {
   // The page checks a panel against this, so it has to have just what the server will go by.
   claim succeeds == (db.strips.row(id) is not none)
@@ -66,6 +85,16 @@ export query get(user: User, db: State, now: Now, id: Text) -> ShownStrip {
       and result.loss == Loss(id, saved)
       and result.slots.size == saved.slots.size
       and every i, shown in result.slots { shown.position == i and shown.shows(saved.slots[i]) }
+  }
+
+  // They're offered each panel that they may put back, and are sent no other that was taken out.
+  claim if succeeds {
+    every i, shown in result.slots {
+      every offer: Occupant {
+        (shown.restorable == offer)
+          == (offer.strip_id == id and offer.position == i and offer.is_restorable(db, user, now))
+      }
+    }
   }
 
   strip = access.strip(db, user, id)
