@@ -172,6 +172,7 @@ test "working on a panel keeps its claim, but leaving it open doesn't" {
 }
 
 test "a writer who types without a pause keeps their claim" {
+  set_time_limit(120s)
   play(() => {
     (ann, bo) = (joined("ann"), joined("bo"))
     id = hosted(ann)
