@@ -1,6 +1,6 @@
 # The Panel in Between
 
-A relay comic that starts with its first and last panels. A host picks a cast, a length, an opening and an ending. Writers claim the empty panels, choose how things stand in them and add dialogue. From one panel to the next only one character can move or one object change hands, so the app lists what's unexplained on either side as they write, and accepts a panel only if the strip can still be finished. In a face-to-face strip, an object changes hands only where its two characters meet. The app draws each panel too, and a strip can be read, printed, or downloaded as a script.
+A relay comic that starts with its first and last panels. A host picks a cast, a length, an opening and an ending. Writers claim the empty panels, choose how things stand in them and add dialogue. From one panel to the next only one character can move or one object change hands, so the app lists what's unexplained on either side as they write, and accepts a panel only if the strip can still be finished. In a face-to-face strip, an object changes hands only where its two characters meet. Whoever takes a panel out can put it back, if it still fits. The app draws each panel too, and a strip can be read, printed, or downloaded as a script.
 
     stet run --watch    # serves it at http://127.0.0.1:8081, and prints the code that it would mail you
     stet test           # needs Node 22.15 or later, and Chromium for a few tests
@@ -22,20 +22,24 @@ That needs no settings or data. Create an account, and choose "Host a strip" and
 **Every saved strip** (src/strip.stet and its proofs)
 - It can be finished under its own rule, its panels keep to the cast, those between the ends have words, no object is in two places, and no writer holds two panels. A slot has no way to have two holders.
 - If it's face to face, an object that changes hands from one written panel to the next goes between two characters who are in the same place in both.
-- Starting a strip, claiming, writing, rewording and clearing are proved to keep that true. For any other code, a strip's type checks it at run time. That check takes an invisible character for a word, so that what earlier builds saved can be read. A rule below keeps out new ones.
+- Starting a strip, claiming, writing, rewording, clearing and putting back are proved to keep that true. For any other code, a strip's type checks it at run time. That check takes an invisible character for a word, so that what earlier builds saved can be read. A rule below keeps out new ones.
 
 **What a request does** (src/panels.stet and src/strips.stet)
 - **A panel is accepted just when** its writer holds it, it keeps to the cast, it has words, and the strip as it's then saved can still be finished with it. What's saved is that scene and those words, less any that are blank, in that writer's name.
 - **A claim is granted just when** the panel is already that writer's, or is free and they hold no other in the strip. A rival is refused for 30 minutes from then or from its last renewal, unless it is given back or freed, and for no longer. That the page renews it as they work is only tested.
 - **Hosting and rewording** are accepted just when they're valid, and for hosting, within the day's allowance. They save what was sent, less any blank words.
 - **Clearing** a claim or a panel is accepted just when it's by its writer, the host or staff, it isn't an end, and the slot still has the writer and the panel that they saw. It empties the slot.
-- **Claiming, renewing, handing in, rewording and clearing change no other panel or claim,** in any strip.
-- **Deleting a strip** destroys no panel but those in what the caller says they saw, and leaves the other strips alone. Retitling changes nothing else in its strip.
+- **A panel is put back just when** the caller is the one who took it out, they're its writer, the host or staff, it's the one that their screen offered, nobody's claim on its place is still running, it keeps to the cast, it has words, and the strip can still be finished with it. What's saved is exactly that panel, in that place, in its writer's name. A panel with words that's taken out and put straight back leaves the strip as it was.
+- **The page is sent a panel to put back just when** the reader took it out, could still take it out, and its place is free. That the button follows this is only tested.
+- **Only one function can look inside a panel that's been taken out,** in any route now or later, and it gives it only to the user who took it out (src/main.stet and src/access.stet). That no reply to anyone else depends on its words is also tested.
+- **Claiming, renewing, handing in, rewording, clearing and putting back change no other panel or claim,** in any strip.
+- **Deleting a strip** destroys no panel in it but those in what the caller says they saw, and leaves the other strips alone. Retitling changes nothing else in its strip.
 - **The page is sent the panels and the rule that are saved,** and works out the same scenes from them.
 
 **No mutation, now or later, breaks these rules** (src/state.stet and src/strip_rules.stet)
 - A claim runs for 30 minutes from when it's made or renewed, and isn't taken over before then.
-- Only its holder writes a panel, only its writer rewords it, and a written scene isn't edited.
+- Only its holder writes a panel, only its writer rewords it, and a written scene isn't edited. The only other way to fill a place is to put back the panel that the caller took out of it, while they still could and no claim on it is running.
+- A panel that's taken out is kept as it was, for whoever took it out. It's forgotten just when its place is filled or its strip is deleted.
 - A strip's host, cast, rule and length never change, nor how things stand at its ends.
 - Only the host or staff retitle or delete a strip, or clear someone else's claim, panel or note.
 - A note is its author's, is never edited, and doesn't outlast its strip.
@@ -48,18 +52,18 @@ The proofs take Stet's store, sign-in and clock on trust. The rules about change
 That only staff set someone else's name, and the limits on a cast's size and a text's length.
 
 ## What's only tested
-The page's screens, including the drawings, the script, that a host's typing isn't dropped unasked, and that the editor's verdict and the field being typed in stay in view. That a strip from before face to face opens as it was. The shelves, whose name and claim a slot is shown with, and the refusals' wording. That retitling, deleting and notes work for those who may. That a visitor sees no strips, and that only staff see email addresses.
+The page's screens, including the drawings, the script, that a host's typing isn't dropped unasked, and that the editor's verdict and the field being typed in stay in view. That a strip from before face to face, or from before panels could be put back, opens as it was. The shelves, whose name and claim a slot is shown with, and the refusals' wording. That retitling, deleting and notes work for those who may. That a visitor sees no strips, and that only staff see email addresses.
 
 src/relay.tests has three people work on a strip at random, and compares the server with a plain model after each step. share/way.tests compares the ways with a search that tries every change. Races, old screens, lost replies, crashes and restarts are tested in simulation.
 
-Speed was measured by hand, with the largest cast: the verdict follows a press in about 20 ms, and a shelf of face-to-face strips opens as fast as one of others. The verdict's bar is meant to rise above a phone's keyboard, which has only been tried with a pretend one.
+Speed was measured by hand, with the largest cast: the verdict follows a press in about 20 ms, and a shelf of face-to-face strips opens as fast as one of others. Taking out the largest panel, or putting it back, takes the server under a millisecond. The verdict's bar is meant to rise above a phone's keyboard, which has only been tried with a pretend one.
 
 ## Where things are
 - share/ has the rules of the game, which the page and the server both run. Start at scene.stet, way.stet and continuity.stet.
 - src/ is the server. strip.stet changes a strip, access.stet says who may, and state.stet holds every save to the rules. Its .tests files include those that drive the page.
 - site/src/ is the page, which starts in app.stet. art/ has the drawings.
 
-No table is private, since everyone who is signed in may read every strip and note. A draft stays on its writer's device until it's handed in.
+Everyone who is signed in may read every strip and note, so the only private table is that of panels that were taken out. Their words stay on the server until the place is filled or the strip is deleted. A draft stays on its writer's device until it's handed in.
 
 Anyone can join, unless share/joining.stet says otherwise. src/allowance.stet limits what each member adds in a day, to about 6 MB, but someone with many email addresses has an allowance for each. Staff invite and disable members, and admins give roles. Any admin can demote or disable another.
 
@@ -75,4 +79,4 @@ For a hosting service, run `stet release --verify --target x86_64-linux-gnu` and
 - ADMIN_EMAIL and ADMIN_PASSWORD add an admin. Use an address that's yours, since its mail can reset the password. If no admin can sign in, a new address adds another.
 - SMTP is the mail relay's HOST:PORT, and SMTP_LOGIN is user:password@HOST if it needs a login. MAIL_FROM is the sender's address, and SITE_URL is where a mail's links lead. Without SMTP a built server lets nobody join, and `SMTP=log` prints the mail instead.
 
-Older data is read as it is. A build from before face to face refuses this one's data, so going back takes a backup.
+Older data is read as it is. A build from before panels could be put back refuses this one's data, so going back takes a backup.

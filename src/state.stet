@@ -108,7 +108,7 @@ pub State is saved_state.Stored {
     })
 
     kept_writing =
-      tx.keeps_rule("nobody writes, rewords or puts back what isn't theirs to", writing)
+      tx.keeps_rule("a panel is written, reworded or put back only by whoever may", writing)
     proved require kept_writing
 
     clearing = strips.all_changes(before.strips, (_, was, strip) => clears_own(was, strip, tx))
