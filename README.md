@@ -31,7 +31,7 @@ That needs no settings or data. Create an account, and choose "Host a strip" and
 - **Clearing** a claim or a panel is accepted just when it's by its writer, the host or staff, it isn't an end, and the slot still has the writer and the panel that they saw. It empties the slot.
 - **A panel is put back just when** the caller is the one who took it out, they're its writer, the host or staff, it's the one that their screen offered, nobody's claim on its place is still running, it keeps to the cast, it has words, and the strip can still be finished with it. What's saved is exactly that panel, in that place, in its writer's name. A panel with words that's taken out and put straight back leaves the strip as it was.
 - **The page is sent a panel to put back just when** the reader took it out, could still take it out, and its place is free. That the button follows this is only tested.
-- **Only one function can look inside a panel that's been taken out,** in any route now or later, and it gives it only to the user who took it out (src/main.stet and src/access.stet). That no reply to anyone else depends on its words is also tested.
+- **Only one function can look inside a panel that's been taken out,** in any route now or later, and it gives it only to the user who took it out (src/main.stet and src/access.stet). Other code could still compare one with a guess, so that no reply to anyone else depends on its words is only tested.
 - **Claiming, renewing, handing in, rewording, clearing and putting back change no other panel or claim,** in any strip.
 - **Deleting a strip** destroys no panel in it but those in what the caller says they saw, and leaves the other strips alone. Retitling changes nothing else in its strip.
 - **The page is sent the panels and the rule that are saved,** and works out the same scenes from them.
