@@ -9,50 +9,55 @@ A relay comic that starts with its first and last panels. A host picks a cast, a
 That needs no settings or data. Create an account, and choose "Host a strip" and then "Start from an idea". NOTES.md has the rules, and who may do what.
 
 ## What's proved
+These rules are about what's worked out, saved and sent. How the page words them, shows them and acts on them is only tested. So are three things that several of them rest on: which characters count as visible, which names count as the same, and which roles count as staff. The proofs take Stet's store, sign-in and clock on trust.
+
+A panel *keeps to the cast* if each character is in exactly one of the strip's places, each object has exactly one of them as its holder, and only they speak. It *has words* if its caption or one of its lines is visible. It *fits* if the strip can still be finished with it. A place is *free* if it isn't written, and no claim on it is still running.
+
 **The rules of the game** (share/)
 - **The check is exact.** A strip passes it just when its empty panels can be filled with at most one move or handover from each to the next, and if it's face to face, with no handover between two places. Looking at the nearest written panel on each side is enough to tell.
-- **What's listed as unexplained is right.** A writer's two lists go back to the nearest written panel and on to the next. A strip's list has every stretch of empty panels, once and in order. Doing a list's steps in order leads from one scene to the other within the strip's rule, and no shorter way exists. Unless the strip is face to face, it has every difference once, and nothing else. Putting them into words and on the screen is only tested.
-- **A step can be done now, or undone,** just when the rule allows that in the writer's scene and it leaves that side one change shorter. That the editor's buttons follow this is only tested.
-- **Whether a panel would have fitted without meeting** is worked out exactly. That its refusal then says so is only tested, as is what a host is told.
-- **The scene that a writer is offered fits** and keeps to the cast, and none that fits is fewer changes, under the strip's rule, from the nearest written panel before it. That the editor opens with it is only tested.
-- **Keeping to the cast** means that each character is in exactly one of its places, each object has exactly one of them as its holder, and only they speak.
-- **Having words** means a caption or a line that's visible by `lettering.is_visible`. Which characters count as visible is only tested, against Unicode's lists.
-- **A new strip's names** are visible, and no two of a kind are the same by `lettering.name_key`. That this ignores case, spacing and invisible characters is only tested.
+- **What's listed as unexplained is right.** A writer's two lists go back to the nearest written panel and on to the next. A strip's list has every stretch of empty panels, once and in order. Doing a list's steps in order leads from one scene to the other within the strip's rule, and no shorter way exists. Unless the strip is face to face, it has every difference once, and nothing else.
+- **A step can be done now, or undone,** just when the rule allows that in the writer's scene and it leaves that side one change shorter.
+- **Whether a panel would have fitted if the strip weren't face to face** is worked out exactly. That its refusal then says so is only tested, as is what a host is told.
+- **The scene that's suggested to a writer fits** and keeps to the cast. None that fits is fewer changes from the nearest written panel before it.
+- **A new strip's characters** all have visible names, and no two have the same. That goes for its places and its objects too.
 
 **Every saved strip** (src/strip.stet and its proofs)
-- It can be finished under its own rule, its panels keep to the cast, those between the ends have words, no object is in two places, and no writer holds two panels. A slot has no way to have two holders.
+- It can be finished under its own rule, its panels keep to the cast, and no object is in two places.
+- No panel has two holders, and no writer holds two of its panels.
+- Each written panel between the ends has text, though in one that an early build saved, that may be invisible.
 - If it's face to face, an object that changes hands from one written panel to the next goes between two characters who are in the same place in both.
-- Starting a strip, claiming, writing, rewording, clearing and putting back are proved to keep that true. For any other code, a strip's type checks it at run time. That check takes an invisible character for a word, so that what earlier builds saved can be read. A rule below keeps out new ones.
+
+Starting a strip, claiming, writing, rewording, clearing and putting back are proved to keep those true. For any other code, they're checked at run time.
 
 **What a request does** (src/panels.stet and src/strips.stet)
-- **A panel is accepted just when** its writer holds it, it keeps to the cast, it has words, and the strip as it's then saved can still be finished with it. What's saved is that scene and those words, less any that are blank, in that writer's name.
-- **A claim is granted just when** the panel is already that writer's, or is free and they hold no other in the strip. A rival is refused for 30 minutes from then or from its last renewal, unless it is given back or freed, and for no longer. That the page renews it as they work is only tested.
-- **Hosting and rewording** are accepted just when they're valid, and for hosting, within the day's allowance. They save what was sent, less any blank words.
-- **Clearing** a claim or a panel is accepted just when it's by its writer, the host or staff, it isn't an end, and the slot still has the writer and the panel that they saw. It empties the slot.
-- **A panel is put back just when** the caller is the one who took it out, they're its writer, the host or staff, it's the one that their screen offered, nobody's claim on its place is still running, it keeps to the cast, it has words, and the strip can still be finished with it. What's saved is exactly that panel, in that place, in its writer's name. A panel with words that's taken out and put straight back leaves the strip as it was.
-- **The page is sent a panel to put back just when** the reader took it out, could still take it out, and its place is free. That the button follows this is only tested.
-- **Only one function can look inside a panel that's been taken out,** in any route now or later, and it gives it only to the user who took it out (src/main.stet and src/access.stet). Other code could still compare one with a guess, so that no reply to anyone else depends on its words is only tested.
+- **A strip is started just when** its title and names are allowed, its ends keep to the cast, it can be finished, and its host has started fewer than 100 that day. What's saved is what they sent, less any blank words.
+- **A claim is granted just when** the writer already holds that panel, or its place is free and they hold no other in the strip. A rival is refused for 30 minutes from then or from its last renewal, unless it is given back or freed, and for no longer.
+- **A panel is accepted just when** its writer holds it, it keeps to the cast, it has words, and it fits the strip as it is at that moment. What's saved is that scene and those words, less any that are blank, in that writer's name.
+- **A rewording is accepted just when** it's by the panel's writer, it doesn't clash with a change saved since they began, only the cast speaks, and the panel still has words or is an end. What's saved is those words, less any that are blank.
+- **Giving back or freeing a claim, or taking out a panel, is accepted just when** it's by its writer, the host or staff, it isn't an end, and the place still has the writer and the panel that they saw. It empties the place. If the place is already empty, anyone's request succeeds and does nothing, so it gives them no panel to put back.
+- **A panel is put back just when** the caller took it out and still could, it's the one that they asked for, its place is free, and it keeps to the cast, has words and fits. What's saved is exactly that panel, in that place, in its writer's name. A panel with words that's taken out and put straight back leaves the strip as it was.
+- **Someone is offered a panel to put back just when** they took it out, they still could, and its place is free.
+- **A panel that's been taken out can be looked up only for the person who took it out,** by any request, now or later (src/main.stet and src/access.stet). That its words reach nobody else in some other way, as by a copy or an answer to a guess, is only tested.
 - **Claiming, renewing, handing in, rewording, clearing and putting back change no other panel or claim,** in any strip.
-- **Deleting a strip** destroys no panel in it but those in what the caller says they saw, and leaves the other strips alone. Retitling changes nothing else in its strip.
+- **Deleting a strip** goes ahead only if the caller has named every panel that's written in it, and changes no other strip's panels or claims. Panels that were taken out of it go too, whoever could have put them back.
+- **Retitling** changes nothing in its strip but the title and the premise.
 - **The page is sent the panels and the rule that are saved,** and works out the same scenes from them.
 
-**No mutation, now or later, breaks these rules** (src/state.stet and src/strip_rules.stet)
-- A claim runs for 30 minutes from when it's made or renewed, and isn't taken over before then.
-- Only its holder writes a panel, only its writer rewords it, and a written scene isn't edited. The only other way to fill a place is to put back the panel that the caller took out of it, while they still could and no claim on it is running.
+**No request, now or later, breaks these rules** (src/state.stet and src/strip_rules.stet). They cover changes, and say nothing of what another release saved.
+- A claim runs for 30 minutes from when it's made or renewed. Nobody takes it over before then, unless it's given back or freed.
+- Only its holder writes a panel, only its writer rewords it, and a written scene isn't edited. The only other way to fill a place is to put back the panel that the caller took out of it, while they still could and the place is free.
 - A panel that's taken out is kept as it was, for whoever took it out. It's forgotten just when its place is filled or its strip is deleted.
 - A strip's host, cast, rule and length never change, nor how things stand at its ends.
 - Only the host or staff retitle or delete a strip, or clear someone else's claim, panel or note.
 - A note is its author's, is never edited, and doesn't outlast its strip.
 - A title, a note, a member's name or a panel between the ends has visible text when it's added or changed.
-- Whatever makes the store's strips or notes grow is put on the caller's tally for the day, which can't be lowered or taken past its limit.
-
-The proofs take Stet's store, sign-in and clock on trust. The rules about changes say nothing of rows that another release saved.
+- No request leaves more strips or notes than there were without counting them against the caller's allowance for the day. That count can't be lowered, or taken past its limit. When it starts over is only tested.
 
 ## What's checked at run time
 That only staff set someone else's name, and the limits on a cast's size and a text's length.
 
 ## What's only tested
-The page's screens, including the drawings, the script, that a host's typing isn't dropped unasked, and that the editor's verdict and the field being typed in stay in view. That a strip from before face to face, or from before panels could be put back, opens as it was. The shelves, whose name and claim a slot is shown with, and the refusals' wording. That retitling, deleting and notes work for those who may. That a visitor sees no strips, and that only staff see email addresses.
+The page's screens, including the drawings, the script, that nothing typed in the form for a new strip is dropped unasked, and that the editor's verdict and the field being typed in stay in view. That a strip from before face to face, or from before panels could be put back, opens as it was. The shelves, whose name and claim a slot is shown with, and the refusals' wording. That retitling, deleting and notes work for those who may. That a visitor sees no strips, and that only staff see email addresses.
 
 src/relay.tests has three people work on a strip at random, and compares the server with a plain model after each step. share/way.tests compares the ways with a search that tries every change. Races, old screens, lost replies, crashes and restarts are tested in simulation.
 
