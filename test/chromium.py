@@ -99,7 +99,4 @@ def open_tab():
         flags = ["--headless", "--no-sandbox", "--no-proxy-server", f"--user-data-dir={profile}"]
         piped = ["sh", "-c", 'exec "$@" --remote-debugging-pipe 3<&0 4>&1 >/dev/null 2>&1', "sh"]
         with subprocess.Popen([*piped, program, *flags], stdin=subprocess.PIPE, stdout=subprocess.PIPE) as chromium:
-            try:
-                yield Tab(chromium)
-            finally:
-                chromium.terminate()
+            yield Tab(chromium)  # It quits when the pipe closes.
