@@ -29,6 +29,7 @@
 - A strip's length, cast, opening and ending never change, nor whether it's face to face. Nor does
   how things stand in a written panel, for as long as it's there. Only its writer can change its words.
 - A note in the writers' room is its author's, and is never edited.
+- No member's name changes how any other text reads.
 
 ## Who may do what
 - **A visitor** can only join or sign in.
@@ -81,6 +82,8 @@
   note or a name can't be blank, but one that an earlier build saved stays.
 - Two characters can't have the same name, whatever its case, spacing or invisible characters. Nor
   can two places, or two objects. Letters of two alphabets differ, even if they look alike.
+- A member's name is saved as it was typed. It's shown in the direction of its first letter, and
+  without any control characters or direction marks.
 - A host is asked before an idea replaces anything, or a character's lines are removed with them.
 - In the script, a line break in what someone typed becomes a space, and other control characters
   and direction marks are left out.

@@ -59,7 +59,7 @@ That only staff set someone else's name, and the limits on a cast's size and a t
 ## What's only tested
 The page's screens, including the drawings, the script, that nothing typed in the form for a new strip is dropped unasked, and that the editor's verdict and the field being typed in stay in view. That a strip from before face to face, or from before panels could be put back, opens as it was. The shelves, whose name and claim a slot is shown with, and the refusals' wording. That retitling, deleting and notes work for those who may. That a visitor sees no strips, and that only staff see email addresses.
 
-src/relay.tests has three people work on a strip at random, and compares the server with a plain model after each step. share/way.tests compares the ways with a search that tries every change. Races, old screens, lost replies, crashes and restarts are tested in simulation.
+src/relay.tests has three people work on a strip at random, and compares the server with a plain model after each step. share/way.tests compares the ways with a search that tries every change. Races, old screens, lost replies, crashes and restarts are tested in simulation. test/names.py has Chromium say where each letter is drawn, and checks that no member's name moves the text beside it on any screen.
 
 Speed was measured by hand, with the largest cast: the verdict follows a press in about 20 ms, and a shelf of face-to-face strips opens as fast as one of others. Taking out the largest panel, or putting it back, takes the server under a millisecond. The verdict's bar is meant to rise above a phone's keyboard, which has only been tried with a pretend one.
 

@@ -6,6 +6,7 @@ import /share/wording { number }
 import /src/shelves { Cover, Shelf }
 import ./drawing { Thumbnail }
 import ./layout { Shell }
+import ./names { MemberName }
 
 table name(shelf: Shelf) -> Str {
   :unfinished => "Needing writers"
@@ -83,7 +84,7 @@ view CoverCard(cover: Cover) {
       for i, stage in cover.stages key i { <i class={stage.name}></i> }
     </span>
     <div class="row">
-      <small class="muted">"Hosted by {cover.host}"</small>
+      <small class="muted">"Hosted by " <MemberName name={cover.host}/></small>
       if @unwritten == 0 {
         <span class="badge success end">"Finished"</span>
       } else if @open == 0 {

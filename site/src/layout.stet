@@ -5,6 +5,7 @@ import icons { Icon }
 import router
 import widgets/dialog
 import widgets/toasts
+import ./names { MemberName }
 import ./sign_in { SignInAgain }
 import ../../src/account
 
@@ -51,7 +52,7 @@ pub view Shell(children: view()) in Layout {
       <div class="row">
         <a class="account" href="/account" aria-label="Your account">
           <Avatar name={@name}/>
-          <span class="wide-only">{@name}</span>
+          <span class="wide-only"><MemberName name={@name}/></span>
         </a>
         <button class="ghost" on.click={Server.sign_out("/")}>"Sign out"</button>
       </div>

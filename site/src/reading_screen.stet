@@ -5,7 +5,8 @@ import widgets/tabs
 import /src/strips { ShownStrip }
 import ./drawing { Drawing }
 import ./layout { Shell }
-import ./script { credits, script }
+import ./names { Pieces }
+import ./script { credits, script, script_lines }
 
 table Format | label: Str {
   comic      | "Comic"
@@ -40,9 +41,18 @@ view ReadingScreen(id: Text, edit format: Format = :comic) at "/strips/{id}/read
   <tabs.Panel id="format">
     match @format {
       :comic => <Comic strip={@strip}/>
-      :script => <pre class="sheet script">{script(@strip)}</pre>
+      :script => <Script strip={@strip}/>
     }
   </tabs.Panel>
+}
+
+view Script(strip: ShownStrip) {
+  <pre class="sheet script">
+    for i, line in script_lines(strip) key i {
+      <Pieces pieces={line}/>
+      "\n"
+    }
+  </pre>
 }
 
 view Comic(strip: ShownStrip) {
@@ -60,6 +70,6 @@ view Comic(strip: ShownStrip) {
         </li>
       }
     </ol>
-    <p id="credits">{credits(strip)}</p>
+    <p id="credits"><Pieces pieces={credits(strip)}/></p>
   </article>
 }

@@ -5,31 +5,31 @@ import /share/panel { Panel }
 import /share/scene { Scene, changes }
 import /share/wording
 import /src/strips { ShownStrip }
+import ./names { Piece, plain_text }
 import ./shown_strip
 import ./staging
 
+pub type ScriptLine = List<Piece>
+
+// The file that's downloaded.
 pub fn script(strip: ShownStrip) -> Text {
+  "{script_lines(strip).map(line => plain_text(line)).join("\n")}\n"
+}
+
+pub fn script_lines(strip: ShownStrip) -> List<ScriptLine> {
   var lines = title_page(strip)
   for slot in strip.slots {
-    lines.push("")
+    lines.push([])
     lines.append(panel_script(strip, slot.position))
   }
 
-  "{lines.map(line => on_one_line(line)).join("\n")}\n"
+  lines
 }
 
-// A line break in someone's words or name would let them pass off a line as another writer's.
-fn on_one_line(text: Str) -> Text {
-  var line = ""
-  for c in text.chars {
-    if not c.is_unsafe_to_print() { line.push_char(c) } else if c.is_space() { line.push(' ') }
-  }
-
-  line
-}
+fn plain(words: Str) -> ScriptLine { [:words(words)] }
 
 // Each writer is named once, in the order of their first panel.
-pub fn credits(strip: ShownStrip) -> Text {
+pub fn credits(strip: ShownStrip) -> List<Piece> {
   var writers = List<Text>()
   for slot in strip.slots {
     if slot.status is :written(written) and not writers.has(written.writer) {
@@ -37,29 +37,35 @@ pub fn credits(strip: ShownStrip) -> Text {
     }
   }
 
-  last = writers.pop() else panic("the host wrote the opening")
-  if writers.is_empty() {
-    "Written by {last}"
-  } else {
-    "Written by {writers.join(", ")} and {last}"
+  var pieces = List<Piece>()
+  for i, writer in writers {
+    lead = if i == 0 { "Written by " } else if i + 1 < writers.size { ", " } else { " and " }
+    pieces.append([:words(lead), :name(writer)])
   }
+
+  pieces
 }
 
-fn title_page(strip: ShownStrip) -> List<Text> {
-  var lines: List<Text> = [strip.heading.title, credits(strip)]
-  if not strip.heading.premise.is_blank() { lines.push(strip.heading.premise) }
-  if strip.rule is :face_to_face { lines.push("Face to face. {wording.face_to_face_rule}") }
+fn title_page(strip: ShownStrip) -> List<ScriptLine> {
+  var lines: List<ScriptLine> = [plain(strip.heading.title), credits(strip)]
+  if not strip.heading.premise.is_blank() { lines.push(plain(strip.heading.premise)) }
+  if strip.rule is :face_to_face {
+    lines.push(plain("Face to face. {wording.face_to_face_rule}"))
+  }
+
   lines
 }
 
-fn panel_script(strip: ShownStrip, position: Size) -> List<Text> {
+fn panel_script(strip: ShownStrip, position: Size) -> List<ScriptLine> {
   label: Text = "PANEL {wording.number(position)}"
-  written = shown_strip.panel_at(strip, position) else return ["{label} (not written yet)"]
+  written = shown_strip.panel_at(strip, position) else return [plain("{label} (not written yet)")]
   previous = if position > 0 { shown_strip.panel_at(strip, position - 1) } else { none }
 
-  var lines: List<Text> = ["{label} (by {written.writer})"]
-  lines.append(directions(strip.cast, previous?.panel.scene, written.panel.scene))
-  lines.append(dialogue(strip.cast, written.panel))
+  var lines: List<ScriptLine> = [[:words("{label} (by "), :name(written.writer), :words(")")]]
+  lines.append(
+    directions(strip.cast, previous?.panel.scene, written.panel.scene).map(it => plain(it))
+  )
+  lines.append(dialogue(strip.cast, written.panel).map(it => plain(it)))
   lines
 }
 

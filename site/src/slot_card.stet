@@ -10,6 +10,7 @@ import /share/wording { number }
 import /src/panels
 import /src/strips { Occupant, ShownSlot, ShownStrip }
 import ./drawing { Drawing }
+import ./names { MemberName }
 import ./reword_dialog { RewordDialog }
 import ./shown_strip
 
@@ -23,7 +24,10 @@ pub view SlotCard(strip: ShownStrip, slot: ShownSlot) {
     <div class="credit">
       <b>"{number(slot.position)}"</b>
       <span class="writer">
-        if slot.status is :written(written) { "by {written.writer}" }
+        if slot.status is :written(written) {
+          "by "
+          <MemberName name={written.writer}/>
+        }
       </span>
       if slot.is_mine and slot.status is :written(written) {
         <RewordButton strip={strip} position={slot.position} panel={written.panel}/>
@@ -64,7 +68,7 @@ view ClaimedPanel(strip_id: Str, slot: ShownSlot, writer: Str) {
         "Keep writing"
       </a>
     } else {
-      <p>"{writer} is writing this"</p>
+      <p><MemberName name={writer}/>" is writing this"</p>
     }
     // A claim that has run out still shows to its writer, but no longer keeps the place.
     if slot.restorable is some(occupant) { <PutBackButton occupant={occupant}/> }

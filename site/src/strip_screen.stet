@@ -6,6 +6,7 @@ import /src/strips { ShownStrip }
 import ./gap_list { GapHeading, GapList, OneWayNote, RuleNote }
 import ./host_menu { HostMenu }
 import ./layout { Shell }
+import ./names { MemberName }
 import ./shown_strip
 import ./slot_card { SlotCard }
 import ./writers_room { WritersRoom }
@@ -19,8 +20,9 @@ view StripScreen(id: Text) at "/strips/{id}" in Shell {
       <h1>{@strip.heading.title}</h1>
       if not @strip.heading.premise.is_blank() { <p class="premise">{@strip.heading.premise}</p> }
       <p id="progress">
-        "Hosted by {@strip.host} · "
-        "{shown_strip.written_count(@strip)} of {@strip.slots.size} panels written"
+        "Hosted by "
+        <MemberName name={@strip.host}/>
+        " · {shown_strip.written_count(@strip)} of {@strip.slots.size} panels written"
       </p>
       <RuleNote rule={@strip.rule}/>
     </hgroup>

@@ -3,6 +3,7 @@ import icons { Icon }
 import widgets/dialog
 import widgets/relative_time { RelativeTime }
 import /src/notes { ShownNote }
+import ./names { MemberName }
 
 pub view WritersRoom(strip_id: Text) {
   var before: Text? = none
@@ -48,7 +49,11 @@ pub view WritersRoom(strip_id: Text) {
 view NoteRow(strip_id: Text, note: ShownNote) {
   <li>
     <p>{note.text}</p>
-    <small class="muted">"{note.author}, " <RelativeTime at={note.at} is_past={true}/></small>
+    <small class="muted">
+      <MemberName name={note.author}/>
+      ", "
+      <RelativeTime at={note.at} is_past={true}/>
+    </small>
     if note.may_remove {
       <button
         class="ghost icon small"

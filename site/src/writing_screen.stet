@@ -6,6 +6,7 @@ import /src/panels
 import /src/strips { ShownSlot, ShownStrip }
 import ./gap_list { RuleNote }
 import ./layout { Shell }
+import ./names { MemberName }
 import ./panel_editor { PanelEditor }
 import ./slot_card { ClearButton }
 
@@ -25,7 +26,7 @@ view WritingScreen(id: Text, panel: Size) at "/strips/{id}/panels/{panel}" in Sh
     none => <p class="empty">"This strip has no such panel."</p>
     some(slot) => {
       if slot.status is :written(written) {
-        <p class="empty">"{written.writer} has written this panel."</p>
+        <p class="empty"><MemberName name={written.writer}/>" has written this panel."</p>
       } else {
         <PanelEditor strip={@strip} position={slot.position} is_mine={slot.is_mine}/>
       }
@@ -49,7 +50,11 @@ view ClaimStatus(strip: ShownStrip, slot: ShownSlot) {
         }
         if slot.clearable is some(occupant) { <ClearButton occupant={occupant} is_mine={true}/> }
       }
-      :claimed(held) => <span class="badge danger">"{held.writer} holds this panel now"</span>
+      :claimed(held) => {
+        <span class="badge danger">
+          <span><MemberName name={held.writer}/>" holds this panel now"</span>
+        </span>
+      }
       :open => {
         <span class="badge warning">"You don't hold this panel"</span>
         <button on.click={await Server.panels.reserve(strip.id, slot.position)}>
