@@ -15,7 +15,7 @@ import ./strips { hosted, outline }
 
 with scenarios, test_tabs
 
-fn claim_by_page(writer: TestClient, id: Str, number: Int) -> BrowserTab {
+pub fn claim_by_page(writer: TestClient, id: Str, number: Int) -> BrowserTab {
   tab = writer.open_tab("/strips/{id}")
   tab.click("Claim panel {number}")
   tab
@@ -28,7 +28,7 @@ fn unexplained(tab: BrowserTab) -> (List<Text>, List<Text>) {
   )
 }
 
-fn saved_panel(reader: TestClient, id: Str, position: Size) -> Panel? {
+pub fn saved_panel(reader: TestClient, id: Str, position: Size) -> Panel? {
   status = copy reader.send(Server.strips.get(id)).slots[position].status
   if status is :written(written) { written.panel } else { none }
 }
@@ -337,7 +337,7 @@ test "an address for a panel that's written, or isn't there, says so" {
 // ## Face to face
 
 // Starts "The Cake That Went to Sea", and returns its id.
-fn hosted_cake(host: TestClient) -> Text {
+pub fn hosted_cake(host: TestClient) -> Text {
   tab = host.open_tab("/host")
   for press in ["Start from an idea", "The Cake That Went to Sea", "Start the strip"] {
     tab.click(press)
