@@ -1,8 +1,12 @@
 // Lines, captions and names in the cast that reach their limits, or pass them.
 import test_tabs { BrowserTab, css }
-import server/scenarios { TestClient }
+import server/scenarios { TestClient, wait }
+import ../share/setup { sample_panel }
 import ./account { joined }
 import ./main { play }
+import ./panels { write }
+import ./strips
+import ./strips { hosted, outline }
 import ./writing_screen { claim_by_page, hosted_cake, saved_panel }
 
 with scenarios, test_tabs
@@ -65,5 +69,123 @@ test "a character's name that's too long stays whole, and the strip doesn't star
     expect tab.texts(css("#verdict")) == ["Keep each name to 20 characters."]
     tab.press("enter")
     expect tab.address() == "/host"
+  })
+}
+
+table Form | button: Str {
+  editor   | "Hand it in"
+  reword   | "Save"
+  hosting  | "Start the strip"
+}
+
+// Opens the form with a line in each of its panels, so that it could be saved as it is.
+fn opened(writer: TestClient, form: Form) -> BrowserTab {
+  if form is :hosting {
+    tab = writer.open_tab("/host")
+    tab.click("Start from an idea")
+    tab.click("One Last Gig")
+    return tab
+  }
+
+  id = hosted(writer)
+  if form is :editor {
+    tab = claim_by_page(writer, id, 2)
+    tab.type("Line 1", "Well?")
+    return tab
+  }
+
+  write(writer, id, 1, sample_panel(0, 1, 0))
+  tab = writer.open_tab("/strips/{id}")
+  tab.click("Reword panel 2")
+  tab
+}
+
+fn enter(tab: BrowserTab, field: Str, text: Str) {
+  tab.type(field, "")
+  tab.paste(field, text)
+}
+
+const limited_fields: List<(Form, Text, Int)> = [
+  (:editor, "[aria-label=Caption]", 140),
+  (:editor, "[aria-label='Line 1']", 140),
+  (:reword, "[aria-label=Caption]", 140),
+  (:reword, "[aria-label='Line 1']", 140),
+  (:hosting, "[aria-label='Character 2']", 20),
+  (:hosting, "[aria-label='Place 1']", 20),
+  (:hosting, "[aria-label='Object 1']", 20),
+  (:hosting, "#opening [aria-label=Caption]", 140),
+  (:hosting, "#ending [aria-label='Line 1']", 140),
+]
+
+// The last takes one place on the screen, and is two characters.
+const letters: List<Text> = ["w", "é", "語", "🎂", "e\u{301}"]
+
+test "each field keeps all that it's given, which is saved whole or refused with the limit" {
+  set_time_limit(3m)
+  play(() => {
+    (form, selector, limit) = limited_fields[each(0..limited_fields.size)]
+    (writer, field) = (joined("ann"), css(selector))
+    tab = opened(writer, form)
+    var full = ""
+    for letter in letters {
+      full = letter.repeat(limit / letter.char_count())
+      for extra in ["!", full.repeat(9), ""] {
+        enter(tab, field, "{full}{extra}")
+        expect tab.value(field) == "{full}{extra}" and tab.is_focused(field)
+        expect gives_limit(tab, limit) == (extra != "")
+        expect tab.is_disabled(form.button) == (extra != "")
+      }
+    }
+
+    tab.click(form.button)
+    id = tab.address().strip_prefix("/strips/") else panic("it wasn't saved")
+    expect writer.post_call(Server.strips.get(id)).contains("\"{full}\"")
+  })
+}
+
+test "a draft that's too long lasts through a reload, and through each change to the cast" {
+  set_time_limit(3m)
+  play(() => {
+    (form, selector, limit) = limited_fields[each(0, 1, 4, 5, 6, 7, 8)]
+    (tab, field, text) = (opened(joined("ann"), form), css(selector), "w".repeat(limit + 1))
+    enter(tab, field, text)
+    wait(2s)
+    tab.reload()
+    if form is :hosting {
+      for (part, last) in [("character", 3), ("place", 3), ("object", 2)] {
+        tab.click("Another {part}")
+        expect tab.is_visible("Remove {part} {last}")
+        wait(1s)
+        tab.click("Remove {part} {last}")
+        expect not tab.is_visible("Remove {part} {last}")
+        wait(1s)
+      }
+    }
+
+    expect tab.value(field) == text and gives_limit(tab, limit)
+  })
+}
+
+test "a paste that's too long has its line breaks turned into spaces too" {
+  play(() => {
+    tab = opened(joined("bo"), :editor)
+    tab.paste("Caption", "abcdefghi\n".repeat(16))
+    expect tab.value("Caption") == "abcdefghi ".repeat(16) and gives_limit(tab, 140)
+  })
+}
+
+test "a writer who is cutting a line down keeps their claim, and sees the rest of the panel" {
+  play(() => {
+    (ann, bo) = (joined("ann"), joined("bo"))
+    id = hosted(ann)
+    tab = claim_by_page(bo, id, 2)
+    tab.type("Caption", "Later.")
+    tab.paste("Line 1", "w".repeat(200))
+    expect tab.texts(css("#preview .caption")) == ["Later."]
+    expect tab.texts(css("#preview .balloon")) == ["Fox says: {"w".repeat(139)}…"]
+    wait(25m)
+    tab.press("backspace")
+    wait(10m)
+    expect outline(ann, id)[1] == "held by bo"
   })
 }
