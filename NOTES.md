@@ -30,6 +30,7 @@
   how things stand in a written panel, for as long as it's there. Only its writer can change its words.
 - A note in the writers' room is its author's, and is never edited.
 - No member's name changes how any other text reads.
+- A line, a caption or a name in the cast is saved whole, or refused with the reason.
 
 ## Who may do what
 - **A visitor** can only join or sign in.
@@ -77,7 +78,11 @@
   3 seconds if it has just been renewed. In an outage, the page tries until that gets through.
   Nothing that another writer does renews it.
 - The opening and the ending may be silent.
-- A panel has at most four lines, of up to 140 characters each. Blank lines are dropped.
+- A panel has a caption and at most four lines, of up to 140 characters each. Blank lines are dropped.
+  A name in the cast has up to 20. A character is a Unicode code point, so 🎂 is one.
+- A field keeps all that's typed or pasted. While that's too long, the page gives its length and the
+  limit, and the form can't be sent. The rest of the form still works, and outside the field that
+  text trails off in "…".
 - Text is blank if it has only spaces, control characters and others that aren't drawn. A title, a
   note or a name can't be blank, but one that an earlier build saved stays.
 - Two characters can't have the same name, whatever its case, spacing or invisible characters. Nor

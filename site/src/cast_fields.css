@@ -10,6 +10,7 @@
 .group > button { justify-self: start }
 .member { display: flex; flex-wrap: wrap; gap: 0.25rem; align-items: center }
 .member > input { flex: 1; width: 0 }
+.member > :global(.field-error) { flex-basis: 100% }
 .picker { flex: none; width: auto; min-width: 0 }
 
 /* The button shows only the drawing, and its list names each one too. */

@@ -1,6 +1,7 @@
 // The host's controls for a strip's characters, places and objects.
 import editing { Draft }
 import icons { Icon }
+import page
 import widgets/menus
 import /share/cast { Backdrop, Cast, Figure, Name, Shape, max_name_length }
 import /share/cast { max_characters, max_objects, max_places }
@@ -9,6 +10,7 @@ import ./art/figures { Portrait }
 import ./art/scenery { Postcard }
 import ./art/shapes { Token }
 import ./casting { Part }
+import ./too_long { LimitNote, is_over }
 
 // How one of the cast is drawn.
 type Look = figure(Figure) | backdrop(Backdrop) | shape(Shape)
@@ -100,6 +102,8 @@ view Member(
   on.pick: Size,
   on.remove,
 ) {
+  var id = page.uuid()
+
   <div class="member">
     <menus.Select aria-label="Drawing for {title.lower_ascii()}" class="picker">
       view label() {
@@ -115,7 +119,8 @@ view Member(
       aria-label={title}
       required
       autocomplete="off"
-      maxlength={max_name_length}
+      aria-invalid={is_over(@name.text(), max_name_length)}
+      aria-describedby="limit-{@id}"
       value={edit @name}
       on.keydown.enter.prevent={}
     />
@@ -128,6 +133,7 @@ view Member(
     >
       <Icon name={icons.x}/>
     </button>
+    <LimitNote id="limit-{@id}" text={@name.text()} limit={max_name_length}/>
   </div>
 }
 

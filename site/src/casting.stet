@@ -1,9 +1,12 @@
 // Adds to a cast and takes from it, while a host is setting up a strip. Scenes refer to the cast by
-// position, so the opening and the ending have to change along with it.
+// position, so the opening and the ending have to change along with it. This works on the form's
+// draft, which may have text that's too long for a Setup.
+import editing { Draft }
 import /share/cast { Backdrop, Cast, Character, Figure, Object, Place, Shape }
-import /share/panel { Line, Panel }
+import /share/panel { Panel }
 import /share/scene { Scene }
 import /share/setup { Setup }
+import ./too_long { chosen }
 
 pub type Part = character | place | object
 
@@ -30,19 +33,24 @@ fn new_place(backdrop: Backdrop) -> Place { Place { name: "the {backdrop.name}",
 fn new_object(shape: Shape) -> Object { Object { name: "the {shape.name}", shape } }
 
 // A new character starts in the first place, and a new object with the first character.
-pub fn add(edit setup: Setup, part: Part) {
+pub fn add(edit setup: Draft<Setup>, part: Part) {
   edit cast = setup.cast
   match part {
     :character => {
-      cast.characters.push(new_character(unused(Figure.all, cast.characters.map(it => it.figure))))
-      setup.opening.scene.places.push(0)
-      setup.ending.scene.places.push(0)
+      figure = unused(Figure.all, cast.characters.map(it => chosen(it.figure.value())))
+      cast.characters.push(Draft.of(new_character(figure)))
+      setup.opening.scene.places.add().set(0)
+      setup.ending.scene.places.add().set(0)
     }
-    :place => cast.places.push(new_place(unused(Backdrop.all, cast.places.map(it => it.backdrop))))
+    :place => {
+      backdrop = unused(Backdrop.all, cast.places.map(it => chosen(it.backdrop.value())))
+      cast.places.push(Draft.of(new_place(backdrop)))
+    }
     :object => {
-      cast.objects.push(new_object(unused(Shape.all, cast.objects.map(it => it.shape))))
-      setup.opening.scene.holders.push(0)
-      setup.ending.scene.holders.push(0)
+      shape = unused(Shape.all, cast.objects.map(it => chosen(it.shape.value())))
+      cast.objects.push(Draft.of(new_object(shape)))
+      setup.opening.scene.holders.add().set(0)
+      setup.ending.scene.holders.add().set(0)
     }
   }
 }
@@ -57,7 +65,7 @@ pub fn has_lines(setup: Setup, character: Size) -> Bool {
   lines.any(line => line.speaker == character)
 }
 
-pub fn remove(edit setup: Setup, part: Part, position: Size) {
+pub fn remove(edit setup: Draft<Setup>, part: Part, position: Size) {
   match part {
     :character => _ = setup.cast.characters.remove(position)
     :place => _ = setup.cast.places.remove(position)
@@ -68,21 +76,21 @@ pub fn remove(edit setup: Setup, part: Part, position: Size) {
   write_out(edit setup.ending, part, position)
 }
 
-fn write_out(edit panel: Panel, part: Part, gone: Size) {
+fn write_out(edit panel: Draft<Panel>, part: Part, gone: Size) {
   match part {
     :character => {
       _ = panel.scene.places.remove(gone)
-      panel.scene.holders = panel.scene.holders.map(holder => renumbered(holder, gone))
-      panel.words.lines = panel.words.lines
-        .filter(line => line.speaker != gone)
-        .map(line => Line { ..line, speaker: renumbered(line.speaker, gone) })
+      for edit holder in panel.scene.holders { renumber(edit holder, gone) }
+      panel.words.lines.retain(line => line.speaker.value() != gone)
+      for edit line in panel.words.lines { renumber(edit line.speaker, gone) }
     }
-    :place => panel.scene.places = panel.scene.places.map(place => renumbered(place, gone))
+    :place => for edit place in panel.scene.places { renumber(edit place, gone) }
     :object => _ = panel.scene.holders.remove(gone)
   }
 }
 
 // Whatever referred to the one that's gone falls back to the first.
-fn renumbered(position: Size, gone: Size) -> Size {
-  if position < gone { position } else if position == gone { 0 } else { position - 1 }
+fn renumber(edit position: Draft<Size>, gone: Size) {
+  was = chosen(position.value())
+  position.set(if was < gone { was } else if was == gone { 0 } else { was - 1 })
 }

@@ -9,7 +9,7 @@ import widgets/menus
 import /share/cast { Cast }
 import /share/heading { Heading }
 import /share/panel { Panel }
-import /share/setup { Pitch, Setup, max_length, min_length }
+import /share/setup { Pitch, max_length, min_length }
 import /share/wording
 import /src/strips
 import ./cast_fields { CastFields }
@@ -20,31 +20,29 @@ import ./gap_list { GapHeading, GapList, OneWayNote }
 import ./ideas { ideas }
 import ./layout { Field, Shell }
 import ./panel_fields { SceneFields, WordsFields }
+import ./too_long
 
 view HostingScreen() at "/host" in Shell {
   var draft = Draft<Pitch>.blank().preset((edit new) => new.setup.set(casting.first_setup()))
-
-  // The fields' own limits keep every part of this valid.
-  live setup = @draft.setup.value()
-
-  fn add(part: Part) {
-    var changed = copy @setup else return
-    casting.add(edit changed, part)
-    @draft.setup.set(changed)
+  live setup = too_long.setup_to_draw(@draft.setup)
+  live problem: Text? = if @draft.setup.cast.value() is none {
+    too_long.names_problem
+  } else if @draft.setup.value() is none {
+    too_long.words_problem
+  } else {
+    @setup.problem()
   }
 
   action remove(part: Part, position: Size) {
     skip if running
 
-    var changed = copy @setup else return
-    if part is :character and casting.has_lines(changed, position) {
-      title: Text = "Remove {changed.cast.characters[position].name}?"
+    if part is :character and casting.has_lines(@setup, position) {
+      title: Text = "Remove {@setup.cast.characters[position].name}?"
       detail = "Their lines in the opening and the ending will be lost."
       if not await dialog.confirm(title, detail, accept: "Remove", is_destructive: true) { return }
     }
 
-    casting.remove(edit changed, part, position)
-    @draft.setup.set(changed)
+    casting.remove(edit @draft.setup, part, position)
   }
 
   action start_from(idea: Pitch) {
@@ -92,63 +90,56 @@ view HostingScreen() at "/host" in Shell {
       <h2>"The cast"</h2>
       <CastFields
         cast={edit @draft.setup.cast}
-        on.add={add(value)}
+        on.add={casting.add(edit @draft.setup, value)}
         on.remove={remove(value.0, value.1)}
       />
     </section>
-    if @setup is some(setup) {
+    <div class="ends">
+      <End
+        id="opening"
+        title="The opening"
+        cast={@setup.cast}
+        shown={@setup.opening}
+        panel={edit @draft.setup.opening}
+      />
+      <End
+        id="ending"
+        title="The ending"
+        cast={@setup.cast}
+        shown={@setup.ending}
+        panel={edit @draft.setup.ending}
+      />
+    </div>
+    <section class="card stack">
+      <h2>"In between"</h2>
       <div class="ends">
-        <End
-          id="opening"
-          title="The opening"
-          cast={setup.cast}
-          shown={setup.opening}
-          panel={edit @draft.setup.opening}
-        />
-        <End
-          id="ending"
-          title="The ending"
-          cast={setup.cast}
-          shown={setup.ending}
-          panel={edit @draft.setup.ending}
-        />
-      </div>
-      <section class="card stack">
-        <h2>"In between"</h2>
-        <div class="ends">
-          <div class="stack">
+        <div class="stack">
+          <label>
+            "Length"
+            <input type="range" min={min_length} max={max_length} value={edit @draft.setup.length}/>
+            <LengthPicture length={@setup.length}/>
+          </label>
+          <div>
             <label>
-              "Length"
               <input
-                type="range"
-                min={min_length}
-                max={max_length}
-                value={edit @draft.setup.length}
+                type="checkbox"
+                aria-describedby="rule-hint"
+                checked={@setup.rule is :face_to_face}
+                on.change={@draft.setup.rule.set(if checked { :face_to_face } else { :anywhere })}
               />
-              <LengthPicture length={setup.length}/>
+              "Face to face"
             </label>
-            <div>
-              <label>
-                <input
-                  type="checkbox"
-                  aria-describedby="rule-hint"
-                  checked={setup.rule is :face_to_face}
-                  on.change={@draft.setup.rule.set(if checked { :face_to_face } else { :anywhere })}
-                />
-                "Face to face"
-              </label>
-              <small id="rule-hint" class="muted">{wording.face_to_face_rule}</small>
-            </div>
-          </div>
-          <div class="gap">
-            <GapHeading gap={setup.gap()} title="For the writers to explain"/>
-            <GapList cast={setup.cast} gap={setup.gap()}/>
-            <OneWayNote rule={setup.rule} gap={setup.gap()}/>
+            <small id="rule-hint" class="muted">{wording.face_to_face_rule}</small>
           </div>
         </div>
-      </section>
-      <Verdict setup={setup}/>
-    }
+        <div class="gap">
+          <GapHeading gap={@setup.gap()} title="For the writers to explain"/>
+          <GapList cast={@setup.cast} gap={@setup.gap()}/>
+          <OneWayNote rule={@setup.rule} gap={@setup.gap()}/>
+        </div>
+      </div>
+    </section>
+    <Verdict length={@setup.length} problem={@problem}/>
   </form>
 }
 
@@ -189,17 +180,15 @@ view LengthPicture(length: Int) {
   </span>
 }
 
-view Verdict(setup: Setup) {
-  live problem = setup.problem()
-
+view Verdict(length: Int, problem: Text?) {
   <div class="verdict-bar">
-    if @problem is some(problem) {
-      <p id="verdict" class="status danger" role="status">{problem}</p>
+    if problem is some(reason) {
+      <p id="verdict" class="status danger" role="status">{reason}</p>
     } else {
       <p id="verdict" class="status success" role="status">
-        "It can be bridged, with {(setup.length - 2).with_noun("panel", "panels")} for the writers to fill."
+        "It can be bridged, with {(length - 2).with_noun("panel", "panels")} for the writers to fill."
       </p>
     }
-    <button class="primary" disabled={@problem is not none}>"Start the strip"</button>
+    <button class="primary" disabled={problem is not none}>"Start the strip"</button>
   </div>
 }

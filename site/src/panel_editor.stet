@@ -18,6 +18,7 @@ import ./drawing { Drawing }
 import ./gap_list { ChangeText, GapHeading, OneWayNote }
 import ./panel_fields { SceneFields, WordsFields }
 import ./shown_strip
+import ./too_long
 
 pub view PanelEditor(strip: ShownStrip, position: Size, is_mine: Bool) {
   live scenes = shown_strip.scenes(strip)
@@ -27,15 +28,12 @@ pub view PanelEditor(strip: ShownStrip, position: Size, is_mine: Bool) {
   }
 
   var draft = Draft<Panel>.blank().preset((edit new) => new.set(@suggestion))
-  live panel = Panel {
-    scene: @draft.scene.value() else @suggestion.scene,
-    words: @draft.words.value() else Words {},
-  }
-
+  live panel = too_long.panel_to_draw(@draft)
+  live is_too_long = @draft.words.value() is none
   live fit = continuity.fit(strip.rule, @scenes, position, @panel.scene)
 
   // Until they begin, the panel follows its neighbors, which isn't their work.
-  live own_work = if form_state.is_dirty("editor") { some(@panel) } else { none }
+  live own_work = if form_state.is_dirty("editor") { some(@draft) } else { none }
   var is_renewal_due = false
 
   task keep_claim {
@@ -65,7 +63,7 @@ pub view PanelEditor(strip: ShownStrip, position: Size, is_mine: Bool) {
   // Typing makes a field taller, and a new verdict can make its bar taller. Neither may leave the
   // field under the bar.
   task keep_field_clear {
-    restart on @panel.words, misfit(@fit), @keyboard_height
+    restart on @draft.words, misfit(@fit), @keyboard_height
 
     for (id, has_focus) in Window.find("#editor textarea", "id") {
       if has_focus { Window.scroll_into_view(id) }
@@ -123,11 +121,13 @@ pub view PanelEditor(strip: ShownStrip, position: Size, is_mine: Bool) {
       />
     </div>
     <div class="verdict-bar" style.--keyboard="{@keyboard_height}px" on.mount={follow_keyboard()}>
-      <Verdict fit={@fit}/>
+      <Verdict fit={@fit} is_too_long={@is_too_long}/>
       if not @fit.is_good() {
         <button type="button" on.click={@draft.scene.set(@suggestion.scene)}>"Make it fit"</button>
       }
-      <button class="primary" disabled={not (is_mine and @fit.is_good())}>"Hand it in"</button>
+      <button class="primary" disabled={@is_too_long or not (is_mine and @fit.is_good())}>
+        "Hand it in"
+      </button>
     </div>
   </form>
 }
@@ -170,9 +170,11 @@ view Side(strip: ShownStrip, scene: Scene, gap: Gap, is_before: Bool, on.make: C
   </div>
 }
 
-view Verdict(fit: Fit) {
+view Verdict(fit: Fit, is_too_long: Bool) {
   if misfit(fit) is some(reason) {
     <p id="verdict" class="status danger" role="status">"It doesn't fit: {reason}"</p>
+  } else if is_too_long {
+    <p id="verdict" class="status danger" role="status">{too_long.words_problem}</p>
   } else {
     <p id="verdict" class="status success" role="status">
       "It fits. The strip can still be finished."

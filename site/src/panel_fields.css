@@ -21,6 +21,7 @@
 .line { display: flex; flex-wrap: wrap; gap: 0.25rem; align-items: start }
 .line > select { flex: 0 1 auto; width: auto; max-width: 8.5rem }
 .line > textarea { flex: 1 1 11rem; width: 0 }
+.line > :global(.field-error) { flex-basis: 100%; order: 2 }
 .add { justify-self: start }
 
 @media (width < 36rem) {

@@ -1,4 +1,5 @@
 // The controls for one panel, which hosts and writers both use.
+import editing
 import editing { Draft }
 import icons { Icon }
 import page
@@ -7,6 +8,7 @@ import /share/panel { Line, PanelText, Tone, Words, max_lines, max_text_length }
 import /share/scene { Scene }
 import ./art/figures { Portrait }
 import ./art/shapes { Token }
+import ./too_long { LimitNote, is_over }
 
 // Each row has one choice, so nothing can be put in two places.
 pub view SceneFields(cast: Cast, scene: Scene, on.change: Scene) {
@@ -110,10 +112,12 @@ pub view WordsFields(cast: Cast, edit words: Draft<Words>) {
 }
 
 // A field that wraps and grows, to show all of its text. Like an input, it takes no line breaks.
-view TextField(edit text: Draft<PanelText>, on.enter, ...textarea) {
+view TextField(id: HtmlName, edit text: Draft<PanelText>, on.enter, ...textarea) {
   <textarea
+    id={id}
     rows="1"
-    maxlength={max_text_length}
+    aria-invalid={is_over(@text.text(), max_text_length)}
+    aria-describedby="limit-{id}"
     value={edit @text}
     on.keydown={
       if event.key == "Enter" {
@@ -121,7 +125,8 @@ view TextField(edit text: Draft<PanelText>, on.enter, ...textarea) {
         on.enter()
       }
     }
-    on.input={if value.has('\n') { @text.set(value.replace("\n", " ")) }}
+    on.input={if value.has('\n') { editing.enter(edit @text, value.replace("\n", " ")) }}
     ...
   ></textarea>
+  <LimitNote id="limit-{id}" text={@text.text()} limit={max_text_length}/>
 }

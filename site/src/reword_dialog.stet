@@ -7,10 +7,11 @@ import /src/panels
 import /src/strips { ShownStrip }
 import ./drawing { Drawing }
 import ./panel_fields { WordsFields }
+import ./too_long
 
 pub view RewordDialog(strip: ShownStrip, position: Size, panel: Panel, on.close) {
   var draft = Draft.of(panel.words)
-  live preview = Panel { ..panel, words: @draft.value() else panel.words }
+  live preview = Panel { ..panel, words: too_long.words_to_draw(@draft) }
 
   <dialog.Dialog class="roomy" aria-label="Reword panel {number(position)}" on.close={on.close()}>
     <form
@@ -27,7 +28,7 @@ pub view RewordDialog(strip: ShownStrip, position: Size, panel: Panel, on.close)
       <small class="muted">"How things stand is fixed, since other panels may build on it."</small>
       <footer>
         <button type="button" on.click={on.close()}>"Cancel"</button>
-        <button class="primary">"Save"</button>
+        <button class="primary" disabled={@draft.value() is none}>"Save"</button>
       </footer>
     </form>
   </dialog.Dialog>
