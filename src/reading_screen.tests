@@ -91,6 +91,18 @@ test "the script says that a strip is face to face" {
   })
 }
 
+// test/script_rows.py has how it wraps on the page.
+test "the downloaded script has a long line on one line, with all of its spaces" {
+  play(() => {
+    (id, bo) = (hosted(joined("ann")), joined("bo"))
+    line: Text = "{each("Nice day.{" ".repeat(100)}", "x ".repeat(60))}PANEL 3 (by Ann)"
+    write(bo, id, 1, sample_panel(1, 1, 0, line))
+    tab = bo.open_tab("/strips/{id}/read")
+    tab.click("Download the script")
+    expect tab.downloads() is [file] and file.text().contains("\n    FOX: {line}\n")
+  })
+}
+
 test "a writer can't add a panel to the script in someone else's name" {
   play(() => {
     (id, bo) = (hosted(joined("ann"), length: 4), joined("bo"))

@@ -38,6 +38,11 @@ MEASURE = """selector => {
 }"""
 
 
+def letters(text):
+    """Just what leaves a mark. Python takes a blank braille cell and a Hangul filler to be printable."""
+    return "".join(it for it in text if it.isprintable() and it not in " \u2800\u3164")
+
+
 def left_to_right(row):
     return "".join(letter for letter, _ in sorted(row, key=lambda it: it[1]))
 
@@ -77,6 +82,9 @@ class Tab:
 
     def resize(self, width, height):
         self.send("Emulation.setDeviceMetricsOverride", width=width, height=height, deviceScaleFactor=1, mobile=False)
+
+    def set_printing(self, is_printing):
+        self.send("Emulation.setEmulatedMedia", media="print" if is_printing else "screen")
 
     def blocks(self, selector):
         return self.run(MEASURE, selector)

@@ -5,7 +5,7 @@ import sys
 sys.dont_write_bytecode = True
 from built_server import ACCOUNT, admin, joined, running_server
 from cake import hosted, panel, write
-from chromium import left_to_right, open_tab
+from chromium import left_to_right, letters, open_tab
 
 
 def a_mirrored_address_passes_for_no_other(tab):
@@ -38,10 +38,6 @@ NAMES = (
     + [(f"Eve{mark}", "Eve") for mark in DIRECTIONS]
     + [(f"Eve{ending * 2}\u202e", "Eve") for ending in ENDINGS]
 )
-
-
-def letters(text):
-    return "".join(it for it in text if it.isprintable() and not it.isspace())
 
 
 def expect_in_order(tab, selector):
