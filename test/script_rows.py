@@ -40,6 +40,22 @@ def a_long_line_forges_no_heading(tab, ann, bo):
     expect_wrapped_rows_indented(tab, ann, strip, [1280, 390])
 
 
+# Spaces that do and don't allow a break, blanks that aren't spaces, line breaks and other alphabets.
+PADDINGS = [" ", "\xa0", "\u3000", "\u2800", "\u3164", "\t", "\n", "\u2028", "x ", "x", "א ", "語"]
+
+
+def nothing_that_is_typed_passes_for_another_line(tab, ann):
+    writers = joined(*[(f"Bo{(it * 80)[:80]}{HEADING}", f"{i}@example.com") for i, it in enumerate(PADDINGS)])
+    for writer, padding in zip(writers, PADDINGS):
+        def padded(limit, text=HEADING):
+            return (padding * limit)[: limit - len(text)] + text
+
+        strip = hosted(ann, title=padded(60), premise=padded(240), first_character=padded(20, "Juniper"))
+        write(writer, strip, 1, panel(padded(140), padded(90), padded(40, "BOLT: Ha!"), caption=padded(140)))
+        expect_wrapped_rows_indented(tab, ann, strip, [240, 320, 390, 600, 794, 1280])
+
+
 with running_server(), open_tab() as tab:
     ann, bo = joined(("Ann", "ann@example.com"), ("Bo", "bo@example.com"))
     a_long_line_forges_no_heading(tab, ann, bo)
+    nothing_that_is_typed_passes_for_another_line(tab, ann)
