@@ -30,6 +30,7 @@
   how things stand in a written panel, for as long as it's there. Only its writer can change its words.
 - A note in the writers' room is its author's, and is never edited.
 - No member's name changes how any other text reads.
+- No writer's words can pass for a line of their own in the script, on screen or in print.
 - A line, a caption or a name in the cast is saved whole, or refused with the reason.
 
 ## Who may do what
@@ -92,6 +93,9 @@
 - A host is asked before an idea replaces anything, or a character's lines are removed with them.
 - In the script, a line break in what someone typed becomes a space, and other control characters
   and direction marks are left out.
+- On screen and in print, the rest of a script's line that wraps is indented further than any line
+  starts. Blanks typed at a line's start are left out, and only the panels' headings are bold. The
+  download has each line whole, with its blanks.
 - Each account may add 100 strips and 1,000 notes a day. That starts over at midnight UTC, and
   deleting doesn't restore it.
 - A host can't bar a writer, and members' names needn't differ. Invitations and staff are the remedy

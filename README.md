@@ -1,6 +1,6 @@
 # The Panel in Between
 
-A relay comic that starts with its first and last panels. A host picks a cast, a length, an opening and an ending. Writers claim the empty panels, choose how things stand in them and add dialogue. From one panel to the next only one character can move or one object change hands, so the app lists what's unexplained on either side as they write, and accepts a panel only if the strip can still be finished. In a face-to-face strip, an object changes hands only where its two characters meet. Whoever takes a panel out can put it back, if it still fits. The app draws each panel too, and a strip can be read, printed, or downloaded as a script.
+A relay comic that starts with its first and last panels. A host picks a cast, a length, an opening and an ending. Writers claim the empty panels, choose how things stand in them and add dialogue. From one panel to the next only one character can move or one object change hands, so the app lists what's unexplained on either side as they write, and accepts a panel only if the strip can still be finished. In a face-to-face strip, an object changes hands only where its two characters meet. Whoever takes a panel out can put it back, if it still fits. The app draws each panel too, and a strip can be read, printed, or downloaded as a script. That file is plain text, which another program may wrap differently, so that there the rest of a long line could look like a line of its own.
 
     stet run --watch    # serves it at http://127.0.0.1:8081, and prints the code that it would mail you
     stet test           # needs Node 22.15 or later, and Chromium for a few tests
@@ -59,7 +59,7 @@ That only staff set someone else's name, and the limits on a cast's size and a t
 ## What's only tested
 The page's screens, including the drawings, the script, that nothing typed in the form for a new strip is dropped unasked, that no field cuts what's typed in it, and that the editor's verdict and the field being typed in stay in view. That a strip from before face to face, or from before panels could be put back, opens as it was. The shelves, whose name and claim a slot is shown with, and the refusals' wording. That retitling, deleting and notes work for those who may. That a visitor sees no strips, and that only staff see email addresses.
 
-src/relay.tests has three people work on a strip at random, and compares the server with a plain model after each step. share/way.tests compares the ways with a search that tries every change. Races, old screens, lost replies, crashes and restarts are tested in simulation. test/names.py has Chromium say where each letter is drawn, and checks that no member's name moves the text beside it on any screen.
+src/relay.tests has three people work on a strip at random, and compares the server with a plain model after each step. share/way.tests compares the ways with a search that tries every change. Races, old screens, lost replies, crashes and restarts are tested in simulation. test/names.py has Chromium say where each letter is drawn, and checks that no member's name moves the text beside it on any screen. test/script_rows.py does the same for where a script's wrapped lines start, on screen and with the print styles.
 
 Speed was measured by hand, with the largest cast: the verdict follows a press in about 20 ms, and a shelf of face-to-face strips opens as fast as one of others. Taking out the largest panel, or putting it back, takes the server under a millisecond. The verdict's bar is meant to rise above a phone's keyboard, which has only been tried with a pretend one.
 

@@ -69,6 +69,8 @@ test "the script says what happens in each panel, and which are missing" {
     expect tab.count(css(".missing")) == 1
     tab.click("Script")
     expect tab.has_text(css("pre"), "OWL (whispers): Shiny.")
+    expect tab.texts(css("pre .heading"))
+      == expected_script.lines().filter(line => line.starts_with("PANEL")).map(line => Text(line))
     tab.click("Download the script")
     expect tab.downloads() is [file]
       and file.name == "The Key.txt"

@@ -36,6 +36,12 @@
   white-space: pre-wrap;
 }
 
+.line { display: block; padding-inline-start: 8ch; text-indent: -8ch }
+.indent { white-space: pre }
+
+/* A premise or a character's name can be worded like a heading, but can't be bold. */
+.heading { font-weight: 700 }
+
 @media print {
   .tools { display: none }
   .sheet { padding: 0; border: 0; background: none }

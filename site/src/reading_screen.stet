@@ -1,11 +1,13 @@
 // A strip with nothing around it, as a comic or as a script, to read, print or take away.
 import browser
 import icons { Icon }
+import unicode
 import widgets/tabs
+import /share/lettering { is_visible }
 import /src/strips { ShownStrip }
 import ./drawing { Drawing }
 import ./layout { Shell }
-import ./names { Pieces }
+import ./names { Piece, Pieces }
 import ./script { credits, script, script_lines }
 
 table Format | label: Str {
@@ -46,13 +48,25 @@ view ReadingScreen(id: Text, edit format: Format = :comic) at "/strips/{id}/read
   </tabs.Panel>
 }
 
+// Only a line's kind decides where it starts, and a line that wraps goes on further in than any.
 view Script(strip: ShownStrip) {
   <pre class="sheet script">
     for i, line in script_lines(strip) key i {
-      <Pieces pieces={line}/>
-      "\n"
+      <span class="line {line.kind.name}">
+        <span class="indent">{line.kind.indent}</span>
+        <Pieces pieces={without_leading_blanks(line.pieces)}/>
+        "\n"
+      </span>
     }
   </pre>
+}
+
+fn without_leading_blanks(take pieces: List<Piece>) -> List<Piece> {
+  if pieces.first() is some(:words(words)) {
+    pieces[0] = :words(unicode.split_prefix_where(words, c => not is_visible("{c}")).1)
+  }
+
+  pieces
 }
 
 view Comic(strip: ShownStrip) {

@@ -9,24 +9,32 @@ import ./names { Piece, plain_text }
 import ./shown_strip
 import ./staging
 
-pub type ScriptLine = List<Piece>
+pub table LineKind | indent: Str {
+  plain            | ""
+  heading          | ""
+  spoken           | "    "
+}
+
+pub data ScriptLine { kind: LineKind = :plain, pieces: List<Piece> }
 
 // The file that's downloaded.
 pub fn script(strip: ShownStrip) -> Text {
-  "{script_lines(strip).map(line => plain_text(line)).join("\n")}\n"
+  "{script_lines(strip).map(line => "{line.kind.indent}{plain_text(line.pieces)}").join("\n")}\n"
 }
 
 pub fn script_lines(strip: ShownStrip) -> List<ScriptLine> {
   var lines = title_page(strip)
   for slot in strip.slots {
-    lines.push([])
+    lines.push(line_of(""))
     lines.append(panel_script(strip, slot.position))
   }
 
   lines
 }
 
-fn plain(words: Str) -> ScriptLine { [:words(words)] }
+fn line_of(words: Str, kind: LineKind = :plain) -> ScriptLine {
+  ScriptLine { kind, pieces: [:words(words)] }
+}
 
 // Each writer is named once, in the order of their first panel.
 pub fn credits(strip: ShownStrip) -> List<Piece> {
@@ -47,10 +55,13 @@ pub fn credits(strip: ShownStrip) -> List<Piece> {
 }
 
 fn title_page(strip: ShownStrip) -> List<ScriptLine> {
-  var lines: List<ScriptLine> = [plain(strip.heading.title), credits(strip)]
-  if not strip.heading.premise.is_blank() { lines.push(plain(strip.heading.premise)) }
+  var lines: List<ScriptLine> = [
+    line_of(strip.heading.title),
+    ScriptLine { pieces: credits(strip) },
+  ]
+  if not strip.heading.premise.is_blank() { lines.push(line_of(strip.heading.premise)) }
   if strip.rule is :face_to_face {
-    lines.push(plain("Face to face. {wording.face_to_face_rule}"))
+    lines.push(line_of("Face to face. {wording.face_to_face_rule}"))
   }
 
   lines
@@ -58,14 +69,16 @@ fn title_page(strip: ShownStrip) -> List<ScriptLine> {
 
 fn panel_script(strip: ShownStrip, position: Size) -> List<ScriptLine> {
   label: Text = "PANEL {wording.number(position)}"
-  written = shown_strip.panel_at(strip, position) else return [plain("{label} (not written yet)")]
+  written = shown_strip.panel_at(strip, position)
+    else return [line_of("{label} (not written yet)", kind: :heading)]
   previous = if position > 0 { shown_strip.panel_at(strip, position - 1) } else { none }
 
-  var lines: List<ScriptLine> = [[:words("{label} (by "), :name(written.writer), :words(")")]]
+  pieces: List<Piece> = [:words("{label} (by "), :name(written.writer), :words(")")]
+  var lines: List<ScriptLine> = [ScriptLine { kind: :heading, pieces }]
   lines.append(
-    directions(strip.cast, previous?.panel.scene, written.panel.scene).map(it => plain(it))
+    directions(strip.cast, previous?.panel.scene, written.panel.scene).map(it => line_of(it))
   )
-  lines.append(dialogue(strip.cast, written.panel).map(it => plain(it)))
+  lines.append(dialogue(strip.cast, written.panel).map(it => line_of(it, kind: :spoken)))
   lines
 }
 
@@ -78,10 +91,10 @@ fn directions(cast: Cast, previous: Scene?, scene: Scene) -> List<Text> {
 
 fn dialogue(cast: Cast, panel: Panel) -> List<Text> {
   var lines = List<Text>()
-  if not panel.words.caption.is_empty() { lines.push("    CAPTION: {panel.words.caption}") }
+  if not panel.words.caption.is_empty() { lines.push("CAPTION: {panel.words.caption}") }
   for line in panel.words.lines {
     manner = if line.tone is :says { "" } else { " ({line.tone.name})" }
-    lines.push("    {unicode.upper(cast.characters[line.speaker].name)}{manner}: {line.text}")
+    lines.push("{unicode.upper(cast.characters[line.speaker].name)}{manner}: {line.text}")
   }
 
   lines
