@@ -16,6 +16,7 @@ import ./face_to_face { fox_has_it, hosted_between, robot_has_it, saying }
 import ./panels { write }
 import ./strips
 import ./strips { hosted }
+import ./writing_screen { claim_by_page, hosted_cake, saved_panel }
 
 with scenarios, test_tabs
 
@@ -118,6 +119,31 @@ test "a writer sees a new verdict, and all that they're typing, without scrollin
       tab.scroll_by(css("html"), 0.0, distance)
       expect is_in_view(tab, css(".verdict-bar"), height)
     }
+  })
+}
+
+// Whether it's in view, and not under the verdict.
+fn is_clear(tab: BrowserTab, target: Str, height: Int) -> Bool {
+  is_in_view(tab, target, height)
+    and not tab.bounding_box(target).overlaps(tab.bounding_box(css(".verdict-bar")))
+}
+
+test "a writer sees what they type in a short window, and can hand it in" {
+  set_time_limit(3m)
+  play(() => {
+    (id, bo) = (hosted_cake(joined("ann")), joined("bo"))
+    (width, height) = each((480, 237), (320, 256), (390, 800), (1280, 900))
+    tab = claim_by_page(bo, id, 2)
+    tab.click("the umbrella: Juniper")
+    tab.resize(width, height)
+    tab.type("Line 1", "Hello there")
+    expect is_clear(tab, "Line 1", height)
+    if height >= 800 { expect is_in_view(tab, css(".verdict-bar"), height) }
+
+    tab.click("Make it fit")
+    tab.click("Hand it in")
+    expect saved_panel(bo, id, 1)
+      == saying("Hello there", Scene { places: [0, 0, 2], holders: [0, 2] })
   })
 }
 
