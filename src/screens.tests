@@ -147,6 +147,54 @@ test "a writer sees what they type in a short window, and can hand it in" {
   })
 }
 
+// Opens the editor with its longest verdict.
+fn misfitting(writer: TestClient) -> BrowserTab {
+  tab = claim_by_page(writer, hosted_cake(writer), 2)
+  tab.click("the umbrella: Juniper")
+  tab
+}
+
+test "in a window of any size the field is clear, and so is the verdict if there's room for both" {
+  set_time_limit(5m)
+  play(() => {
+    (tab, width) = (misfitting(joined("bo")), each(280, 320, 427, 568, 640, 768, 800, 1280))
+    tab.paste("Line 1", "Well, what now? ".repeat(5))
+    for height in [230, 256, 300, 320, 375, 432, 480, 576, 800] {
+      tab.resize(width, height)
+      for distance in [-5000.0, 5000.0] {
+        tab.scroll_by(css("html"), 0.0, distance)
+        tab.press(if distance < 0.0 { "x" } else { "backspace" })
+        expect is_clear(tab, "Line 1", height)
+      }
+
+      // This leaves room for the top and bottom bars, and a full field with a message under it.
+      bar = css(".verdict-bar")
+      if F64(height) > tab.bounding_box(bar).height + 330.0 { expect is_in_view(tab, bar, height) }
+    }
+  })
+}
+
+test "in a short window, each control is in view when it's reached, and so is each message" {
+  set_time_limit(5m)
+  play(() => {
+    (tab, (width, height)) = (misfitting(joined("bo")), each((480, 237), (320, 256), (640, 320)))
+    tab.resize(width, height)
+    tab.focus("Juniper: the bakery")
+    while not tab.is_focused("Make it fit") {
+      expect is_clear(tab, css("#editor :focus"), height)
+      tab.press("tab")
+    }
+
+    expect is_in_view(tab, "Make it fit", height)
+    tab.press("enter")
+    tab.click("Hand it in")
+    refusal = css("#editor > *", text: "Add a line of dialogue or a caption first.")
+    expect is_clear(tab, refusal, height)
+    tab.paste("Line 1", "abcdefghi ".repeat(16))
+    expect is_clear(tab, css(".field-error"), height)
+  })
+}
+
 test "a refusal is in view too, wherever the writer had scrolled to" {
   set_time_limit(2m)
   play(() => {
