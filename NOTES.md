@@ -104,7 +104,11 @@
 - A writer starts from the scene of the panel before, with the fewest changes that make it fit,
   counted under the strip's rule. "Make it fit" goes back to that scene.
 - The editor keeps its verdict and "Hand it in" in view, and clear of the field being typed in.
-- A field shows the whole of its line or caption, which wraps but takes no line breaks.
+  Where there's no room for both, the field comes first and they scroll with the form. That's in a
+  window under 320 CSS pixels high, or 432 if it's under 640 wide, or 528 if it's under 320 wide.
+  Nor do they rise above a phone's keyboard if that would leave no room to type.
+- A field shows the whole of its line or caption, which wraps but takes no line breaks. In so short
+  a window, an editor's field that would outgrow it scrolls instead.
 - A writer who loses their claim keeps their draft, and can claim the panel again if it's free.
 - A strip is finished while every panel is written. Taking one out makes it unfinished again.
 - Deleting a strip deletes its panels, those taken out of it and its notes, for everyone.

@@ -75,7 +75,18 @@ hgroup .premise { max-width: 44rem; color: var(--foreground); font-size: 1.1rem 
 /* What's scrolled to has to stay clear of the top bar, and of the verdict's at its tallest. */
 :root:has(#editor) { scroll-padding-block: 4rem 7rem }
 
-@media (width < 48rem) { :root:has(#editor) { scroll-padding-bottom: 15rem } }
+@media (width < 50rem) { :root:has(#editor) { scroll-padding-bottom: 11rem } }
+@media (width < 40rem) { :root:has(#editor) { scroll-padding-bottom: 16rem } }
+@media (width < 20rem) { :root:has(#editor) { scroll-padding-bottom: 21rem } }
+
+/* Where that would leave no room for a field, the verdict scrolls with the form. */
+@media (height < 20rem), ((width < 40rem) and (height < 27rem)), ((width < 20rem) and (height < 33rem)) {
+  :root:has(#editor) { scroll-padding-block: 3.5rem 5.5rem }
+  #editor > .verdict-bar { position: static }
+
+  /* A taller field would run under the bars, and take its message along. */
+  #editor textarea { max-height: max(2lh, 100dvh - 9rem) }
+}
 
 .preview { align-self: center; justify-self: center; width: min(100%, 24rem) }
 dialog.roomy { width: 36rem }

@@ -191,7 +191,7 @@ test "in a short window, each control is in view when it's reached, and so is ea
     refusal = css("#editor > *", text: "Add a line of dialogue or a caption first.")
     expect is_clear(tab, refusal, height)
     tab.paste("Line 1", "abcdefghi ".repeat(16))
-    expect is_clear(tab, css(".field-error"), height)
+    expect is_clear(tab, "Line 1", height) and is_clear(tab, css(".field-error"), height)
   })
 }
 

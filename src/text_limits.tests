@@ -12,7 +12,7 @@ import ./writing_screen { claim_by_page, hosted_cake, saved_panel }
 with scenarios, test_tabs
 
 fn gives_limit(tab: BrowserTab, limit: Int) -> Bool {
-  tab.texts(css(".field-error")).any(it => it.ends_with("the limit is {limit}."))
+  tab.texts(css(".field-error")).any(it => it.starts_with("The limit is {limit} characters."))
 }
 
 fn first_line(reader: TestClient, id: Str) -> Text? {
@@ -30,8 +30,7 @@ test "a line takes 140 emoji, and a rewording with one more waits until it's rem
     tab.click("Reword panel 2")
     tab.type("Line 1", "{cakes}🍰")
     expect tab.value("Line 1") == "{cakes}🍰"
-    expect tab.is_visible("That's 141 characters, and the limit is 140.")
-      and tab.is_disabled("Save")
+    expect tab.is_visible("The limit is 140 characters. That's 141.") and tab.is_disabled("Save")
     tab.press("enter")
     expect first_line(bo, id) == cakes
 

@@ -73,11 +73,11 @@ pub view PanelEditor(strip: ShownStrip, position: Size, is_mine: Bool) {
   // A phone's keyboard covers the foot of the window, so the bar has to sit above it.
   var keyboard_height = 0.0
 
-  fn follow_keyboard() {
+  fn follow_keyboard(bar: HTMLElement) {
     if not Window.matches_media("(any-pointer: coarse)") { return }
     viewport = window.visual_viewport else return
-    viewport.on_resize(_ => @keyboard_height = hidden_below(viewport))
-    viewport.on_scroll(_ => @keyboard_height = hidden_below(viewport))
+    viewport.on_resize(_ => @keyboard_height = rise(bar, viewport))
+    viewport.on_scroll(_ => @keyboard_height = rise(bar, viewport))
   }
 
   fn make(change: Change) { @draft.scene.set(@panel.scene.after(change)) }
@@ -120,7 +120,7 @@ pub view PanelEditor(strip: ShownStrip, position: Size, is_mine: Bool) {
         on.make={make(value)}
       />
     </div>
-    <div class="verdict-bar" style.--keyboard="{@keyboard_height}px" on.mount={follow_keyboard()}>
+    <div class="verdict-bar" style.--keyboard="{@keyboard_height}px" on.mount={follow_keyboard(element)}>
       <Verdict fit={@fit} is_too_long={@is_too_long}/>
       if not @fit.is_good() {
         <button type="button" on.click={@draft.scene.set(@suggestion.scene)}>"Make it fit"</button>
@@ -132,9 +132,13 @@ pub view PanelEditor(strip: ShownStrip, position: Size, is_mine: Bool) {
   </form>
 }
 
+// In pixels, for the top bar and a few rows of text.
+const room_to_type = 150.0
+
+// How far the bar has to rise to clear the keyboard. It stays down if it would cover the field.
 // Zooming in also hides part of the window, but the bar shouldn't follow that.
-fn hidden_below(viewport: VisualViewport) -> F64 {
-  if viewport.scale > 1.01 { return 0.0 }
+fn rise(bar: HTMLElement, viewport: VisualViewport) -> F64 {
+  if viewport.scale > 1.01 or viewport.height < F64(bar.offset_height) + room_to_type { return 0.0 }
   F64(window.inner_height) - viewport.offset_top - viewport.height
 }
 

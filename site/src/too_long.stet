@@ -14,7 +14,7 @@ pub fn is_over(text: Str, limit: Int) -> Bool { text.char_count() > limit }
 pub view LimitNote(text: Str, limit: Int, ...small) {
   if is_over(text, limit) {
     <small class="field-error" role="status" ...>
-      "That's {text.char_count().with_commas()} characters, and the limit is {limit}."
+      "The limit is {limit} characters. That's {text.char_count().with_commas()}."
     </small>
   }
 }
