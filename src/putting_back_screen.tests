@@ -34,14 +34,14 @@ fn cake_at_sea(ann: TestClient, bo: TestClient) -> Text {
   id
 }
 
-fn take_out_by_page(tab: BrowserTab) {
+pub fn take_out_by_page(tab: BrowserTab) {
   tab.click("Take out panel 2")
   tab.click(css("dialog button", text: "Take out"))
 }
 
 fn is_offered(tab: BrowserTab) -> Bool { tab.has_text(css("main"), "Put it back") }
 
-fn soon_says(tab: BrowserTab, text: Str) -> Bool {
+pub fn soon_says(tab: BrowserTab, text: Str) -> Bool {
   becomes_true(5s, () => tab.has_text(css("body"), text))
 }
 
