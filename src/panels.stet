@@ -126,10 +126,11 @@ export mutation clear(user: User, edit db: State, seen: Seen<Occupant>) {
   spec was = saved_slot(old db, seen.value.strip_id, seen.value.position)
 
   // A claim can always be given back or freed, and a panel taken out, from a screen that shows it.
+  // Once the place has changed that's refused, except for giving back a claim that has gone.
   claim succeeds
     == ((old db).strips.row(seen.value.strip_id) is some(saved)
       and was is some(slot)
-      and (slot is :empty
+      and ((slot is :empty and seen.value.writer_id == user.id and seen.value.panel is none)
         or ((slot.writer_id() == user.id
             or saved.host_id == user.id
             or user.role >= Role.staff.rank())
