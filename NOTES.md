@@ -20,6 +20,7 @@
   or staff free it. Their time is 30 minutes from when they claimed it or last renewed the claim.
 - Only the writer who holds a panel can write it, and it's credited to them. Putting one back
   isn't writing.
+- Nobody takes out a panel other than the one that they were asked about.
 - A panel that's put back is exactly the one that was taken out, in the same place, and credited to
   the same writer.
 - Only the person who took a panel out can put it back, and meanwhile nobody else is sent its words.
@@ -110,5 +111,9 @@
 - A field shows the whole of its line or caption, which wraps but takes no line breaks. In so short
   a window, an editor's field that would outgrow it scrolls instead.
 - A writer who loses their claim keeps their draft, and can claim the panel again if it's free.
+- "Take out", "Free" and "Give back" act on what the page showed when the button was pressed, however
+  long it had been open. They're refused if the place has another writer, scene or words by the time
+  of the answer, or is empty. But giving back a claim that has already gone just does nothing.
+- Deleting a strip is stopped once if its panels have changed since the page was opened.
 - A strip is finished while every panel is written. Taking one out makes it unfinished again.
 - Deleting a strip deletes its panels, those taken out of it and its notes, for everyone.

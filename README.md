@@ -34,7 +34,7 @@ Starting a strip, claiming, writing, rewording, clearing and putting back are pr
 - **A claim is granted just when** the writer already holds that panel, or its place is free and they hold no other in the strip. A rival is refused for 30 minutes from then or from its last renewal, unless it is given back or freed, and for no longer.
 - **A panel is accepted just when** its writer holds it, it keeps to the cast, it has words, and it fits the strip as it is at that moment. What's saved is that scene and those words, less any that are blank, in that writer's name.
 - **A rewording is accepted just when** it's by the panel's writer, it doesn't clash with a change saved since they began, only the cast speaks, and the panel still has words or is an end. What's saved is those words, less any that are blank.
-- **Giving back or freeing a claim, or taking out a panel, is accepted just when** it's by its writer, the host or staff, it isn't an end, and the place still has the writer and the panel that they saw. It empties the place. If the place is already empty, anyone's request succeeds and does nothing, so it gives them no panel to put back.
+- **Giving back or freeing a claim, or taking out a panel, is accepted just when** it's by its writer, the host or staff, it isn't an end, and the place still has the writer and the panel that they saw. It empties the place. If the place is already empty that's refused, except that giving back a claim of one's own succeeds and does nothing. That the page sends what it showed when the button was pressed is only tested.
 - **A panel is put back just when** the caller took it out and still could, it's the one that they asked for, its place is free, and it keeps to the cast, has words and fits. What's saved is exactly that panel, in that place, in its writer's name. A panel with words that's taken out and put straight back leaves the strip as it was.
 - **Someone is offered a panel to put back just when** they took it out, they still could, and its place is free.
 - **A panel that's been taken out can be looked up only for the person who took it out,** by any request, now or later (src/main.stet and src/access.stet). That its words reach nobody else in some other way, as by a copy or an answer to a guess, is only tested.
@@ -57,7 +57,7 @@ Starting a strip, claiming, writing, rewording, clearing and putting back are pr
 That only staff set someone else's name, and the limits on a cast's size and a text's length.
 
 ## What's only tested
-The page's screens, including the drawings, the script, that nothing typed in the form for a new strip is dropped unasked, that no field cuts what's typed in it, and that the editor's verdict and the field being typed in stay in view. That a strip from before face to face, or from before panels could be put back, opens as it was. The shelves, whose name and claim a slot is shown with, and the refusals' wording. That retitling, deleting and notes work for those who may. That a visitor sees no strips, and that only staff see email addresses.
+The page's screens, including the drawings, the script, that nothing typed in the form for a new strip is dropped unasked, that no field cuts what's typed in it, and that the editor's field that's being typed in stays in view, as does its verdict where there's room for both. That a strip from before face to face, or from before panels could be put back, opens as it was. The shelves, whose name and claim a slot is shown with, and the refusals' wording. That retitling, deleting and notes work for those who may. That a visitor sees no strips, and that only staff see email addresses.
 
 src/relay.tests has three people work on a strip at random, and compares the server with a plain model after each step. share/way.tests compares the ways with a search that tries every change. Races, old screens, lost replies, crashes and restarts are tested in simulation. test/names.py has Chromium say where each letter is drawn, and checks that no member's name moves the text beside it on any screen. test/script_rows.py does the same for where a script's wrapped lines start, on screen and with the print styles.
 

@@ -9,6 +9,7 @@ import ./roles { Role }
 import ./slot { Slot, Written }
 import ./state { Note, State }
 import ./strip { Strip }
+import ./strips { Occupant }
 
 pub type StripWalk = store.Iter<Text, Strip, store.InMemory, store.ByIndex<Text>>
 
@@ -46,6 +47,10 @@ pub fn strip_to_manage(db: State, user: User, id: Str) -> Strip {
 }
 
 pub fn is_own(user: User, slot: Slot) -> Bool { slot.writer_id() == user.id }
+
+pub fn is_own_claim(user: User, occupant: Occupant) -> Bool {
+  occupant.writer_id == user.id and occupant.panel is none
+}
 
 // Whether they may end the claim on a panel, or take it out if it's written.
 pub fn may_clear(user: User, saved: Strip, position: Size) -> Bool {

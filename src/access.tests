@@ -161,6 +161,8 @@ fn set_up_users(name: Str) -> Customer {
   write(user, id, 3, sample_panel(1, 1, 0, "{name} again"))
   _ = take_out(user, id, 3)
   user.send(Server.panels.reserve(id, 2))
+  user.send(Server.notes.add(id, "{name} at first"))
+  user.send(Server.notes.remove(id, user.send(Server.notes.list(id, none)).notes[0].id))
   user.send(Server.notes.add(id, name))
   Customer {
     people: [user],

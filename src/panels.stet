@@ -5,6 +5,7 @@ import server/backend { Tx, User }
 import server/private_rows { Private }
 import ../share/continuity { is_bridgeable }
 import ../share/panel { Panel, Words }
+import ../share/wording { number }
 import ./access
 import ./roles { Role }
 import ./slot { Hold, Slot }
@@ -151,7 +152,11 @@ export mutation clear(user: User, edit db: State, seen: Seen<Occupant>) {
 
   (id, position) = (seen.value.strip_id, seen.value.position)
   var strip = access.strip(db, user, id)
-  occupant = strips.occupant(id, strip, position) else return
+  occupant = strips.occupant(id, strip, position) else {
+    if access.is_own_claim(user, seen.value) { return }
+    fail calls.invalid("Panel {number(position)} has been emptied since you saw it.")
+  }
+
   access.check_may_clear(user, strip, position)
   seen.check_unchanged(occupant)
   slot = strip.slot(position)

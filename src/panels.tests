@@ -119,6 +119,19 @@ test "freeing a claim from an old screen doesn't free the next writer's" {
   })
 }
 
+test "a claim that has gone can't be freed, but giving it back does no harm" {
+  play(() => {
+    (ann, bo) = (joined("ann"), joined("bo"))
+    id = hosted(ann)
+    bo.send(Server.panels.reserve(id, 1))
+    (freeing, giving_back) = (clearing(ann, id, 1), clearing(bo, id, 1))
+    ann.send(clearing(ann, id, 1))
+    expect ann.send(freeing) fails e and e.message == "Panel 2 has been emptied since you saw it."
+    bo.send(giving_back)
+    expect outline(ann, id)[1] == "open"
+  })
+}
+
 // ## Handing in
 // The sample strip goes from sample_panel(0, 1, 0) to sample_panel(1, 2, 1).
 

@@ -111,7 +111,7 @@ test "taking a panel out from an old screen doesn't take over the right to put i
     write(bo, id, 1, sample_panel(0, 1, 0))
     late = clearing(ann, id, 1)
     _ = take_out(bo, id, 1)
-    ann.send(late)
+    expect ann.send(late) fails e and e.message == "Panel 2 has been emptied since you saw it."
     expect offers(ann, id).is_empty() and offers(bo, id) == [1]
   })
 }

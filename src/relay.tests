@@ -83,7 +83,8 @@ fn Model.take_step(edit self, who: Person, at: Size, step: Step) -> Bool {
       @slots[at] = :written(who, Panel { scene: panel.scene, words })
     }
     :clear => {
-      (:held(by, _) | :written(by, _)) = slot else return true
+      // For an empty place, they name a claim of Ann's. Only she would be giving that back.
+      (:held(by, _) | :written(by, _)) = slot else return who == :ann
       if is_end or (by != who and who != :ann) { return false }
       if slot is :written(_, panel) { @removals[at] = Removal { taker: who, writer: by, panel } }
       @slots[at] = :empty

@@ -1,6 +1,5 @@
 // One place in the strip's grid: a written panel, a claimed one, or one that's there for the
 // taking.
-import calls
 import calls { Seen }
 import icons { Icon }
 import router
@@ -123,7 +122,6 @@ fn question(occupant: Occupant, is_mine: Bool) -> Question {
 }
 
 pub view ClearButton(occupant: Occupant, is_mine: Bool) {
-  live decision = calls.deciding_on(occupant)
   live asked = question(occupant, is_mine)
 
   <button
@@ -131,6 +129,8 @@ pub view ClearButton(occupant: Occupant, is_mine: Bool) {
     class="ghost small"
     aria-label="{@asked.button} panel {number(occupant.position)}"
     on.click={
+      // allow(unchecked-edit): the question is about this, and the server refuses if it changes.
+      seen = Seen.of(occupant)
       is_destructive = occupant.panel is not none
       if await dialog.confirm(
         @asked.title,
@@ -138,7 +138,7 @@ pub view ClearButton(occupant: Occupant, is_mine: Bool) {
         accept: @asked.button,
         is_destructive: is_destructive,
       ) {
-        await Server.panels.clear(@decision.seen)
+        await Server.panels.clear(seen)
       }
     }
   >
