@@ -1,9 +1,7 @@
 # Notes
 
 ## Open questions
-- What should happen to a panel that no longer fits when it's put back, because others were written
-  while it was out? The ticket doesn't say. A strip must always be finishable, so it's refused, with
-  the reason. It's still kept and offered, and goes back if the panel in its way is taken out.
+None.
 
 ## Rules that always hold
 - Between one panel and the next, at most one character moves or one object changes hands.
@@ -53,6 +51,8 @@
   another is handed in there, or when the strip is deleted. Earlier builds kept none.
 - A refusal says why, and changes nothing. A second press is refused, and so is one from a screen
   that offered an earlier panel than the one that's kept now.
+- A panel that no longer fits, because others were written while it was out, is refused with the
+  reason. It's still kept and offered, and can go back if the panel in its way is taken out.
 - A panel that an earlier build saved with only invisible words is refused, since a panel needs words.
 - The question before taking a panel out says that it can be put back.
 
