@@ -114,6 +114,5 @@ None.
 - "Take out", "Free" and "Give back" act on what the page showed when the button was pressed, however
   long it had been open. They're refused if the place has another writer, scene or words by the time
   of the answer, or is empty. But giving back a claim that has already gone just does nothing.
-- Deleting a strip is stopped once if its panels have changed since the page was opened.
 - A strip is finished while every panel is written. Taking one out makes it unfinished again.
 - Deleting a strip deletes its panels, those taken out of it and its notes, for everyone.

@@ -57,11 +57,11 @@ Starting a strip, claiming, writing, rewording, clearing and putting back are pr
 That only staff set someone else's name, and the limits on a cast's size and a text's length.
 
 ## What's only tested
-The page's screens, including the drawings, the script, that nothing typed in the form for a new strip is dropped unasked, that no field cuts what's typed in it, and that the editor's field that's being typed in stays in view, as does its verdict where there's room for both. That a strip from before face to face, or from before panels could be put back, opens as it was. The shelves, whose name and claim a slot is shown with, and the refusals' wording. That retitling, deleting and notes work for those who may. That a visitor sees no strips, and that only staff see email addresses.
+The page's screens, including the drawings, the script, that nothing typed in the form for a new strip is dropped unasked, that no field cuts what's typed in it, and that the editor keeps the field being typed in clear, and its verdict in view where there's room for both. That a strip from before face to face, or from before panels could be put back, opens as it was. The shelves, whose name and claim a slot is shown with, and the refusals' wording. That retitling, deleting and notes work for those who may. That a visitor sees no strips, and that only staff see email addresses.
 
 src/relay.tests has three people work on a strip at random, and compares the server with a plain model after each step. share/way.tests compares the ways with a search that tries every change. Races, old screens, lost replies, crashes and restarts are tested in simulation. test/names.py has Chromium say where each letter is drawn, and checks that no member's name moves the text beside it on any screen. test/script_rows.py does the same for where a script's wrapped lines start, on screen and with the print styles.
 
-Speed was measured by hand, with the largest cast: the verdict follows a press in about 20 ms, and a shelf of face-to-face strips opens as fast as one of others. Taking out the largest panel, or putting it back, takes the server under a millisecond. The verdict's bar is meant to rise above a phone's keyboard, which has only been tried with a pretend one.
+Speed was measured by hand, with the largest cast: the verdict follows a press in about 20 ms, and a shelf of face-to-face strips opens as fast as one of others. Taking out the largest panel, or putting it back, takes the server under a millisecond. The verdict's bar is meant to rise above a phone's keyboard if that leaves room to type, which has only been tried by hand, with a pretend one.
 
 ## Where things are
 - share/ has the rules of the game, which the page and the server both run. Start at scene.stet, way.stet and continuity.stet.

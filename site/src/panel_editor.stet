@@ -120,7 +120,11 @@ pub view PanelEditor(strip: ShownStrip, position: Size, is_mine: Bool) {
         on.make={make(value)}
       />
     </div>
-    <div class="verdict-bar" style.--keyboard="{@keyboard_height}px" on.mount={follow_keyboard(element)}>
+    <div
+      class="verdict-bar"
+      style.--keyboard="{@keyboard_height}px"
+      on.mount={follow_keyboard(element)}
+    >
       <Verdict fit={@fit} is_too_long={@is_too_long}/>
       if not @fit.is_good() {
         <button type="button" on.click={@draft.scene.set(@suggestion.scene)}>"Make it fit"</button>

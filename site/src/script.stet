@@ -10,12 +10,12 @@ import ./shown_strip
 import ./staging
 
 pub table LineKind | indent: Str {
-  plain            | ""
+  ordinary         | ""
   heading          | ""
   spoken           | "    "
 }
 
-pub data ScriptLine { kind: LineKind = :plain, pieces: List<Piece> }
+pub data ScriptLine { kind: LineKind = :ordinary, pieces: List<Piece> }
 
 // The file that's downloaded.
 pub fn script(strip: ShownStrip) -> Text {
@@ -32,7 +32,7 @@ pub fn script_lines(strip: ShownStrip) -> List<ScriptLine> {
   lines
 }
 
-fn line_of(words: Str, kind: LineKind = :plain) -> ScriptLine {
+fn line_of(words: Str, kind: LineKind = :ordinary) -> ScriptLine {
   ScriptLine { kind, pieces: [:words(words)] }
 }
 
