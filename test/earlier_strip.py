@@ -5,6 +5,7 @@ It has one strip of five panels. In panel 2, Robot gets the key from Fox, who is
 """
 import os
 import pathlib
+import re
 import sys
 import tarfile
 
@@ -22,7 +23,7 @@ with running_server():
     page, script = screen(f"/strips/{STRIP}"), screen(f"/strips/{STRIP}/read?format=script")
     for text in ["3 of 5 panels written", "Fox goes from the room to the street", "Room for 2 more"]:
         assert text in page, text
-    assert "PANEL 2 (by Admin)\nRobot gets the key from Fox.\n[the room: Fox]\n" in script
+    assert "PANEL 2 (by Admin)\nRobot gets the key from Fox.\n[the room: Fox]\n" in re.sub("<[^>]*>", "", script)
     assert "Face to face" not in page + script and "only one way" not in page
 
     jump_back = {"scene": {"places": [0, 1], "holders": [0]}, "words": {"caption": "Catch!"}}
