@@ -1,17 +1,5 @@
 import ./lettering { characters }
-
-// The cast of most of the tests.
-pub fn sample_cast() -> Cast {
-  Cast {
-    characters: [Character { name: "Fox", figure: :fox }, Character { name: "Owl", figure: :bird }],
-    places: [
-      Place { name: "the den", backdrop: :room },
-      Place { name: "the wood", backdrop: :forest },
-      Place { name: "the quay", backdrop: :harbor },
-    ],
-    objects: [Object { name: "the key", shape: :key }],
-  }
-}
+import ./samples { sample_cast }
 
 test "a scene has to place every character and object, once, within the cast" {
   cast = sample_cast()

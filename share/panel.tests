@@ -1,4 +1,4 @@
-import ./cast { sample_cast }
+import ./samples { sample_cast }
 
 test "blank lines are dropped, and don't count as words" {
   (blank, spoken) = (Line { speaker: 0, text: " " }, Line { speaker: 1, text: "Who?" })

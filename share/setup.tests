@@ -1,25 +1,4 @@
-import ./cast { sample_cast }
-import ./panel { Line, Words }
-import ./scene { Scene }
-
-// A panel with Fox and Owl in these places, and the key held by `holder`.
-pub fn sample_panel(fox: Size, owl: Size, holder: Size, text: Str = "Well?") -> Panel {
-  Panel {
-    scene: Scene { places: [fox, owl], holders: [holder] },
-    words: Words { lines: [Line { speaker: 0, text }] },
-  }
-}
-
-// Three things change: Fox goes from the den to the wood, Owl goes from the wood to the quay, and
-// Owl gets the key.
-pub fn sample_setup(length: Length = 6) -> Setup {
-  Setup {
-    length,
-    cast: sample_cast(),
-    opening: sample_panel(0, 1, 0, "Mine at last."),
-    ending: sample_panel(1, 2, 1, "Come back!"),
-  }
-}
+import ./samples { sample_panel, sample_setup }
 
 test "a strip has to be long enough for all that changes" {
   expect sample_setup(length: 4).problem() is none

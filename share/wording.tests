@@ -1,4 +1,4 @@
-import ./cast { sample_cast }
+import ./samples { sample_cast }
 
 expect describe(sample_cast(), :moves(1, 2, 0)) == "Owl goes from the quay to the den"
 expect describe(sample_cast(), :changes_hands(0, 0, 1)) == "Owl gets the key from Fox"

@@ -3,7 +3,7 @@ import server/access_test { Customer }
 import server/scenarios { anonymous, as_user, checkpoint }
 import server/two_worlds
 import ../share/panel { Words }
-import ../share/setup { sample_panel }
+import ../share/samples { sample_panel }
 import ./account { joined, mailed_code, signed_in }
 import ./main { play }
 import ./people { invited }

@@ -2,10 +2,8 @@
 import calls { Edit }
 import test_tabs { css, role }
 import server/scenarios { TestClient, wait }
-import ../share/scene { Scene }
-import ../share/setup { sample_panel }
+import ../share/samples { at_the_bakery, sample_panel, saying }
 import ./account { joined }
-import ./face_to_face { saying }
 import ./main { play }
 import ./panels
 import ./panels { clearing, write }
@@ -15,8 +13,6 @@ import ./strips { hosted, outline }
 import ./writing_screen { hosted_cake, saved_panel }
 
 with scenarios, test_tabs
-
-const at_the_bakery = Scene { places: [0, 0, 2], holders: [0, 2] }
 
 fn reword(writer: TestClient, id: Str, line: Str) {
   was = saved_panel(writer, id, 1) else panic("it's written")

@@ -6,6 +6,7 @@ import ../share/cast { Backdrop, Cast, Character, Figure, Object, Place, Shape }
 import ../share/continuity { suggest }
 import ../share/heading { Heading }
 import ../share/panel { Line, Panel, Words }
+import ../share/samples { fox_has_it, robot_has_it, saying }
 import ../share/scene { Scene }
 import ../share/setup { Length, Pitch, Setup }
 import ../share/way { Rule }
@@ -17,10 +18,6 @@ import ./strips
 import ./strips { outline }
 
 with scenarios
-
-pub fn saying(text: Str, scene: Scene) -> Panel {
-  Panel { scene, words: Words { lines: [Line { speaker: 0, text }] } }
-}
 
 // Starts a strip whose cast is as many as it needs of Fox, Robot, Cat and Bird, and has four
 // places.
@@ -54,10 +51,6 @@ pub fn hosted_between(
 
   host.send(Server.strips.host(Pitch { heading: Heading { title: "The Key" }, setup }))
 }
-
-// Fox is in the room and Robot is in the street, and one of them has the key.
-pub const fox_has_it = Scene { places: [0, 1], holders: [0] }
-pub const robot_has_it = Scene { places: [0, 1], holders: [1] }
 
 test "a strip isn't started without room for the trip there and back" {
   play(() => {

@@ -2,7 +2,7 @@ import calls { ExportCall }
 import tasks
 import server/scenarios { TestClient, anonymous, kill, start, wait }
 import ../share/panel { Line }
-import ../share/setup { sample_panel }
+import ../share/samples { sample_panel }
 import ./account { joined, signed_in }
 import ./main { play }
 import ./strips { hosted, outline }

@@ -2,9 +2,9 @@
 import calls { ExportCall, Seen }
 import tasks
 import server/scenarios { TestClient, kill, start, wait }
-import ../share/setup { sample_panel }
+import ../share/samples { fox_has_it, robot_has_it, sample_panel, saying }
 import ./account { joined, signed_in }
-import ./face_to_face { fox_has_it, hosted_between, robot_has_it, saying }
+import ./face_to_face { hosted_between }
 import ./main { play }
 import ./panels
 import ./panels { clearing, write }

@@ -2,10 +2,10 @@
 import calls { Edit }
 import test_tabs { BrowserTab, css }
 import server/scenarios { TestClient, becomes_true, kill, start, wait }
+import ../share/samples { at_the_bakery, fox_has_it, sample_panel, saying }
 import ../share/scene { Scene }
-import ../share/setup { sample_panel }
 import ./account { joined, signed_in }
-import ./face_to_face { fox_has_it, hosted_between, saying }
+import ./face_to_face { hosted_between }
 import ./main { play }
 import ./panels
 import ./panels { clearing, write }
@@ -19,7 +19,6 @@ import ./strips { hosted, outline }
 with scenarios, test_tabs
 
 const offer = "Put it back as panel 2"
-const at_the_bakery = Scene { places: [0, 0, 2], holders: [0, 2] }
 const juniper_at_the_harbor = Scene { ..at_the_bakery, places: [2, 0, 2] }
 
 // Ann hosts "The Cake That Went to Sea" from the page, and Bo writes panel 2. Returns its id.

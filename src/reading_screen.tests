@@ -2,7 +2,7 @@
 import test_tabs { css }
 import server/scenarios
 import ../share/panel { Line, Panel, Words }
-import ../share/setup { sample_panel }
+import ../share/samples { sample_panel }
 import ./account { joined }
 import ./main { play }
 import ./panels { write }

@@ -5,7 +5,7 @@ import random
 import server/scenarios { TestClient, kill, start, wait }
 import ../share/continuity { can_be_played_out }
 import ../share/panel { Line, Panel, Words }
-import ../share/setup { sample_panel, sample_setup }
+import ../share/samples { sample_panel, sample_setup }
 import ../share/way { Rule }
 import ./account { joined, signed_in }
 import ./main { play }

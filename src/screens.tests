@@ -5,6 +5,7 @@ import server/scenarios { TestClient, becomes_true }
 import ../share/cast { Cast, Character, Object, Place }
 import ../share/heading { Heading }
 import ../share/panel { Line, Panel, Words }
+import ../share/samples { at_the_bakery, fox_has_it, robot_has_it, saying }
 import ../share/scene { Scene }
 import ../share/setup { Pitch, Setup }
 import ../share/way { Rule }
@@ -12,7 +13,7 @@ import ./account { joined }
 import ./main { play }
 import ./notes
 import ./panels
-import ./face_to_face { fox_has_it, hosted_between, robot_has_it, saying }
+import ./face_to_face { hosted_between }
 import ./panels { write }
 import ./strips
 import ./strips { hosted }
@@ -142,8 +143,7 @@ test "a writer sees what they type in a short window, and can hand it in" {
 
     tab.click("Make it fit")
     tab.click("Hand it in")
-    expect saved_panel(bo, id, 1)
-      == saying("Hello there", Scene { places: [0, 0, 2], holders: [0, 2] })
+    expect saved_panel(bo, id, 1) == saying("Hello there", at_the_bakery)
   })
 }
 

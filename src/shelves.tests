@@ -1,6 +1,6 @@
 import test_tabs { css }
 import server/scenarios { TestClient, anonymous, wait }
-import ../share/setup { sample_panel }
+import ../share/samples { sample_panel }
 import ./account { joined }
 import ./main { play }
 import ./panels

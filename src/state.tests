@@ -2,10 +2,10 @@
 // would notice if a rule were weakened or removed.
 import time
 import server/private_rows { Private }
+import ../share/samples { sample_panel, sample_setup }
 import ./slot { Hold, Slot, Written }
 import ../share/heading { Heading }
 import ../share/panel { Panel }
-import ../share/setup { sample_panel, sample_setup }
 
 const now = Moment.epoch() + 24h
 

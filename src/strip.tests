@@ -1,6 +1,6 @@
 // These break each part of a Strip's `where` on purpose, as a faulty mutation might.
 import ../share/panel { Line }
-import ../share/setup { sample_panel, sample_setup }
+import ../share/samples { sample_panel, sample_setup }
 
 // Whether the sample strip, at five panels, could be saved with these as its second and third.
 fn may_have(second: Slot, third: Slot, rule: Rule = :anywhere) -> Bool {

@@ -1,7 +1,7 @@
 // The screen that shows one strip, in a tab for each person.
 import test_tabs { css, open_tab }
 import server/scenarios { becomes_true, wait }
-import ../share/setup { sample_panel }
+import ../share/samples { sample_panel }
 import ./account { join_by_form, joined }
 import ./main { play }
 import ./panels

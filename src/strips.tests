@@ -1,6 +1,7 @@
 import calls { ExportCall }
 import server/scenarios { TestClient, anonymous, kill, start }
-import ../share/setup { Length, Setup, sample_panel, sample_setup }
+import ../share/samples { sample_panel, sample_setup }
+import ../share/setup { Length, Setup }
 import ./account { joined, signed_in }
 import ./main { play }
 import ./panels

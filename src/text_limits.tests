@@ -1,7 +1,7 @@
 // Lines, captions and names in the cast that reach their limits, or pass them.
 import test_tabs { BrowserTab, css }
 import server/scenarios { TestClient, wait }
-import ../share/setup { sample_panel }
+import ../share/samples { sample_panel }
 import ./account { joined }
 import ./main { play }
 import ./panels { write }

@@ -3,10 +3,10 @@
 import test_tabs { BrowserTab, css }
 import server/scenarios { TestClient, becomes_true, wait }
 import ../share/panel { Line, Panel, Words }
+import ../share/samples { fox_has_it, robot_has_it, sample_panel, saying }
 import ../share/scene { Scene }
-import ../share/setup { sample_panel }
 import ./account { joined }
-import ./face_to_face { fox_has_it, hosted_between, robot_has_it, saying }
+import ./face_to_face { hosted_between }
 import ./main { play }
 import ./panels
 import ./panels { clearing, write }

@@ -1,7 +1,7 @@
 import /share/cast { max_characters, max_objects, max_places }
 import /share/cast { min_characters, min_objects, min_places }
 import /share/panel { Line, Words }
-import /share/setup { sample_setup }
+import /share/samples { sample_setup }
 
 test "those who are left keep their places, objects and lines when a character goes" {
   var draft = Draft.of(sample_setup())

@@ -1,5 +1,5 @@
-import /share/cast { sample_cast }
 import /share/panel { Line }
+import /share/samples { sample_cast }
 
 test "only the places with someone in them are drawn, in the cast's order" {
   scene = Scene { places: [2, 0], holders: [0] }
