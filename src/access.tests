@@ -7,10 +7,9 @@ import ../share/samples { sample_panel }
 import ./account { joined, mailed_code, signed_in }
 import ./main { play }
 import ./people { invited }
-import ./strips { Occupant, hosted }
+import ./server_helpers { clearing, hosted, putting_back, take_out, write }
+import ./strips { Occupant }
 import ./panels
-import ./panels { clearing, write }
-import ./putting_back { putting_back, take_out }
 import ./notes
 import ./shelves
 import ./strips

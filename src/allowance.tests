@@ -2,7 +2,7 @@ import server/scenarios { kill, start, wait }
 import ./account { joined }
 import ./main { play }
 import ./notes
-import ./strips { hosted }
+import ./server_helpers { hosted }
 
 with scenarios
 

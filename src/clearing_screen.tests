@@ -1,23 +1,15 @@
 // "Take out" and "Free", on a page that stays open while the panel changes.
-import calls { Edit }
 import test_tabs { css, role }
 import server/scenarios { TestClient, wait }
 import ../share/samples { at_the_bakery, sample_panel, saying }
 import ./account { joined }
 import ./main { play }
 import ./panels
-import ./panels { clearing, write }
-import ./putting_back { offers }
 import ./putting_back_screen { soon_says, take_out_by_page }
-import ./strips { hosted, outline }
-import ./writing_screen { hosted_cake, saved_panel }
+import ./server_helpers { clearing, hosted, offers, outline, reword, saved_panel, write }
+import ./writing_screen { hosted_cake }
 
 with scenarios, test_tabs
-
-fn reword(writer: TestClient, id: Str, line: Str) {
-  was = saved_panel(writer, id, 1) else panic("it's written")
-  _ = writer.send(Server.panels.reword(id, 1, Edit.of(was.words, saying(line, was.scene).words)))
-}
 
 test "a panel that was written while the host's page was open is taken out at the first try" {
   play(() => {
@@ -29,7 +21,7 @@ test "a panel that was written while the host's page was open is taken out at th
     bo.send(Server.panels.hand_in(id, 1, saying("Shortcut!", at_the_bakery)))
     expect soon_says(tab, "Shortcut!")
     if each(false, true) {
-      reword(bo, id, "Long way!")
+      reword(bo, id, 1, "Long way!")
       expect soon_says(tab, "Long way!")
     }
 
@@ -46,7 +38,7 @@ test "a panel that's reworded while the host is being asked stays, with its new 
     write(bo, id, 1, saying("Shortcut!", at_the_bakery))
     tab = ann.open_tab("/strips/{id}")
     tab.click("Take out panel 2")
-    reword(bo, id, "Long way!")
+    reword(bo, id, 1, "Long way!")
     wait(each(0s, 5s))
     tab.click(css("dialog button", text: "Take out"))
     expect soon_says(tab, "because this has changed since you")
@@ -71,7 +63,7 @@ const places: List<Place> = [
 fn change(writers: [TestClient], id: Str, from: Place, to: Place) {
   match (from, to) {
     (:held(by), :held(next)) if by == next => writers[by].send(Server.panels.renew(id, 1))
-    (:written(by, _), :written(next, line)) if by == next => reword(writers[by], id, line)
+    (:written(by, _), :written(next, line)) if by == next => reword(writers[by], id, 1, line)
     (:held(by), :written(next, line)) if by == next =>
       write(writers[by], id, 1, sample_panel(0, 1, 0, line))
     (:held(by) | :written(by, _), _) => {

@@ -1,56 +1,18 @@
 // Strips in which an object changes hands only where its two characters meet.
 import random
 import tasks
-import server/scenarios { TestClient, kill, start }
-import ../share/cast { Backdrop, Cast, Character, Figure, Object, Place, Shape }
+import server/scenarios { kill, start }
 import ../share/continuity { suggest }
-import ../share/heading { Heading }
-import ../share/panel { Line, Panel, Words }
 import ../share/samples { fox_has_it, robot_has_it, saying }
 import ../share/scene { Scene }
-import ../share/setup { Length, Pitch, Setup }
 import ../share/way { Rule }
 import ./account { joined }
 import ./main { play }
 import ./panels
-import ./panels { write }
+import ./server_helpers { hosted_between, outline, write }
 import ./strips
-import ./strips { outline }
 
 with scenarios
-
-// Starts a strip whose cast is as many as it needs of Fox, Robot, Cat and Bird, and has four
-// places.
-pub fn hosted_between(
-  host: TestClient,
-  opening: Scene,
-  ending: Scene,
-  length: Length,
-  rule: Rule = :face_to_face,
-) -> Text {
-  names = ["Fox", "Robot", "Cat", "Bird"]
-  cast = Cast {
-    characters: List.filled_by(opening.places.size, i => Character {
-      name: names[i],
-      figure: Figure.all[i],
-    }),
-    places: Backdrop.all[..4].map(backdrop => Place { name: "the {backdrop.name}", backdrop }),
-    objects: Shape.all[..opening.holders.size].map(shape => Object {
-      name: "the {shape.name}",
-      shape,
-    }),
-  }
-
-  setup = Setup {
-    length,
-    cast,
-    opening: Panel { scene: opening },
-    ending: Panel { scene: ending },
-    rule,
-  }
-
-  host.send(Server.strips.host(Pitch { heading: Heading { title: "The Key" }, setup }))
-}
 
 test "a strip isn't started without room for the trip there and back" {
   play(() => {

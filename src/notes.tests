@@ -3,8 +3,8 @@ import test_tabs { css }
 import server/scenarios { becomes_true }
 import ./account { joined }
 import ./main { play }
+import ./server_helpers { hosted }
 import ./strips
-import ./strips { hosted }
 
 with scenarios
 

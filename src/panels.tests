@@ -1,25 +1,12 @@
-import calls { ExportCall }
 import tasks
-import server/scenarios { TestClient, anonymous, kill, start, wait }
+import server/scenarios { anonymous, kill, start, wait }
 import ../share/panel { Line }
 import ../share/samples { sample_panel }
 import ./account { joined, signed_in }
 import ./main { play }
-import ./strips { hosted, outline }
+import ./server_helpers { clearing, hosted, outline, write }
 
 with scenarios
-
-// The call that this person's page would make to clear a panel, as they see it now.
-pub fn clearing(by_whom: TestClient, id: Str, position: Size) -> ExportCall<()> {
-  slot = copy by_whom.send(Server.strips.get(id)).slots[position]
-  Server.panels.clear(Seen.of(slot.clearable else panic("they aren't offered that")))
-}
-
-// Claims a panel and hands it in.
-pub fn write(writer: TestClient, id: Str, position: Size, panel: Panel) {
-  writer.send(Server.panels.reserve(id, position))
-  writer.send(Server.panels.hand_in(id, position, panel))
-}
 
 // ## Claims
 

@@ -1,34 +1,18 @@
 // Putting back a panel that was taken out.
 import calls { ExportCall, Seen }
 import tasks
-import server/scenarios { TestClient, kill, start, wait }
+import server/scenarios { kill, start, wait }
 import ../share/samples { fox_has_it, robot_has_it, sample_panel, saying }
 import ./account { joined, signed_in }
-import ./face_to_face { hosted_between }
 import ./main { play }
 import ./panels
-import ./panels { clearing, write }
+import ./server_helpers {
+  clearing, deletion, hosted, hosted_between, offers, outline, putting_back, take_out, write,
+}
 import ./strips
-import ./strips { Occupant, deletion, hosted, outline }
+import ./strips { Occupant }
 
 with scenarios
-
-// The call that this person's page would make to put a panel back, as they see it now.
-pub fn putting_back(by_whom: TestClient, id: Str, position: Size) -> ExportCall<()> {
-  slot = copy by_whom.send(Server.strips.get(id)).slots[position]
-  Server.panels.put_back(Seen.of(slot.restorable else panic("they aren't offered that")))
-}
-
-// Takes a panel out, and returns the call that would put it back.
-pub fn take_out(by_whom: TestClient, id: Str, position: Size) -> ExportCall<()> {
-  by_whom.send(clearing(by_whom, id, position))
-  putting_back(by_whom, id, position)
-}
-
-// The positions at which this person is offered "Put it back".
-pub fn offers(reader: TestClient, id: Str) -> List<Size> {
-  reader.send(Server.strips.get(id)).slots.filter_map(slot => slot.restorable?.position)
-}
 
 test "its writer, the host or staff put back what they took out, and nobody else can" {
   play(() => {

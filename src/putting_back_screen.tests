@@ -1,20 +1,16 @@
 // "Put it back" on the strip's page, in a tab for each person.
-import calls { Edit }
 import test_tabs { BrowserTab, css }
 import server/scenarios { TestClient, becomes_true, kill, start, wait }
 import ../share/samples { at_the_bakery, fox_has_it, sample_panel, saying }
 import ../share/scene { Scene }
 import ./account { joined, signed_in }
-import ./face_to_face { hosted_between }
 import ./main { play }
 import ./panels
-import ./panels { clearing, write }
 import ./people
 import ./people { invited }
-import ./putting_back { putting_back, take_out }
+import ./server_helpers { clearing, hosted, hosted_between, outline, putting_back, take_out, write }
 import ./shelves
 import ./strips
-import ./strips { hosted, outline }
 
 with scenarios, test_tabs
 

@@ -5,9 +5,7 @@ import ../share/panel { Line, Panel, Words }
 import ../share/samples { sample_panel }
 import ./account { joined }
 import ./main { play }
-import ./panels { write }
-import ./shelves { finished }
-import ./strips { hosted }
+import ./server_helpers { finished, hosted, write }
 
 with scenarios, test_tabs
 

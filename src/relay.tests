@@ -4,17 +4,17 @@ import calls { Edit, Seen }
 import random
 import server/scenarios { TestClient, kill, start, wait }
 import ../share/continuity { can_be_played_out }
-import ../share/panel { Line, Panel, Words }
+import ../share/panel { Panel, Words }
 import ../share/samples { sample_panel, sample_setup }
 import ../share/way { Rule }
 import ./account { joined, signed_in }
 import ./main { play }
 import ./panels
 import ./people
-import ./putting_back { offers }
+import ./server_helpers { hosted, offers, outline }
 import ./shelves
 import ./strips
-import ./strips { Occupant, hosted }
+import ./strips { Occupant }
 
 with scenarios
 
@@ -134,7 +134,7 @@ fn is_accepted(client: TestClient, id: Str, at: Size, step: Step, saved: Occupan
 }
 
 fn expect_agreement(client: TestClient, reader: Person, id: Str, model: Model) {
-  expect strips.outline(client, id) == model.outline(reader)
+  expect outline(client, id) == model.outline(reader)
   shown = client.send(Server.strips.get(id)).slots.map(slot => match slot.status {
     :written(written) => some(written.panel)
     else => none

@@ -13,11 +13,9 @@ import ./account { joined }
 import ./main { play }
 import ./notes
 import ./panels
-import ./face_to_face { hosted_between }
-import ./panels { write }
+import ./server_helpers { hosted, hosted_between, saved_panel, write }
 import ./strips
-import ./strips { hosted }
-import ./writing_screen { claim_by_page, hosted_cake, saved_panel }
+import ./writing_screen { claim_by_page, hosted_cake }
 
 with scenarios, test_tabs
 

@@ -4,21 +4,12 @@ import ../share/samples { sample_panel }
 import ./account { joined }
 import ./main { play }
 import ./panels
-import ./panels { clearing, write }
-import ./strips { hosted }
+import ./server_helpers { clearing, finished, hosted, write }
 
 with scenarios
 
 fn titles(reader: TestClient, shelf: Shelf) -> List<Text> {
   reader.send(Server.shelves.list(shelf, none)).items.map(cover => Text(cover.heading.title))
-}
-
-// Returns the id of a strip that Ann hosted and Bo finished.
-pub fn finished(ann: TestClient, bo: TestClient, title: Str = "The Key") -> Text {
-  id = hosted(ann, length: 4, title: title)
-  write(bo, id, 1, sample_panel(1, 1, 0, "Guess what I found."))
-  write(bo, id, 2, sample_panel(1, 1, 1, "Hey!"))
-  id
 }
 
 test "a new server has no strips, and a visitor can't ask for them" with test_tabs {

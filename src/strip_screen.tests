@@ -5,8 +5,7 @@ import ../share/samples { sample_panel }
 import ./account { join_by_form, joined }
 import ./main { play }
 import ./panels
-import ./panels { write }
-import ./strips { hosted, outline }
+import ./server_helpers { hosted, outline, write }
 
 with scenarios, test_tabs
 

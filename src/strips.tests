@@ -1,41 +1,12 @@
-import calls { ExportCall }
-import server/scenarios { TestClient, anonymous, kill, start }
+import server/scenarios { anonymous, kill, start }
 import ../share/samples { sample_panel, sample_setup }
-import ../share/setup { Length, Setup }
 import ./account { joined, signed_in }
 import ./main { play }
 import ./panels
-import ./panels { clearing, write }
+import ./server_helpers { clearing, deletion, hosted, outline, write }
 import ./shelves
 
 with scenarios
-
-// Starts the sample strip, and returns its id.
-pub fn hosted(
-  by_whom: TestClient,
-  length: Length = 6,
-  title: Str = "The Key",
-  rule: Rule = :anywhere,
-) -> Text {
-  by_whom.send(Server.strips.host(Pitch {
-    heading: Heading { title },
-    setup: Setup { ..sample_setup(length), rule },
-  }))
-}
-
-// Gives a word or two for each panel, as this person is shown it.
-pub fn outline(reader: TestClient, id: Str) -> List<Text> {
-  reader.send(Server.strips.get(id)).slots.map(slot => match slot.status {
-    :open => "open"
-    :claimed(held) => "held by {held.writer}"
-    :written(written) => "by {written.writer}"
-  })
-}
-
-// The call that this person's page would make to delete a strip, as they see it now.
-pub fn deletion(by_whom: TestClient, id: Str) -> ExportCall<()> {
-  Server.strips.delete(Seen.of(by_whom.send(Server.strips.get(id)).loss))
-}
 
 test "a new strip has its opening and its ending, with empty panels between" {
   play(() => {

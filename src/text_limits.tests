@@ -4,10 +4,9 @@ import server/scenarios { TestClient, wait }
 import ../share/samples { sample_panel }
 import ./account { joined }
 import ./main { play }
-import ./panels { write }
+import ./server_helpers { hosted, outline, saved_panel, write }
 import ./strips
-import ./strips { hosted, outline }
-import ./writing_screen { claim_by_page, hosted_cake, saved_panel }
+import ./writing_screen { claim_by_page, hosted_cake }
 
 with scenarios, test_tabs
 

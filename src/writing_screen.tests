@@ -6,12 +6,10 @@ import ../share/panel { Line, Panel, Words }
 import ../share/samples { fox_has_it, robot_has_it, sample_panel, saying }
 import ../share/scene { Scene }
 import ./account { joined }
-import ./face_to_face { hosted_between }
 import ./main { play }
 import ./panels
-import ./panels { clearing, write }
+import ./server_helpers { clearing, hosted, hosted_between, outline, saved_panel, write }
 import ./strips
-import ./strips { hosted, outline }
 
 with scenarios, test_tabs
 
@@ -26,11 +24,6 @@ fn unexplained(tab: BrowserTab) -> (List<Text>, List<Text>) {
     tab.texts(css("#before .change > span:not(.token)")),
     tab.texts(css("#after .change > span:not(.token)")),
   )
-}
-
-pub fn saved_panel(reader: TestClient, id: Str, position: Size) -> Panel? {
-  status = copy reader.send(Server.strips.get(id)).slots[position].status
-  if status is :written(written) { written.panel } else { none }
 }
 
 test "a writer claims a panel, chooses how things stand, adds dialogue and hands it in" {
