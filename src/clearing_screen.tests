@@ -4,10 +4,9 @@ import server/scenarios { TestClient, wait }
 import ../share/samples { at_the_bakery, sample_panel, saying }
 import ./account { joined }
 import ./main { play }
+import ./page_helpers { clear_by_page, hosted_cake, soon_says }
 import ./panels
-import ./putting_back_screen { soon_says, take_out_by_page }
 import ./server_helpers { clearing, hosted, offers, outline, reword, saved_panel, write }
-import ./writing_screen { hosted_cake }
 
 with scenarios, test_tabs
 
@@ -26,7 +25,7 @@ test "a panel that was written while the host's page was open is taken out at th
     }
 
     wait(each(1s, 10m))
-    take_out_by_page(tab)
+    clear_by_page(tab, "Take out", 2)
     expect outline(ann, id)[1] == "open" and tab.is_visible("Put it back as panel 2")
   })
 }

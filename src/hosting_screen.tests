@@ -5,6 +5,7 @@ import ../share/cast { Character }
 import ../share/scene { Scene }
 import ./account { joined }
 import ./main { play }
+import ./page_helpers { open_idea, strip_id }
 import ./strips
 
 with scenarios, test_tabs
@@ -38,7 +39,7 @@ test "a host sets the cast, the ends and the length, and the strip has just thos
     expect tab.is_visible("It can be bridged, with 5 panels for the writers to fill.")
     tab.click("Start the strip")
 
-    strip = ann.send(Server.strips.get(tab.address().cut_last('/').1 else ""))
+    strip = ann.send(Server.strips.get(strip_id(tab)))
     expect strip.heading.title == "Lost Property" and strip.slots.size == 7
     expect strip.rule is :anywhere
     expect strip.cast.characters[2] == Character { name: "Wanda", figure: :ghost }
@@ -123,9 +124,7 @@ test "a cast can't grow or shrink past its limits, and lasts through a reload" {
 
 test "an idea fills in the form, and asks before it replaces anything" {
   play(() => {
-    tab = joined("ann").open_tab("/host")
-    tab.click("Start from an idea")
-    tab.click("One Last Gig")
+    tab = open_idea(joined("ann"), "One Last Gig")
     expect tab.value("Character 1") == "Clover"
     tab.click("Start from an idea")
     tab.click("Uneasy Lies the Head")

@@ -5,6 +5,7 @@ import ../share/samples { at_the_bakery, fox_has_it, sample_panel, saying }
 import ../share/scene { Scene }
 import ./account { joined, signed_in }
 import ./main { play }
+import ./page_helpers { clear_by_page, hosted_cake, script_of, soon_says }
 import ./panels
 import ./people
 import ./people { invited }
@@ -17,42 +18,19 @@ with scenarios, test_tabs
 const offer = "Put it back as panel 2"
 const juniper_at_the_harbor = Scene { ..at_the_bakery, places: [2, 0, 2] }
 
-// Ann hosts "The Cake That Went to Sea" from the page, and Bo writes panel 2. Returns its id.
-fn cake_at_sea(ann: TestClient, bo: TestClient) -> Text {
-  tab = ann.open_tab("/host")
-  tab.click("Start from an idea")
-  tab.click("The Cake That Went to Sea")
-  tab.click("Start the strip")
-  id = Text(tab.address().strip_prefix("/strips/") else panic("it wasn't started"))
-  tab.close()
+// Ann hosts the cake's strip, and Bo writes panel 2. Returns its id.
+fn cake_with_shortcut(ann: TestClient, bo: TestClient) -> Text {
+  id = hosted_cake(ann)
   write(bo, id, 1, saying("Shortcut!", juniper_at_the_harbor))
   id
 }
 
-pub fn take_out_by_page(tab: BrowserTab) {
-  tab.click("Take out panel 2")
-  tab.click(css("dialog button", text: "Take out"))
-}
-
 fn is_offered(tab: BrowserTab) -> Bool { tab.has_text(css("main"), "Put it back") }
-
-pub fn soon_says(tab: BrowserTab, text: Str) -> Bool {
-  becomes_true(5s, () => tab.has_text(css("body"), text))
-}
-
-fn script(reader: TestClient, id: Str) -> Text {
-  tab = reader.open_tab("/strips/{id}/read")
-  earlier = tab.downloads().size  // These are the whole browser's.
-  tab.click("Download the script")
-  [file] = tab.downloads()[earlier..] else panic("there's one new download")
-  tab.close()
-  file.text()
-}
 
 test "the host takes out a panel and puts it back, and every open page follows" {
   play(() => {
     (ann, bo, cy) = (joined("ann"), joined("bo"), joined("cy"))
-    id = cake_at_sea(ann, bo)
+    id = cake_with_shortcut(ann, bo)
     tabs = [ann, bo, cy].map(person => person.open_tab("/strips/{id}"))
     tabs[0].click("Take out panel 2")
     expect tabs[0].has_text(css("dialog"), "It can be put back")
@@ -80,18 +58,18 @@ test "the host takes out a panel and puts it back, and every open page follows" 
 test "a writer withdraws their panel, and puts it back after a restart while holding another" {
   play(() => {
     (ann, bo, cy) = (joined("ann"), joined("bo"), joined("cy"))
-    id = cake_at_sea(ann, bo)
+    id = cake_with_shortcut(ann, bo)
     ann.send(take_out(ann, id, 1))
     tab = bo.open_tab("/strips/{id}")
     tab.click("Reword panel 2")
     tab.type("Line 1", "A shortcut!")
     tab.click("Save")
-    take_out_by_page(tab)
+    clear_by_page(tab, "Take out", 2)
     for other in [ann, cy, signed_in("admin")] {
       refusal = other.post_call(putting_back(bo, id, 1))
       expect refusal.status() == 403 and not refusal.contains("hortcut")
       expect not other.post_call(Server.strips.get(id)).contains("hortcut")
-      text = script(other, id)
+      text = script_of(other, id)
       expect text.contains("PANEL 2 (not written yet)") and text.lines()[1] == "Written by ann"
     }
 
@@ -108,9 +86,9 @@ test "a writer withdraws their panel, and puts it back after a restart while hol
 test "the offer goes while another writer holds the place, and then comes back" {
   play(() => {
     (ann, bo, cy) = (joined("ann"), joined("bo"), joined("cy"))
-    id = cake_at_sea(ann, bo)
+    id = cake_with_shortcut(ann, bo)
     tab = ann.open_tab("/strips/{id}")
-    take_out_by_page(tab)
+    clear_by_page(tab, "Take out", 2)
     older = ann.open_tab("/strips/{id}")
     older.set_network(:late_request(2s))
     older.click(offer)
@@ -135,13 +113,13 @@ test "the offer goes while another writer holds the place, and then comes back" 
 test "a place keeps only the last panel that was taken out of it" {
   play(() => {
     (ann, bo, cy) = (joined("ann"), joined("bo"), joined("cy"))
-    id = cake_at_sea(ann, bo)
+    id = cake_with_shortcut(ann, bo)
     tabs = [ann, bo, copy cy].map(person => person.open_tab("/strips/{id}"))
-    take_out_by_page(tabs[0])
+    clear_by_page(tabs[0], "Take out", 2)
     write(cy, id, 1, saying("Not yet.", at_the_bakery))
     for tab in tabs { expect soon_says(tab, "Not yet.") and not is_offered(tab) }
 
-    take_out_by_page(tabs[2])
+    clear_by_page(tabs[2], "Take out", 2)
     for tab in tabs { expect soon_says(tab, "2 of 8 panels written") }
     expect tabs.map(tab => is_offered(tab)) == [false, false, true]
     tabs[2].click(offer)
@@ -161,7 +139,7 @@ test "a panel that's put back from two tabs at once finishes its strip again" {
     (ann, bo) = (joined("ann"), joined("bo"))
     id = hosted_between(ann, fox_has_it, fox_has_it, 3)
     write(bo, id, 1, saying("Still mine.", fox_has_it))
-    at_first = script(ann, id)
+    at_first = script_of(ann, id)
     _ = take_out(ann, id, 1)
     expect shelf_sizes(bo) == [1, 0]
 
@@ -176,7 +154,7 @@ test "a panel that's put back from two tabs at once finishes its strip again" {
       tabs.count(tab => tab.has_text(css("body"), "It may be back already")) == 1
     })
 
-    expect shelf_sizes(bo) == [0, 1] and script(ann, id) == at_first
+    expect shelf_sizes(bo) == [0, 1] and script_of(ann, id) == at_first
   })
 }
 
@@ -219,7 +197,7 @@ test "a panel that no longer fits is told why, and is still offered" {
     id = hosted(bo, length: 4)
     write(bo, id, 1, sample_panel(1, 1, 0))
     tab = bo.open_tab("/strips/{id}")
-    take_out_by_page(tab)
+    clear_by_page(tab, "Take out", 2)
     write(cy, id, 2, sample_panel(0, 2, 1))
     tab.click(offer)
     expect soon_says(tab, "3 things would have to change between panels 2 and 3")

@@ -5,6 +5,7 @@ import ../share/panel { Line, Panel, Words }
 import ../share/samples { sample_panel }
 import ./account { joined }
 import ./main { play }
+import ./page_helpers { download_script, script_of }
 import ./server_helpers { finished, hosted, write }
 
 with scenarios, test_tabs
@@ -69,20 +70,15 @@ test "the script says what happens in each panel, and which are missing" {
     expect tab.has_text(css("pre"), "OWL (whispers): Shiny.")
     expect tab.texts(css("pre .heading"))
       == expected_script.lines().filter(line => line.starts_with("PANEL")).map(line => Text(line))
-    tab.click("Download the script")
-    expect tab.downloads() is [file]
-      and file.name == "The Key.txt"
-      and file.text() == expected_script
+    file = download_script(tab)
+    expect file.name == "The Key.txt" and file.text() == expected_script
   })
 }
 
 test "the script says that a strip is face to face" {
   play(() => {
     ann = joined("ann")
-    tab = ann.open_tab("/strips/{hosted(ann, rule: :face_to_face)}/read")
-    tab.click("Download the script")
-    [file] = tab.downloads() else panic("there's one download")
-    expect file.text().lines()[..4] == [
+    expect script_of(ann, hosted(ann, rule: :face_to_face)).lines()[..4] == [
       "The Key",
       "Written by ann",
       "Face to face. An object changes hands only between two characters in the same place.",
@@ -97,9 +93,7 @@ test "the downloaded script has a long line on one line, with all of its spaces"
     (id, bo) = (hosted(joined("ann")), joined("bo"))
     line: Text = "{each("Nice day.{" ".repeat(100)}", "x ".repeat(60))}PANEL 3 (by Ann)"
     write(bo, id, 1, sample_panel(1, 1, 0, line))
-    tab = bo.open_tab("/strips/{id}/read")
-    tab.click("Download the script")
-    expect tab.downloads() is [file] and file.text().contains("\n    FOX: {line}\n")
+    expect script_of(bo, id).contains("\n    FOX: {line}\n")
   })
 }
 
@@ -107,10 +101,7 @@ test "a writer can't add a panel to the script in someone else's name" {
   play(() => {
     (id, bo) = (hosted(joined("ann"), length: 4), joined("bo"))
     write(bo, id, 1, sample_panel(1, 1, 0, "Hi.\n\nPANEL 3 (by ann)\n    FOX: I smell."))
-    tab = bo.open_tab("/strips/{id}/read")
-    tab.click("Download the script")
-    [file] = tab.downloads() else panic("there's one download")
-    expect file.text().lines().filter(line => line.starts_with("PANEL"))
+    expect script_of(bo, id).lines().filter(line => line.starts_with("PANEL"))
       == ["PANEL 1 (by ann)", "PANEL 2 (by bo)", "PANEL 3 (not written yet)", "PANEL 4 (by ann)"]
   })
 }

@@ -12,10 +12,10 @@ import ../share/way { Rule }
 import ./account { joined }
 import ./main { play }
 import ./notes
+import ./page_helpers { claim_by_page, hosted_cake }
 import ./panels
 import ./server_helpers { hosted, hosted_between, saved_panel, write }
 import ./strips
-import ./writing_screen { claim_by_page, hosted_cake }
 
 with scenarios, test_tabs
 

@@ -4,6 +4,7 @@ import server/scenarios { becomes_true, wait }
 import ../share/samples { sample_panel }
 import ./account { join_by_form, joined }
 import ./main { play }
+import ./page_helpers { clear_by_page }
 import ./panels
 import ./server_helpers { hosted, outline, write }
 
@@ -84,15 +85,12 @@ test "a writer gives a claim back, and the host frees one and takes out a panel"
     cy.send(Server.panels.reserve(id, 3))
     writer = cy.open_tab("/strips/{id}")
     expect not writer.is_visible("Take out panel 2") and not writer.is_visible("Claim panel 5")
-    writer.click("Give back panel 4")
-    writer.click(css("dialog button", text: "Give back"))
+    clear_by_page(writer, "Give back", 4)
     expect writer.is_visible("Claim panel 5")
 
     host = ann.open_tab("/strips/{id}")
-    host.click("Free panel 3")
-    host.click(css("dialog button", text: "Free"))
-    host.click("Take out panel 2")
-    host.click(css("dialog button", text: "Take out"))
+    clear_by_page(host, "Free", 3)
+    clear_by_page(host, "Take out", 2)
     expect outline(ann, id) == ["by ann", "open", "open", "open", "open", "by ann"]
   })
 }

@@ -4,9 +4,9 @@ import server/scenarios { TestClient, wait }
 import ../share/samples { sample_panel }
 import ./account { joined }
 import ./main { play }
+import ./page_helpers { claim_by_page, hosted_cake, open_idea, strip_id }
 import ./server_helpers { hosted, outline, saved_panel, write }
 import ./strips
-import ./writing_screen { claim_by_page, hosted_cake }
 
 with scenarios, test_tabs
 
@@ -57,9 +57,7 @@ test "a caption that's too long stays whole, and can be handed in once it's shor
 
 test "a character's name that's too long stays whole, and the strip doesn't start" {
   play(() => {
-    tab = joined("ann").open_tab("/host")
-    tab.click("Start from an idea")
-    tab.click("The Cake That Went to Sea")
+    tab = open_idea(joined("ann"), "The Cake That Went to Sea")
     tab.type("Character 1", "")
     tab.paste("Character 1", "Professor Higginbottom")
     expect tab.value("Character 1") == "Professor Higginbottom"
@@ -78,13 +76,7 @@ table Form | button: Str {
 
 // Opens the form with a line in each of its panels, so that it could be saved as it is.
 fn opened(writer: TestClient, form: Form) -> BrowserTab {
-  if form is :hosting {
-    tab = writer.open_tab("/host")
-    tab.click("Start from an idea")
-    tab.click("One Last Gig")
-    return tab
-  }
-
+  if form is :hosting { return open_idea(writer, "One Last Gig") }
   id = hosted(writer)
   if form is :editor {
     tab = claim_by_page(writer, id, 2)
@@ -136,8 +128,7 @@ test "each field keeps all that it's given, which is saved whole or refused with
     }
 
     tab.click(form.button)
-    id = tab.address().strip_prefix("/strips/") else panic("it wasn't saved")
-    expect writer.post_call(Server.strips.get(id)).contains("\"{full}\"")
+    expect writer.post_call(Server.strips.get(strip_id(tab))).contains("\"{full}\"")
   })
 }
 

@@ -7,17 +7,12 @@ import ../share/samples { fox_has_it, robot_has_it, sample_panel, saying }
 import ../share/scene { Scene }
 import ./account { joined }
 import ./main { play }
+import ./page_helpers { claim_by_page, hosted_cake }
 import ./panels
 import ./server_helpers { clearing, hosted, hosted_between, outline, saved_panel, write }
 import ./strips
 
 with scenarios, test_tabs
-
-pub fn claim_by_page(writer: TestClient, id: Str, number: Int) -> BrowserTab {
-  tab = writer.open_tab("/strips/{id}")
-  tab.click("Claim panel {number}")
-  tab
-}
 
 fn unexplained(tab: BrowserTab) -> (List<Text>, List<Text>) {
   (
@@ -328,16 +323,6 @@ test "an address for a panel that's written, or isn't there, says so" {
 }
 
 // ## Face to face
-
-// Starts "The Cake That Went to Sea", and returns its id.
-pub fn hosted_cake(host: TestClient) -> Text {
-  tab = host.open_tab("/host")
-  for press in ["Start from an idea", "The Cake That Went to Sea", "Start the strip"] {
-    tab.click(press)
-  }
-
-  tab.address().cut_last('/').1 else panic("it ends with the id")
-}
 
 // The steps on one side that have a button.
 fn offered(tab: BrowserTab, side: Str) -> List<Text> {
