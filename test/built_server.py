@@ -3,7 +3,9 @@ import contextlib
 import http.cookiejar
 import json
 import os
+import pathlib
 import subprocess
+import tarfile
 import threading
 import time
 import urllib.request
@@ -11,6 +13,13 @@ import urllib.request
 URL = os.environ["URL"]
 ACCOUNT = {"email": "admin@example.com", "password": "a-long-password"}
 log = []
+
+
+def use_earlier_store(archive):
+    """Has the server start on what an earlier build saved, which is packed in a file in test/."""
+    os.environ["DATA"] = "earlier"
+    with tarfile.open(pathlib.Path(__file__).with_name(archive)) as saved:
+        saved.extractall("earlier")
 
 
 @contextlib.contextmanager

@@ -3,20 +3,15 @@
 
 It has one strip of five panels. In panel 2, Robot gets the key from Fox, who is in another place.
 """
-import os
-import pathlib
 import re
 import sys
-import tarfile
 
 sys.dont_write_bytecode = True
-from built_server import ACCOUNT, call, running_server, screen
+from built_server import ACCOUNT, call, running_server, screen, use_earlier_store
 
 STRIP = "06649b96d9f980b30b27578171dc72d1"
 
-os.environ["DATA"] = "earlier"
-with tarfile.open(pathlib.Path(__file__).with_suffix(".tgz")) as saved:
-    saved.extractall("earlier")
+use_earlier_store("earlier_strip.tgz")
 
 with running_server():
     call("account/sign_in", **ACCOUNT)

@@ -3,19 +3,14 @@
 
 It has one strip of four panels. The admin wrote them all, and then took out panel 2.
 """
-import os
-import pathlib
 import sys
-import tarfile
 
 sys.dont_write_bytecode = True
-from built_server import ACCOUNT, call, running_server, screen
+from built_server import ACCOUNT, call, running_server, screen, use_earlier_store
 
 STRIP = "06649ca6c86a6014ddbfa2b3d3aac4f7"
 
-os.environ["DATA"] = "earlier"
-with tarfile.open(pathlib.Path(__file__).with_suffix(".tgz")) as saved:
-    saved.extractall("earlier")
+use_earlier_store("earlier_taking_out.tgz")
 
 with running_server():
     call("account/sign_in", **ACCOUNT)
