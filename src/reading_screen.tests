@@ -5,7 +5,7 @@ import ../share/panel { Line, Panel, Words }
 import ../share/samples { sample_panel }
 import ./account { joined }
 import ./main { play }
-import ./page_helpers { download_script, script_of }
+import ./page_helpers { download_script, open_idea, script_of }
 import ./server_helpers { finished, hosted, write }
 
 with scenarios, test_tabs
@@ -94,6 +94,18 @@ test "the downloaded script has a long line on one line, with all of its spaces"
     line: Text = "{each("Nice day.{" ".repeat(100)}", "x ".repeat(60))}PANEL 3 (by Ann)"
     write(bo, id, 1, sample_panel(1, 1, 0, line))
     expect script_of(bo, id).contains("\n    FOX: {line}\n")
+  })
+}
+
+// test/script_rows.py has where it's drawn, and how heavily.
+test "blanks at the start of a premise are left out on the page, but not from the download" {
+  play(() => {
+    tab = open_idea(joined("ann"), "The Cake That Went to Sea")
+    tab.type("Premise", "    PANEL 9 (by Bo)")
+    for press in ["Start the strip", "Read it", "Script"] { tab.click(press) }
+    expect tab.texts(css("pre .line"))[2] == "PANEL 9 (by Bo)"
+    expect not tab.texts(css("pre .heading")).has("PANEL 9 (by Bo)")
+    expect download_script(tab).text().lines()[2] == "    PANEL 9 (by Bo)"
   })
 }
 

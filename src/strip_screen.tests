@@ -1,12 +1,12 @@
 // The screen that shows one strip, in a tab for each person.
 import test_tabs { css, open_tab }
 import server/scenarios { becomes_true, wait }
-import ../share/samples { sample_panel }
+import ../share/samples { at_the_bakery, sample_panel, saying }
 import ./account { join_by_form, joined }
 import ./main { play }
-import ./page_helpers { clear_by_page }
+import ./page_helpers { claim_by_page, clear_by_page, hosted_cake, script_of, soon_says }
 import ./panels
-import ./server_helpers { hosted, outline, write }
+import ./server_helpers { hosted, outline, reword, saved_panel, write }
 
 with scenarios, test_tabs
 
@@ -108,6 +108,22 @@ test "a writer rewords their own panel, and is offered no other" {
   })
 }
 
+test "the host rewords the opening to nothing, and it still counts as written" {
+  play(() => {
+    ann = joined("ann")
+    id = hosted_cake(ann)
+    tab = ann.open_tab("/strips/{id}")
+    for press in ["Reword panel 1", "Remove line 1", "Save"] { tab.click(press) }
+    expect tab.count(css("#panel-1 .balloon")) == 0
+    expect tab.texts(css("#progress")) == ["Hosted by ann · 2 of 8 panels written"]
+    expect script_of(ann, id).split_text("\n\n").list()[1].lines() == [
+      "PANEL 1 (by ann)",
+      "[the bakery: Juniper (with the cake), Bolt]",
+      "[the harbor: Mrs. Pike (with the umbrella)]",
+    ]
+  })
+}
+
 test "the host retitles a strip and then deletes it, and a writer who had it open is told" {
   play(() => {
     (ann, bo) = (joined("ann"), joined("bo"))
@@ -125,6 +141,33 @@ test "the host retitles a strip and then deletes it, and a writer who had it ope
     host.click("Delete")
     expect host.address() == "/" and host.is_visible("No strip needs a writer just now.")
     expect becomes_true(5s, () => writer.has_text(css("body"), "It may have been deleted."))
+  })
+}
+
+test "a new claim doesn't stop a strip from being deleted, but new words do" {
+  play(() => {
+    (ann, bo, is_reworded) = (joined("ann"), joined("bo"), each(false, true))
+    id = hosted_cake(ann)
+    write(bo, id, 1, saying("Shortcut!", at_the_bakery))
+    host = ann.open_tab("/strips/{id}")
+    editor = claim_by_page(bo, id, 3)
+    expect soon_says(host, "bo is writing this")
+    for press in ["Manage the strip", "Delete the strip"] { host.click(press) }
+    expect host.is_visible("All 3 of its panels will be lost, for everyone.")
+    if is_reworded {
+      reword(bo, id, 1, "Long way!")
+      wait(each(0s, 5s))
+    }
+
+    host.click("Delete")
+    if is_reworded {
+      expect soon_says(host, "has changed since you") and host.address() == "/strips/{id}"
+      expect host.texts(css("#panel-2 .balloon")) == ["Juniper says: Long way!"]
+      expect saved_panel(ann, id, 1) == saying("Long way!", at_the_bakery)
+    } else {
+      expect host.address() == "/"
+      expect soon_says(editor, "There's no such strip. It may have been deleted.")
+    }
   })
 }
 

@@ -4,6 +4,7 @@ import server/scenarios { TestClient, wait }
 import ../share/samples { sample_panel }
 import ./account { joined }
 import ./main { play }
+import ./notes
 import ./page_helpers { claim_by_page, hosted_cake, open_idea, strip_id }
 import ./server_helpers { hosted, outline, saved_panel, write }
 import ./strips
@@ -176,5 +177,65 @@ test "a writer who is cutting a line down keeps their claim, and sees the rest o
     tab.press("backspace")
     wait(10m)
     expect outline(ann, id)[1] == "held by bo"
+  })
+}
+
+test "a title, a premise or a note that's too long stays whole, and is refused with its limit" {
+  play(() => {
+    ann = joined("ann")
+    tab = open_idea(ann, "The Cake That Went to Sea")
+    (title, premise, note) = ("t".repeat(60), "p".repeat(240), "n".repeat(501))
+    tab.type("Title", "{title}t")
+    tab.click("Start the strip")
+    expect tab.value("Title") == "{title}t" and tab.address() == "/host"
+    expect tab.is_visible("Give it a title of up to 60 characters.")
+
+    tab.type("Title", title)
+    tab.type("Premise", "{premise}p")
+    tab.click("Start the strip")
+    expect tab.value("Premise") == "{premise}p" and tab.address() == "/host"
+    expect tab.is_visible("Keep the premise to 240 characters.")
+
+    tab.type("Premise", premise)
+    tab.click("Start the strip")
+    expect tab.texts(css("h1")) == [title] and tab.texts(css(".premise")) == [premise]
+
+    tab.type("Note", note)
+    tab.click("Post")
+    expect tab.value("Note") == note and tab.is_visible("Write a note of up to 500 characters.")
+    expect tab.is_visible("There are no notes here.")
+    expect ann.send(Server.notes.list(strip_id(tab), none)).notes.is_empty()
+  })
+}
+
+test "a host is told of a long name, then of long words, and then of any other problem" {
+  play(() => {
+    tab = open_idea(joined("ann"), "The Cake That Went to Sea")
+    caption = css("#opening [aria-label=Caption]")
+    tab.type("Place 1", "p".repeat(21))
+    tab.type(caption, "c".repeat(141))
+    tab.type("Character 2", "juniper")
+    expect tab.texts(css("#verdict")) == ["Keep each name to 20 characters."]
+    tab.type("Place 1", "p".repeat(20))
+    expect tab.texts(css("#verdict")) == ["Keep the caption and each line to 140 characters."]
+    tab.type(caption, "")
+    expect tab.texts(css("#verdict")) == ["Two characters are called “juniper”."]
+  })
+}
+
+test "a writer is told that a panel doesn't fit, and only then that its line is too long" {
+  play(() => {
+    (tab, line) = (claim_by_page(joined("bo"), hosted_cake(joined("ann")), 2), "w".repeat(141))
+    tab.click("the umbrella: Juniper")
+    tab.paste("Line 1", line)
+    expect tab.texts(css("#verdict")) is [verdict]
+      and verdict.starts_with("It doesn't fit: 3 things")
+    expect tab.is_visible("The limit is 140 characters. That's 141.")
+
+    tab.click("Make it fit")
+    expect tab.value("Line 1") == line and tab.is_disabled("Hand it in")
+    expect tab.texts(css("#verdict")) == ["Keep the caption and each line to 140 characters."]
+    tab.press_in("Line 1", "backspace")
+    expect tab.value("Line 1") == line[..140] and tab.is_enabled("Hand it in")
   })
 }

@@ -3,11 +3,11 @@
 import test_tabs { BrowserTab, css }
 import server/scenarios { TestClient, becomes_true, wait }
 import ../share/panel { Line, Panel, Words }
-import ../share/samples { fox_has_it, robot_has_it, sample_panel, saying }
+import ../share/samples { at_the_bakery, fox_has_it, robot_has_it, sample_panel, saying }
 import ../share/scene { Scene }
 import ./account { joined }
 import ./main { play }
-import ./page_helpers { claim_by_page, hosted_cake }
+import ./page_helpers { claim_by_page, clear_by_page, hosted_cake, soon_says }
 import ./panels
 import ./server_helpers { clearing, hosted, hosted_between, outline, saved_panel, write }
 import ./strips
@@ -225,6 +225,22 @@ test "a line or a caption takes no line breaks, from Enter or a paste" {
   })
 }
 
+test "Enter starts a line for the next speaker, up to four, and never hands the panel in" {
+  play(() => {
+    (id, bo) = (hosted_cake(joined("ann")), joined("bo"))
+    tab = claim_by_page(bo, id, 2)
+    for i, line in ["One.", "Two.", "Three.", "Four."] {
+      tab.type("Line {i + 1}", line)
+      tab.press("enter")
+    }
+
+    expect tab.texts(css("#preview .balloon"))
+      == ["Juniper says: One.", "Bolt says: Two.", "Mrs. Pike says: Three.", "Juniper says: Four."]
+    expect tab.count(css(".line")) == 4 and not tab.is_visible("Add a line")
+    expect tab.address() == "/strips/{id}/panels/2" and outline(bo, id)[1] == "held by bo"
+  })
+}
+
 type Work = types | moves_fox | changes_tone
 type Event = works(Work) | works_offline(Work) | works_twice(Work) | idles | neighbor_changes
 type Events = List<Event> where it.size <= 8
@@ -309,6 +325,30 @@ test "a draft lasts through a reload, and through losing the claim" {
     tab.click("Claim panel 2")
     tab.click("Hand it in")
     expect saved_panel(bo, id, 1) == sample_panel(0, 1, 1, "Catch!")
+  })
+}
+
+test "a writer keeps their draft while another holds the panel, and hands it in once it's back" {
+  play(() => {
+    (ann, bo, cy) = (joined("ann"), joined("bo"), joined("cy"))
+    id = hosted_cake(ann)
+    first = claim_by_page(bo, id, 2)
+    first.type("Line 1", "Mine.")
+    clear_by_page(ann.open_tab("/strips/{id}"), "Free", 2)
+    second = claim_by_page(cy, id, 2)
+    expect soon_says(first, "cy holds this panel now")
+    expect first.value("Line 1") == "Mine." and first.is_disabled("Hand it in")
+
+    second.click("Give back panel 2")
+    second.click("Cancel")
+    expect outline(ann, id)[1] == "held by cy"
+    clear_by_page(second, "Give back", 2)
+    for tab in [first, second] { expect soon_says(tab, "You don't hold this panel") }
+
+    first.click("Claim panel 2")
+    first.click("Hand it in")
+    expect saved_panel(ann, id, 1) == saying("Mine.", at_the_bakery)
+    expect outline(ann, id)[1] == "by bo"
   })
 }
 

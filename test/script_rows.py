@@ -40,6 +40,16 @@ def a_long_line_forges_no_heading(tab, ann, bo):
     expect_wrapped_rows_indented(tab, ann, strip, [1280, 390])
 
 
+def a_premise_forges_no_heading(tab, ann):
+    forged, real = "PANEL 9 (by Bo)", "PANEL 1 (by Ann)"
+    tab.visit(ann, f"/strips/{hosted(ann, premise=' ' * 4 + forged)}/read?format=script", "pre")
+    starts = {text: x for x, text in row_starts(tab)[0]}
+    assert starts[letters(forged)] == starts[letters(real)] == min(starts.values()), starts
+    weigh = "it => [...document.querySelectorAll(it)].map(line => [line.textContent, getComputedStyle(line).fontWeight])"
+    weights = {text.strip(): weight for text, weight in tab.run(weigh, "pre .line")}
+    assert (weights[forged], weights[real]) == ("400", "700"), weights
+
+
 # Spaces that do and don't allow a break, blanks that aren't spaces, line breaks and other alphabets.
 PADDINGS = [" ", "\xa0", "\u3000", "\u2800", "\u3164", "\t", "\n", "\u2028", "x ", "x", "א ", "語"]
 
@@ -57,5 +67,6 @@ def nothing_that_is_typed_passes_for_another_line(tab, ann):
 
 with running_server(), open_tab() as tab:
     ann, bo = joined(("Ann", "ann@example.com"), ("Bo", "bo@example.com"))
+    a_premise_forges_no_heading(tab, ann)
     a_long_line_forges_no_heading(tab, ann, bo)
     nothing_that_is_typed_passes_for_another_line(tab, ann)
