@@ -1,4 +1,5 @@
 // How things stand in one panel, and what has to change to get from there to another.
+part scene_proofs
 
 // Characters, places and objects go by their positions in the strip's cast. An object has one
 // holder, and is wherever they are, so there's no way to write down an object in two places.
@@ -108,7 +109,7 @@ pub spec fn Scene.is_mix_of(self, one: Scene, other: Scene) -> Bool {
     }
 }
 
-// The brief's rule for two panels in a row, written without `distance`.
+// SPEC.md's rule for two panels in a row, written without `distance`.
 pub spec fn Scene.may_lead_to(self, next: Scene) -> Bool {
   (next.holders == @holders and differ_once(@places, next.places))
     or (next.places == @places and differ_once(@holders, next.holders))
@@ -118,43 +119,4 @@ spec fn differ_once(these: [Size], those: [Size]) -> Bool {
   these.size == those.size and every i in 0..these.size {
     every j in 0..i { these[i] == those[i] or these[j] == those[j] }
   }
-}
-
-// A distance of at most one means just that: one character moves, or one object changes hands.
-pub proof fn one_change_apart(from: Scene, to: Scene) {
-  require from.is_like(to)
-  claim (distance(from, to) <= 1) == from.may_lead_to(to)
-}
-
-// Going by way of a third scene never takes fewer changes.
-pub proof fn no_shortcut(from: Scene, via: Scene, to: Scene) {
-  require from.is_like(via), via.is_like(to)
-  claim distance(from, to) <= distance(from, via) + distance(via, to)
-}
-
-// Unless a strip is face to face, the editor has a button beside each unexplained change, which
-// makes it now or undoes it. Either leaves one change fewer on that side.
-pub proof fn one_fewer(from: Scene, to: Scene, change: Change) {
-  require from.is_like(to), changes(from, to).has(change)
-  claim distance(from.after(change), to) == distance(from, to) - 1
-  claim distance(from, to.after(change.undone())) == distance(from, to) - 1
-
-  prove change.leads(from, to)
-
-  match change {
-    :moves(character, _, _) => one_mismatch_fewer(from.places, to.places, character)
-    :changes_hands(object, _, _) => one_mismatch_fewer(from.holders, to.holders, object)
-  }
-}
-
-proof fn one_mismatch_fewer(these: [Size], those: [Size], at: Size) {
-  require these.size == those.size, at < these.size, these[at] != those[at]
-  claim mismatches(these.with_item_at(at, those[at]), those) == mismatches(these, those) - 1
-  claim mismatches(these, those.with_item_at(at, these[at])) == mismatches(these, those) - 1
-}
-
-pub proof fn mismatches_after(these: [Size], those: [Size], at: Size, value: Size) {
-  require these.size == those.size, at < these.size
-  claim mismatches(these.with_item_at(at, value), those)
-    == mismatches(these, those) - Int(these[at] != those[at]) + Int(value != those[at])
 }

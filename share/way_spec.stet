@@ -1,7 +1,8 @@
 // What a way is, and how short one can be. None of this knows how the search works.
 part of way
 
-// The ticket's rule for two panels in a row, written without `allows`.
+// Whether one panel may follow another: at most one thing changes, and if the strip is face to
+// face, an object only goes to someone in its holder's place. This is written without `allows`.
 pub spec fn Rule.lets_follow(self, scene: Scene, next: Scene) -> Bool {
   scene.may_lead_to(next)
     and (self is :anywhere or every object, holder in scene.holders {

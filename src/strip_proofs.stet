@@ -1,4 +1,4 @@
-// What's true of every Strip, in the brief's words. These read the slots for themselves, so a slip
+// What's true of every Strip, in SPEC.md's words. These read the slots for themselves, so a slip
 // in `is_sound`, or in anything that it calls, can't go unnoticed.
 part of strip
 
