@@ -69,8 +69,8 @@ pub fn Strip.new(host_id: Str, heading: Heading, setup: Setup) -> Strip {
   check_title(heading)
   if setup.problem() is some(problem) { fail calls.invalid(problem) }
   var slots = List.filled(setup.length, Slot.empty)
-  slots[0] = written_by(host_id, setup.opening)
-  slots[setup.length - 1] = written_by(host_id, setup.ending)
+  slots[0] = :written(written_by(host_id, setup.opening))
+  slots[setup.length - 1] = :written(written_by(host_id, setup.ending))
   prove slots.all(slot => slot.keeps_to(setup.cast))
   prove is_bridgeable(setup.rule, scenes_in(slots))
   Strip { host_id, heading, cast: setup.cast, slots, rule: setup.rule }
@@ -94,9 +94,8 @@ fn check_title(heading: Heading) {
   if not is_visible(heading.title) { fail calls.invalid("Give it a title.") }
 }
 
-fn written_by(writer_id: Str, panel: Panel) -> Slot {
-  tidied = Panel { scene: panel.scene, words: panel.words.tidied() }
-  :written(Written { writer_id, panel: tidied })
+fn written_by(writer_id: Str, panel: Panel) -> Written {
+  Written { writer_id, panel: Panel { scene: panel.scene, words: panel.words.tidied() } }
 }
 
 spec fn Strip.differs_only_at(self, before: Strip, position: Size) -> Bool {
@@ -107,6 +106,15 @@ spec fn Strip.differs_only_at(self, before: Strip, position: Size) -> Bool {
 
 pub fn Strip.slot(self, position: Size) -> Slot {
   @slots.get(position) else fail calls.not_found("This strip has no such panel.")
+}
+
+fn Strip.unwritten_slot(self, position: Size) -> Slot {
+  slot = @slot(position)
+  if slot is :written(_) {
+    fail calls.invalid("Panel {number(position)} has already been written.")
+  }
+
+  slot
 }
 
 pub fn Strip.is_end(self, position: Size) -> Bool { position == 0 or position == @slots.size - 1 }
@@ -130,8 +138,7 @@ pub fn Strip.hold(edit self, writer_id: Str, position: Size, now: Moment) {
   claim if succeeds { @differs_only_at(old self, position) } else { self == old self }
   claim never panics
 
-  slot = @slot(position)
-  if slot is :written(_) { fail already_written(position) }
+  slot = @unwritten_slot(position)
   if not slot.is_held_by(writer_id) {
     if not slot.is_free(now) {
       fail calls.invalid("Another writer has claimed panel {number(position)}.")
@@ -143,10 +150,6 @@ pub fn Strip.hold(edit self, writer_id: Str, position: Size, now: Moment) {
   }
 
   @slots[position] = :held(Hold { writer_id, until: now + hold_time })
-}
-
-fn already_written(position: Size) -> calls.CallError {
-  calls.invalid("Panel {number(position)} has already been written.")
 }
 
 // Puts a panel in the slot that its writer holds.
@@ -166,19 +169,13 @@ pub fn Strip.write(edit self, writer_id: Str, position: Size, panel: Panel) {
   claim if succeeds { @differs_only_at(before, position) } else { self == before }
   claim never panics
 
-  slot = @slot(position)
-  if slot is :written(_) { fail already_written(position) }
+  slot = @unwritten_slot(position)
   if not slot.is_held_by(writer_id) {
     fail calls.forbidden("You don't hold panel {number(position)}, so you can't hand it in.")
   }
 
   @check_contents(position, panel)
-  @check_fit(position, panel.scene)
-  written = written_by(writer_id, panel)
-  prove scenes_in(@slots.with_item_at(position, written))
-    == @scenes().with_item_at(position, panel.scene)
-  prove is_bridgeable(@rule, scenes_in(@slots.with_item_at(position, written)))
-  @slots[position] = written
+  @fill(position, written_by(writer_id, panel))
 }
 
 // Restores a panel that was taken out. It has to fit again, since others may have been written
@@ -193,8 +190,7 @@ pub fn Strip.put_back(edit self, position: Size, written: Written, now: Moment) 
   claim if succeeds { @differs_only_at(before, position) } else { self == before }
   claim never panics
 
-  slot = @slot(position)
-  if slot is :written(_) { fail already_written(position) }
+  slot = @unwritten_slot(position)
   if not slot.is_free(now) {
     fail calls.invalid("Panel {number(position)} can't be put back while it's claimed.")
   }
@@ -204,12 +200,8 @@ pub fn Strip.put_back(edit self, position: Size, written: Written, now: Moment) 
     fail calls.invalid("That panel has no words that can be seen, so it can't be put back.")
   }
 
-  @check_contents(position, written.panel)
-  @check_fit(position, written.panel.scene)
-  prove scenes_in(@slots.with_item_at(position, :written(written)))
-    == @scenes().with_item_at(position, written.panel.scene)
-  prove is_bridgeable(@rule, scenes_in(@slots.with_item_at(position, :written(written))))
-  @slots[position] = :written(written)
+  @check_cast(written.panel)
+  @fill(position, written)
 }
 
 // Whether it keeps to the cast, has words, and would leave a strip that can be finished.
@@ -219,15 +211,28 @@ pub spec fn Strip.would_accept(self, position: Size, panel: Panel) -> Bool {
     and is_bridgeable(@rule, @scenes().with_item_at(position, panel.scene))
 }
 
-fn Strip.check_fit(self, position: Size, scene: Scene) {
+// Puts a panel in a slot that isn't written, unless the strip then couldn't be finished.
+fn Strip.fill(edit self, position: Size, written: Written) {
+  claim if succeeds { @slots[position] == :written(written) }
+
+  scene = written.panel.scene
   if misfit(fit(@rule, @scenes(), position, scene)) is some(reason) {
     fail calls.invalid("This doesn't fit the strip as it is now: {reason}")
   }
+
+  spec filled = @slots.with_item_at(position, :written(written))
+  prove scenes_in(filled) == @scenes().with_item_at(position, scene)
+  prove is_bridgeable(@rule, scenes_in(filled))
+  @slots[position] = :written(written)
+}
+
+fn Strip.check_cast(self, panel: Panel) {
+  if not panel.keeps_to(@cast) { fail calls.invalid("A panel has to use this strip's cast.") }
 }
 
 // The opening and the ending may be silent, since a host only has to say how things stand.
 fn Strip.check_contents(self, position: Size, panel: Panel) {
-  if not panel.keeps_to(@cast) { fail calls.invalid("A panel has to use this strip's cast.") }
+  @check_cast(panel)
   if panel.words.is_silent() and not @is_end(position) {
     fail calls.invalid("Add a line of dialogue or a caption first.")
   }

@@ -9,7 +9,7 @@ fn may_have(second: Slot, third: Slot, rule: Rule = :anywhere) -> Bool {
 }
 
 fn written(fox: Size, owl: Size, holder: Size) -> Slot {
-  written_by("bo", sample_panel(fox, owl, holder))
+  :written(written_by("bo", sample_panel(fox, owl, holder)))
 }
 
 fn held(writer_id: Str) -> Slot { :held(Hold { writer_id, until: Moment.epoch() }) }
