@@ -7,8 +7,8 @@ import ./account_mail
 import ./roles { Role }
 import ./state { database, State }
 
-// The saved type lets some invisible text by, so that older names can still be read.
-pub type UserName = state.UserName where is_visible(it), "Enter a name of up to 100 characters."
+// What a request may give. The saved type lets some invisible text by, so that older names load.
+pub type NewUserName = state.UserName where is_visible(it), "Enter a name of up to 100 characters."
 
 pub fn name_of(db: State, user_id: Str) -> Text { db.names.get(user_id) else "" }
 
@@ -23,7 +23,7 @@ export query is_admin(user: User) -> Bool { user.role >= Role.admin.rank() }
 // save rows.
 export mutation join(
   edit session: Session,
-  name: UserName,
+  name: NewUserName,
   email: Text,
   password: Password,
   code: Text?,

@@ -6,8 +6,8 @@ import ./account
 import ./allowance
 import ./state { Note, State }
 
-// The saved type lets some invisible text by, so that older notes can still be read.
-pub type NoteText = state.NoteText where is_visible(it), "Write a note of up to 500 characters."
+// What a request may give. The saved type lets some invisible text by, so that older notes load.
+pub type NewNoteText = state.NoteText where is_visible(it), "Write a note of up to 500 characters."
 
 pub data ShownNote { key id: Text, author: Text, text: Text, at: Moment, may_remove: Bool }
 
@@ -31,7 +31,7 @@ export query list(user: User, db: State, strip_id: Text, before: Text?) -> Room 
   Room { notes: page.items, next: page.next }
 }
 
-export mutation add(user: User, edit db: State, edit tx: Tx, strip_id: Text, text: NoteText) {
+export mutation add(user: User, edit db: State, edit tx: Tx, strip_id: Text, text: NewNoteText) {
   _ = access.strip(db, user, strip_id)
   allowance.count_note(edit db, user.id, tx.now)
   db.notes.insert((strip_id, tx.new_id()), Note { author_id: user.id, text, at: tx.now })

@@ -29,9 +29,9 @@ pub fn Slot.keeps_to(self, cast: Cast) -> Bool {
   if self is :written(written) { written.panel.keeps_to(cast) } else { true }
 }
 
-// Whether it's written, with nothing but spaces for words. Unlike `Words.is_silent`, this takes an
-// invisible character for a word, as earlier builds did, so that their strips can still be read.
-pub fn Slot.is_wordless(self) -> Bool {
+// Whether it's written, with nothing but spaces for words. This is for saved strips, in which an
+// earlier build may have let invisible text by. Test new words with `Words.is_silent`.
+pub fn Slot.has_only_spaces(self) -> Bool {
   claim if result {
     self is :written(written) and written.panel.words.is_silent()
   }

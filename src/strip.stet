@@ -46,7 +46,7 @@ fn is_sound(rule: Rule, cast: Cast, slots: [Slot]) -> Bool {
     and slots.all(slot => slot.keeps_to(cast))
     and has_room_for_every_gap(rule, scenes_in(slots))
     and has_one_hold_each(slots)
-    and every position in 1..slots.size - 1 { not slots[position].is_wordless() }
+    and every position in 1..slots.size - 1 { not slots[position].has_only_spaces() }
 }
 
 fn has_one_hold_each(slots: [Slot]) -> Bool {
