@@ -46,10 +46,13 @@ pub fn strip_to_manage(db: State, user: User, id: Str) -> Strip {
   saved
 }
 
+// Whether they hold this slot, or wrote its panel.
 pub fn is_own(user: User, slot: Slot) -> Bool { slot.writer_id() == user.id }
 
-pub fn is_own_claim(user: User, occupant: Occupant) -> Bool {
-  occupant.writer_id == user.id and occupant.panel is none
+// Whether what they ask to clear is a claim of their own. That's only the browser's word for what
+// was there, so it mustn't allow any change.
+pub fn is_giving_back(user: User, asked: Occupant) -> Bool {
+  asked.writer_id == user.id and asked.panel is none
 }
 
 // Whether they may end the claim on a panel, or take it out if it's written.

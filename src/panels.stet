@@ -7,7 +7,6 @@ import ../share/continuity { is_bridgeable }
 import ../share/panel { Panel, Words }
 import ../share/wording { number }
 import ./access
-import ./roles { Role }
 import ./slot { Hold, Slot }
 import ./state { State }
 import ./strips { Occupant }
@@ -124,42 +123,28 @@ spec fn asked_for(words: Edit<Words>, saved: Words) -> Words? {
 // Ends a claim, or takes out a written panel and keeps it for them. `seen` comes from the browser,
 // so it's only compared.
 export mutation clear(user: User, edit db: State, seen: Seen<Occupant>) {
-  spec was = saved_slot(old db, seen.value.strip_id, seen.value.position)
-
-  // A claim can always be given back or freed, and a panel taken out, from a screen that shows it.
-  // Once the place has changed that's refused, except for giving back a claim that has gone.
-  claim succeeds
-    == ((old db).strips.row(seen.value.strip_id) is some(saved)
-      and was is some(slot)
-      and ((slot is :empty and seen.value.writer_id == user.id and seen.value.panel is none)
-        or ((slot.writer_id() == user.id
-            or saved.host_id == user.id
-            or user.role >= Role.staff.rank())
-          and 0 < seen.value.position < saved.slots.size - 1
-          and slot.writer_id() == seen.value.writer_id
-          and slot.panel() == seen.value.panel)))
+  spec asked = seen.value
+  spec is_own_claim_gone = asked.writer_id == user.id
+    and asked.panel is none
+    and saved_slot(old db, asked.strip_id, asked.position) == some(:empty)
+  claim succeeds == (asked.is_clearable(old db, user) or is_own_claim_gone)
   claim if succeeds {
-    saved_slot(db, seen.value.strip_id, seen.value.position) == some(:empty)
+    saved_slot(db, asked.strip_id, asked.position) == some(:empty)
   }
 
-  // It never takes away what someone else has put there since.
-  claim if succeeds and was is some(slot) and slot is not :empty {
-    slot.writer_id() == seen.value.writer_id
-      and (slot is :written(_)) == (seen.value.panel is not none)
-  }
+  claim leaves_the_rest(old db, db, asked.strip_id, asked.position)
 
-  claim leaves_the_rest(old db, db, seen.value.strip_id, seen.value.position)
-
-  (id, position) = (seen.value.strip_id, seen.value.position)
+  Occupant { strip_id: id, position, .. } = seen.value
   var strip = access.strip(db, user, id)
-  occupant = strips.occupant(id, strip, position) else {
-    if access.is_own_claim(user, seen.value) { return }
-    fail calls.invalid("Panel {number(position)} has been emptied since you saw it.")
-  }
+  slot = strip.slot(position)
 
+  // Someone who gives back a claim only wants to be rid of it, so it's no matter if it has gone.
+  if slot is :empty and access.is_giving_back(user, seen.value) { return }
+
+  occupant = strips.occupant(id, strip, position)
+    else fail calls.invalid("Panel {number(position)} has been emptied since you saw it.")
   access.check_may_clear(user, strip, position)
   seen.check_unchanged(occupant)
-  slot = strip.slot(position)
   strip.clear(position)
   db.strips.put(id, strip)
   if slot is :written(written) { db.taken_out.put((id, position), Private(user.id, written)) }
@@ -181,7 +166,7 @@ export mutation put_back(user: User, edit db: State, edit tx: Tx, seen: Seen<Occ
 
   claim leaves_the_rest(old db, db, asked.strip_id, asked.position)
 
-  (id, position) = (seen.value.strip_id, seen.value.position)
+  Occupant { strip_id: id, position, .. } = seen.value
   var strip = access.strip(db, user, id)
   written = access.panel_to_put_back(db, user, id, strip, position)
   seen.check_unchanged(

@@ -50,10 +50,11 @@ spec fn ShownSlot.shows(self, slot: Slot) -> Bool {
   }
 }
 
-// What someone saw in a slot when they chose to clear it. If a claim has become a written panel
-// since, or gone to another writer, that's left alone.
+// A claim or a panel, and the place that it's in or was taken out of. `panel` is none for a claim.
+// The page sends one back to say which it means, when it clears a place or puts a panel back.
 pub data Occupant { strip_id: Text, position: Size, writer_id: Text, panel: Panel? }
 
+// What's in a place now. This is none if it's empty.
 pub fn occupant(strip_id: Str, strip: Strip, position: Size) -> Occupant? {
   slot = strip.slot(position)
   Occupant { strip_id, position, writer_id: try slot.writer_id(), panel: slot.panel() }
@@ -62,6 +63,19 @@ pub fn occupant(strip_id: Str, strip: Strip, position: Size) -> Occupant? {
 // The same for a panel that has been taken out.
 pub fn former_occupant(strip_id: Str, position: Size, written: Written) -> Occupant {
   Occupant { strip_id, position, writer_id: written.writer_id, panel: written.panel }
+}
+
+// Whether this is just what's in its place, which isn't an end, and they're its writer, the host or
+// staff.
+pub spec fn Occupant.is_clearable(self, db: State, user: User) -> Bool {
+  strip = db.strips.row(@strip_id) else return false
+  0 < @position < strip.slots.size - 1
+    and (@writer_id == user.id or strip.host_id == user.id or user.role >= Role.staff.rank())
+    and match strip.slots[@position] {
+      :empty => false
+      :held(hold) => @writer_id == hold.writer_id and @panel is none
+      :written(written) => @writer_id == written.writer_id and @panel == written.panel
+    }
 }
 
 // Whether this is the panel that they last took out of its place, they could still take it out, and
