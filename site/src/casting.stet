@@ -6,7 +6,7 @@ import /share/cast { Backdrop, Cast, Character, Figure, Object, Place, Shape }
 import /share/panel { Panel }
 import /share/scene { Scene }
 import /share/setup { Setup }
-import ./too_long { chosen }
+import ./drafted { chosen }
 
 pub type Part = character | place | object
 

@@ -15,20 +15,21 @@ import /src/strips
 import ./cast_fields { CastFields }
 import ./casting
 import ./casting { Part }
+import ./drafted { setup_so_far }
 import ./drawing { Drawing }
 import ./gap_list { GapHeading, GapList, OneWayNote }
 import ./ideas { ideas }
 import ./layout { Field, Shell }
 import ./panel_fields { SceneFields, WordsFields }
-import ./too_long
+import ./too_long { has_long_name, has_long_text, names_problem, words_problem }
 
 view HostingScreen() at "/host" in Shell {
   var draft = Draft<Pitch>.blank().preset((edit new) => new.setup.set(casting.first_setup()))
-  live setup = too_long.setup_to_draw(@draft.setup)
-  live problem: Text? = if @draft.setup.cast.value() is none {
-    too_long.names_problem
-  } else if @draft.setup.value() is none {
-    too_long.words_problem
+  live setup = setup_so_far(@draft.setup)
+  live problem: Text? = if has_long_name(@draft.setup.cast) {
+    names_problem
+  } else if has_long_text(@draft.setup.opening.words) or has_long_text(@draft.setup.ending.words) {
+    words_problem
   } else {
     @setup.problem()
   }

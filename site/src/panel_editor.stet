@@ -14,6 +14,7 @@ import /share/way { can_do_now, can_undo }
 import /share/wording { misfit, number }
 import /src/panels
 import /src/strips { ShownStrip }
+import ./drafted { panel_so_far }
 import ./drawing { Drawing }
 import ./gap_list { ChangeText, GapHeading, OneWayNote }
 import ./panel_fields { SceneFields, WordsFields }
@@ -28,8 +29,8 @@ pub view PanelEditor(strip: ShownStrip, position: Size, is_mine: Bool) {
   }
 
   var draft = Draft<Panel>.blank().preset((edit new) => new.set(@suggestion))
-  live panel = too_long.panel_to_draw(@draft)
-  live is_too_long = @draft.words.value() is none
+  live panel = panel_so_far(@draft)
+  live is_too_long = too_long.has_long_text(@draft.words)
   live fit = continuity.fit(strip.rule, @scenes, position, @panel.scene)
 
   // Until they begin, the panel follows its neighbors, which isn't their work.

@@ -5,13 +5,14 @@ import /share/panel { Panel }
 import /share/wording { number }
 import /src/panels
 import /src/strips { ShownStrip }
+import ./drafted { words_so_far }
 import ./drawing { Drawing }
 import ./panel_fields { WordsFields }
-import ./too_long
+import ./too_long { has_long_text }
 
 pub view RewordDialog(strip: ShownStrip, position: Size, panel: Panel, on.close) {
   var draft = Draft.of(panel.words)
-  live preview = Panel { ..panel, words: too_long.words_to_draw(@draft) }
+  live preview = Panel { ..panel, words: words_so_far(@draft) }
 
   <dialog.Dialog class="roomy" aria-label="Reword panel {number(position)}" on.close={on.close()}>
     <form
@@ -28,7 +29,7 @@ pub view RewordDialog(strip: ShownStrip, position: Size, panel: Panel, on.close)
       <small class="muted">"How things stand is fixed, since other panels may build on it."</small>
       <footer>
         <button type="button" on.click={on.close()}>"Cancel"</button>
-        <button class="primary" disabled={@draft.value() is none}>"Save"</button>
+        <button class="primary" disabled={has_long_text(@draft)}>"Save"</button>
       </footer>
     </form>
   </dialog.Dialog>
