@@ -24,6 +24,17 @@ pub fn name_key(name: Str) -> Text {
   unicode.name_key(unicode.words(drawn).join(" "))
 }
 
+// Turns each line break or tab into a space, and leaves out other control characters and direction
+// marks.
+pub fn on_one_line(text: Str) -> Text {
+  var line = ""
+  for c in text.chars {
+    if not c.is_unsafe_to_print() { line.push_char(c) } else if c.is_space() { line.push(' ') }
+  }
+
+  line
+}
+
 // Unicode doesn't count the blank braille cell as a space, but it's drawn as one.
 fn is_gap(c: Char) -> Bool { c.is_space() or c == '\u{2800}' }
 

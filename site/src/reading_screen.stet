@@ -1,14 +1,12 @@
 // A strip with nothing around it, as a comic or as a script, to read, print or take away.
 import browser
 import icons { Icon }
-import unicode
 import widgets/tabs
-import /share/lettering { is_visible }
 import /src/strips { ShownStrip }
 import ./drawing { Drawing }
 import ./layout { Shell }
-import ./names { Piece, Pieces }
-import ./script { credits, script, script_lines }
+import ./names { MemberName }
+import ./script { Piece, credits, lines_to_show, script }
 
 table Format | label: Str {
   comic      | "Comic"
@@ -48,25 +46,17 @@ view ReadingScreen(id: Text, edit format: Format = :comic) at "/strips/{id}/read
   </tabs.Panel>
 }
 
-// Only a line's kind decides where it starts, and a line that wraps goes on further in than any.
+// Each line is an element of its own, so that one that wraps can go on further in than any starts.
 view Script(strip: ShownStrip) {
   <pre class="sheet script">
-    for i, line in script_lines(strip) key i {
+    for i, line in lines_to_show(strip) key i {
       <span class="line {line.kind.name}">
         <span class="indent">{line.kind.indent}</span>
-        <Pieces pieces={without_leading_blanks(line.pieces)}/>
+        <Pieces pieces={line.pieces}/>
         "\n"
       </span>
     }
   </pre>
-}
-
-fn without_leading_blanks(take pieces: List<Piece>) -> List<Piece> {
-  if pieces.first() is some(:words(words)) {
-    pieces[0] = :words(unicode.split_prefix_where(words, c => not is_visible("{c}")).1)
-  }
-
-  pieces
 }
 
 view Comic(strip: ShownStrip) {
@@ -86,4 +76,13 @@ view Comic(strip: ShownStrip) {
     </ol>
     <p id="credits"><Pieces pieces={credits(strip)}/></p>
   </article>
+}
+
+view Pieces(pieces: [Piece]) {
+  for i, piece in pieces key i {
+    match piece {
+      :words(words) => { {words} }
+      :name(name) => <MemberName name={name}/>
+    }
+  }
 }

@@ -1,11 +1,12 @@
-// A strip as a script, for an artist to draw from.
+// A strip as a script, for an artist to draw from. This decides all of its text, on the page and
+// in the download.
 import unicode
 import /share/cast { Cast }
+import /share/lettering { is_visible, on_one_line }
 import /share/panel { Panel }
 import /share/scene { Scene, changes }
 import /share/wording
 import /src/strips { ShownStrip }
-import ./names { Piece, plain_text }
 import ./shown_strip
 import ./staging
 
@@ -15,18 +16,50 @@ pub table LineKind | indent: Str {
   spoken           | "    "
 }
 
+// Part of a line. A member's name is kept apart, so that the page can give it its own direction.
+pub type Piece = words(Text) | name(Text)
+
 pub data ScriptLine { kind: LineKind = :ordinary, pieces: List<Piece> }
 
-// The file that's downloaded.
+// The file that's downloaded, which has each line with all of its blanks.
 pub fn script(strip: ShownStrip) -> Text {
   "{script_lines(strip).map(line => "{line.kind.indent}{plain_text(line.pieces)}").join("\n")}\n"
 }
 
-pub fn script_lines(strip: ShownStrip) -> List<ScriptLine> {
+fn plain_text(pieces: [Piece]) -> Text {
+  pieces
+    .map(piece => match piece {
+      :words(text) | :name(text) => copy text
+    })
+    .join("")
+}
+
+// The script as it's shown and printed. Blanks typed at a line's start are left out, so that only
+// its kind decides where it starts.
+pub fn lines_to_show(strip: ShownStrip) -> List<ScriptLine> {
+  var lines = script_lines(strip)
+  for edit line in lines {
+    if line.pieces.first() is some(:words(words)) {
+      line.pieces[0] = :words(unicode.split_prefix_where(words, c => not is_visible("{c}")).1)
+    }
+  }
+
+  lines
+}
+
+fn script_lines(strip: ShownStrip) -> List<ScriptLine> {
   var lines = title_page(strip)
   for slot in strip.slots {
     lines.push(line_of(""))
     lines.append(panel_script(strip, slot.position))
+  }
+
+  // A line break in someone's words or name would let them pass off a line as another writer's.
+  for edit line in lines {
+    line.pieces = line.pieces.map(piece => match piece {
+      :words(words) => Piece.words(on_one_line(words))
+      :name(name) => Piece.name(on_one_line(name))
+    })
   }
 
   lines
