@@ -14,6 +14,7 @@ import /share/way { can_do_now, can_undo }
 import /share/wording { misfit, number }
 import /src/panels
 import /src/strips { ShownStrip }
+import ./claim_keeper { ClaimKeeper }
 import ./drafted { panel_so_far }
 import ./drawing { Drawing }
 import ./gap_list { ChangeText, GapHeading, OneWayNote }
@@ -35,31 +36,6 @@ pub view PanelEditor(strip: ShownStrip, position: Size, is_mine: Bool) {
 
   // Until they begin, the panel follows its neighbors, which isn't their work.
   live own_work = if form_state.is_dirty("editor") { some(@draft) } else { none }
-  var is_renewal_due = false
-
-  task keep_claim {
-    run while is_mine
-    restart on @own_work
-
-    @is_renewal_due = true
-    renew()
-  }
-
-  // Renews the claim at once, and then at most every 3 seconds.
-  action renew() {
-    skip if running
-
-    while @is_renewal_due {
-      @is_renewal_due = false
-
-      // The screen shows if the claim or the strip has gone, so a failure needs no message.
-      await Server.panels.renew(strip.id, position) catch error {
-        if error.kind is :unreachable | :uncertain { @is_renewal_due = true }
-      }
-
-      await sleep(3s)
-    }
-  }
 
   // Typing makes a field taller, and a new verdict can make its bar taller. Neither may leave the
   // field under the bar.
@@ -83,6 +59,7 @@ pub view PanelEditor(strip: ShownStrip, position: Size, is_mine: Bool) {
 
   fn make(change: Change) { @draft.scene.set(@panel.scene.after(change)) }
 
+  <ClaimKeeper strip_id={strip.id} position={position} is_mine={is_mine} work={@own_work}/>
   <form
     id="editor"
     class="editor"
