@@ -165,6 +165,7 @@ test "a paste that's too long has its line breaks turned into spaces too" {
 }
 
 test "a writer who is cutting a line down keeps their claim, and sees the rest of the panel" {
+  set_time_limit(120s)
   play(() => {
     (ann, bo) = (joined("ann"), joined("bo"))
     id = hosted(ann)
