@@ -58,36 +58,6 @@ hgroup .premise { max-width: 44rem; color: var(--foreground); font-size: 1.1rem 
   text-decoration: none;
 }
 
-.verdict-bar {
-  display: flex;
-  flex-wrap: wrap;
-  gap: 0.5rem 0.75rem;
-  align-items: center;
-  justify-content: end;
-  padding: 0.6rem 1rem;
-  border: 2px solid var(--foreground);
-  border-radius: var(--radius);
-  background: var(--card);
-}
-
-.verdict-bar > p { flex: 1 1 15rem; justify-content: start; margin: 0; white-space: normal }
-
-/* What's scrolled to has to stay clear of the top bar, and of the verdict's at its tallest. */
-:root:has(#editor) { scroll-padding-block: 4rem 7rem }
-
-@media (width < 50rem) { :root:has(#editor) { scroll-padding-bottom: 11rem } }
-@media (width < 40rem) { :root:has(#editor) { scroll-padding-bottom: 16rem } }
-@media (width < 20rem) { :root:has(#editor) { scroll-padding-bottom: 21rem } }
-
-/* Where that would leave no room for a field, the verdict scrolls with the form. */
-@media (height < 20rem), ((width < 40rem) and (height < 27rem)), ((width < 20rem) and (height < 33rem)) {
-  :root:has(#editor) { scroll-padding-block: 3.5rem 5.5rem }
-  #editor > .verdict-bar { position: static }
-
-  /* A taller field would run under the bars, and take its message along. */
-  #editor textarea { max-height: max(2lh, 100dvh - 9rem) }
-}
-
 .preview { align-self: center; justify-self: center; width: min(100%, 24rem) }
 dialog.roomy { width: 36rem }
 .gap { display: grid; gap: 0.5rem }

@@ -22,6 +22,7 @@ import ./ideas { ideas }
 import ./layout { Field, Shell }
 import ./panel_fields { SceneFields, WordsFields }
 import ./too_long { has_long_name, has_long_text, names_problem, words_problem }
+import ./verdict_bar { VerdictBar }
 
 view HostingScreen() at "/host" in Shell {
   var draft = Draft<Pitch>.blank().preset((edit new) => new.setup.set(casting.first_setup()))
@@ -140,7 +141,12 @@ view HostingScreen() at "/host" in Shell {
         </div>
       </div>
     </section>
-    <Verdict length={@setup.length} problem={@problem}/>
+    <VerdictBar
+      problem={@problem}
+      all_well="It can be bridged, with {(@setup.length - 2).with_noun("panel", "panels")} for the writers to fill."
+    >
+      <button class="primary" disabled={@problem is not none}>"Start the strip"</button>
+    </VerdictBar>
   </form>
 }
 
@@ -179,17 +185,4 @@ view LengthPicture(length: Int) {
       <i class.written={position == 0 or position == length - 1}>"{position + 1}"</i>
     }
   </span>
-}
-
-view Verdict(length: Int, problem: Text?) {
-  <div class="verdict-bar">
-    if problem is some(reason) {
-      <p id="verdict" class="status danger" role="status">{reason}</p>
-    } else {
-      <p id="verdict" class="status success" role="status">
-        "It can be bridged, with {(length - 2).with_noun("panel", "panels")} for the writers to fill."
-      </p>
-    }
-    <button class="primary" disabled={problem is not none}>"Start the strip"</button>
-  </div>
 }

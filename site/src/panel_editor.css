@@ -1,12 +1,5 @@
 .editor { display: flex; flex-direction: column; gap: 1rem; align-items: stretch; max-width: none }
 
-/* On a phone it sits on the nav, which is what's left of the look's bars without the top one. */
-.verdict-bar {
-  position: sticky;
-  z-index: 1;
-  bottom: calc(max(0px, var(--look-bars) - 3.25rem, var(--keyboard)) + 0.25rem);
-}
-
 /* The lists on either side grow and shrink, so each has a column, and the controls stay put. */
 .spread {
   isolation: isolate;

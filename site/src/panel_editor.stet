@@ -1,13 +1,12 @@
 // The form for one panel. It checks the panel as the server will, at every change and whenever
 // another writer adds a neighbor.
-import browser
 import drafts
 import editing { Draft }
 import form_state
 import router
 import widgets/toasts
 import /share/continuity
-import /share/continuity { Fit, Gap }
+import /share/continuity { Gap }
 import /share/panel { Line, Panel, Words }
 import /share/scene { Change, Scene }
 import /share/way { can_do_now, can_undo }
@@ -20,7 +19,8 @@ import ./drawing { Drawing }
 import ./gap_list { ChangeText, GapHeading, OneWayNote }
 import ./panel_fields { SceneFields, WordsFields }
 import ./shown_strip
-import ./too_long
+import ./too_long { has_long_text, words_problem }
+import ./verdict_bar { PinnedVerdictBar }
 
 pub view PanelEditor(strip: ShownStrip, position: Size, is_mine: Bool) {
   live scenes = shown_strip.scenes(strip)
@@ -31,31 +31,17 @@ pub view PanelEditor(strip: ShownStrip, position: Size, is_mine: Bool) {
 
   var draft = Draft<Panel>.blank().preset((edit new) => new.set(@suggestion))
   live panel = panel_so_far(@draft)
-  live is_too_long = too_long.has_long_text(@draft.words)
   live fit = continuity.fit(strip.rule, @scenes, position, @panel.scene)
+  live problem: Text? = if misfit(@fit) is some(reason) {
+    "It doesn't fit: {reason}"
+  } else if has_long_text(@draft.words) {
+    words_problem
+  } else {
+    none
+  }
 
   // Until they begin, the panel follows its neighbors, which isn't their work.
   live own_work = if form_state.is_dirty("editor") { some(@draft) } else { none }
-
-  // Typing makes a field taller, and a new verdict can make its bar taller. Neither may leave the
-  // field under the bar.
-  task keep_field_clear {
-    restart on @draft.words, misfit(@fit), @keyboard_height
-
-    for (id, has_focus) in Window.find("#editor textarea", "id") {
-      if has_focus { Window.scroll_into_view(id) }
-    }
-  }
-
-  // A phone's keyboard covers the foot of the window, so the bar has to sit above it.
-  var keyboard_height = 0.0
-
-  fn follow_keyboard(bar: HTMLElement) {
-    if not Window.matches_media("(any-pointer: coarse)") { return }
-    viewport = window.visual_viewport else return
-    viewport.on_resize(_ => @keyboard_height = rise(bar, viewport))
-    viewport.on_scroll(_ => @keyboard_height = rise(bar, viewport))
-  }
 
   fn make(change: Change) { @draft.scene.set(@panel.scene.after(change)) }
 
@@ -98,30 +84,17 @@ pub view PanelEditor(strip: ShownStrip, position: Size, is_mine: Bool) {
         on.make={make(value)}
       />
     </div>
-    <div
-      class="verdict-bar"
-      style.--keyboard="{@keyboard_height}px"
-      on.mount={follow_keyboard(element)}
+    <PinnedVerdictBar
+      problem={@problem}
+      all_well="It fits. The strip can still be finished."
+      words={@draft.words}
     >
-      <Verdict fit={@fit} is_too_long={@is_too_long}/>
       if not @fit.is_good() {
         <button type="button" on.click={@draft.scene.set(@suggestion.scene)}>"Make it fit"</button>
       }
-      <button class="primary" disabled={@is_too_long or not (is_mine and @fit.is_good())}>
-        "Hand it in"
-      </button>
-    </div>
+      <button class="primary" disabled={@problem is not none or not is_mine}>"Hand it in"</button>
+    </PinnedVerdictBar>
   </form>
-}
-
-// In pixels, for the top bar and a few rows of text.
-const room_to_type = 150.0
-
-// How far the bar has to rise to clear the keyboard. It stays down if it would cover the field.
-// Zooming in also hides part of the window, but the bar shouldn't follow that.
-fn rise(bar: HTMLElement, viewport: VisualViewport) -> F64 {
-  if viewport.scale > 1.01 or viewport.height < F64(bar.offset_height) + room_to_type { return 0.0 }
-  F64(window.inner_height) - viewport.offset_top - viewport.height
 }
 
 // The nearest written panel on one side, and what's unexplained between that and the writer's.
@@ -154,16 +127,4 @@ view Side(strip: ShownStrip, scene: Scene, gap: Gap, is_before: Bool, on.make: C
     }
     <OneWayNote rule={strip.rule} gap={gap}/>
   </div>
-}
-
-view Verdict(fit: Fit, is_too_long: Bool) {
-  if misfit(fit) is some(reason) {
-    <p id="verdict" class="status danger" role="status">"It doesn't fit: {reason}"</p>
-  } else if is_too_long {
-    <p id="verdict" class="status danger" role="status">{too_long.words_problem}</p>
-  } else {
-    <p id="verdict" class="status success" role="status">
-      "It fits. The strip can still be finished."
-    </p>
-  }
 }
