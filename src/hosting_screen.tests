@@ -1,7 +1,7 @@
 // The screen where a host sets up a strip.
 import test_tabs { BrowserTab, css }
 import server/scenarios { wait }
-import ../share/cast { Character }
+import ../share/cast { Character, Object, Place }
 import ../share/scene { Scene }
 import ./account { joined }
 import ./main { play }
@@ -48,6 +48,28 @@ test "a host sets the cast, the ends and the length, and the strip has just thos
       and first.panel.words.caption == "Monday."
     expect strip.slots[6].status is :written(last)
       and last.panel.scene == Scene { places: [1, 0, 1], holders: [2] }
+  })
+}
+
+test "a place or an object takes the name and the drawing that it's given, and no other does" {
+  play(() => {
+    ann = joined("ann")
+    tab = open_idea(ann, "The Cake That Went to Sea")
+    tab.type("Place 2", "the slope")
+    tab.type("Object 2", "the trout")
+    for press in ["Drawing for place 2", "snow", "Drawing for object 2", "fish"] {
+      tab.click(press)
+    }
+
+    tab.click("Start the strip")
+    cast = copy ann.send(Server.strips.get(strip_id(tab))).cast
+    expect cast.places == [
+      Place { name: "the bakery", backdrop: :room },
+      Place { name: "the slope", backdrop: :snow },
+      Place { name: "the harbor", backdrop: :harbor },
+    ]
+    expect cast.objects
+      == [Object { name: "the cake", shape: :cake }, Object { name: "the trout", shape: :fish }]
   })
 }
 

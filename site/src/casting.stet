@@ -3,12 +3,18 @@
 // draft, which may have text that's too long for a Setup.
 import editing { Draft }
 import /share/cast { Backdrop, Cast, Character, Figure, Object, Place, Shape }
+import /share/cast { max_characters, max_objects, max_places }
+import /share/cast { min_characters, min_objects, min_places }
 import /share/panel { Panel }
 import /share/scene { Scene }
 import /share/setup { Setup }
 import ./drafted { chosen }
 
-pub type Part = character | place | object
+pub table Part | title: Str  | least: Int     | most: Int {
+  character    | "Character" | min_characters | max_characters
+  place        | "Place"     | min_places     | max_places
+  object       | "Object"    | min_objects    | max_objects
+}
 
 // What a host starts with.
 pub fn first_setup() -> Setup {

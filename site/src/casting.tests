@@ -1,5 +1,3 @@
-import /share/cast { max_characters, max_objects, max_places }
-import /share/cast { min_characters, min_objects, min_places }
 import /share/panel { Line, Words }
 import /share/samples { sample_setup }
 
