@@ -52,8 +52,8 @@
   fitted without that rule. A face-to-face strip that's too short is told how many panels would do.
 
 ### Claims and the editor
-- A writer holds one panel of a strip at a time. When their time is up, they can still hand it in
-  until someone takes it over. If they lose it they keep their draft, and can claim it again if it's free.
+- When a writer's time is up, they can still hand their panel in until someone takes it over. If they
+  lose the claim they keep their draft, and can claim the panel again if it's free.
 - Opening a panel's editor or changing anything in it renews the writer's claim at once, or within
   3 seconds if it has just been renewed. In an outage, the page tries until that gets through.
   Nothing that another writer does renews it.
@@ -90,9 +90,9 @@
   refused with its limit when the form is sent.
 - Text is blank if it has only spaces, control characters and others that aren't drawn. A title, a
   note or a name can't be blank.
-- Two characters' names have to differ in more than spacing, invisible characters and case. So do
-  two places' names, or two objects'. Case is matched in one way for every language, so the Turkish
-  `ı` and `I` count as different letters. So do letters of two alphabets that look alike.
+- Two characters' names have to differ in more than spacing, invisible characters and case, as do
+  two places' or two objects'. Case follows Unicode's default, which pairs `I` with `i` and not with
+  `ı`. Letters of two alphabets differ, even if they look alike.
 - Members' names needn't differ. Each is saved as it was typed, and shown in the direction of its
   first letter, without any control characters or direction marks.
 - In the script, a typed line break becomes a space, and other control characters and direction

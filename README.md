@@ -1,83 +1,83 @@
 # The Panel in Between
 
-A relay comic that starts with its first and last panels. A host picks a cast, a length, an opening and an ending. Writers claim the empty panels, choose how things stand in them and add dialogue. From one panel to the next only one character can move or one object change hands, so the app lists what's unexplained on either side as they write, and accepts a panel only if the strip can still be finished. In a face-to-face strip, an object changes hands only where its two characters meet. Whoever takes a panel out can put it back, if it still fits. The app draws each panel too, and a strip can be read, printed, or downloaded as a script. That file is plain text, which another program may wrap differently, so that there the rest of a long line could look like a line of its own.
+This is a web app in which friends write a short comic together, starting from its first and last panels.
 
-    stet run --watch    # serves it at http://127.0.0.1:8081, and prints the code that it would mail you
-    stet test           # needs Node 22.15 or later, and Chromium for a few tests
-    stet prove
+A host picks a cast and a length, and says how things stand in the opening and the ending: where each character is, and who holds each object. Writers then claim the empty panels, in any order, and work out what happened in between.
 
-That needs no settings or data. Create an account, and choose "Host a strip" and then "Start from an idea". NOTES.md has the rules, and who may do what.
+From one panel to the next, only one character can move or one object change hands. If the host makes the strip *face to face*, two characters also have to be in the same place to hand something over. The app lists what's still unexplained, and accepts a panel only if the strip can still be finished. It draws each panel too, and you can read the strip as a comic, print it or download its script.
+
+## Write your first panel
+Run this in the project's folder. It needs no settings or data.
+
+    stet run --watch
+
+1. When it prints `Open http://127.0.0.1:8081`, go to that address and press "Create an account".
+2. Enter the email `ann@example.com`, the name `Ann` and the password `a-long-password`, and press "Join". No mail is sent. The terminal prints a code under "Your code to join", so type that in "Code" and press "Join" again.
+3. Choose "Host a strip", "Start from an idea" and "The Cake That Went to Sea", and press "Start the strip". The page says "Hosted by Ann · 2 of 8 panels written", and lists four changes under "Still unexplained".
+4. Press "Claim panel 2". The editor opens, with everyone where they were in panel 1.
+5. Try something that can't happen yet. Beside "Who has the cake?", choose "Mrs. Pike". She's at the harbor and the cake is at the bakery, so the bar at the foot of the page begins "It doesn't fit: 3 things would have to change between panels 1 and 2". Press "Make it fit" to go back.
+6. Beside "Where is Juniper?", choose "the harbor". In the field beside "Juniper" and "says", type `I know a shortcut!` The bar says "It fits. The strip can still be finished."
+7. Press "Hand it in".
+
+The strip's page now says "3 of 8 panels written". Panel 2, "by Ann", shows Juniper at the harbor saying your line. Three changes are still unexplained:
+
+    Mrs. Pike gets the cake from Juniper
+    Juniper gets the umbrella from Mrs. Pike
+    Bolt goes from the bakery to the harbor
+
+Anyone else who joins can claim the other panels, and leave notes in the "Writers' room". "Read it" shows the comic and its script. If you take a panel out, you can put it back, as long as its place is free and it still fits. [NOTES.md](NOTES.md) has the other rules, and says who may do what.
+
+## Limits
+- Pressing Enter on "Length" or "Face to face" starts the strip, whose cast, length and rule then can't be changed.
+- Closing "Reword" or "Edit title and premise" drops what you typed there. A note that you haven't posted can be lost when you leave the page.
+- If a neighboring panel has been written since you began yours, a reloaded editor may have empty fields, and offer your draft below the form.
+- `Işık` and `IŞIK` count as two names in a cast, though in Turkish they differ only in case.
+- Deleting a strip also destroys the panels that were taken out of it, even those that someone else could have put back.
+- Two objects can have the same drawing, and then look alike in the comic.
+- A printed strip includes the site's top bar.
+- The downloaded script is plain text. Another program may wrap it differently, so that the rest of a long line looks like a line of its own.
 
 ## What's proved
-These rules are about what's worked out, saved and sent. How the page words them, shows them and acts on them is only tested. So are three things that several of them rest on: which characters count as visible, which names count as the same, and which roles count as staff. The proofs take Stet's store, sign-in and clock on trust.
+`stet prove` shows that these hold for every input. They're about what the app works out, saves and sends.
 
-A panel *keeps to the cast* if each character is in exactly one of the strip's places, each object has exactly one of them as its holder, and only they speak. It *has words* if its caption or one of its lines is visible. It *fits* if the strip can still be finished with it. A place is *free* if it isn't written, and no claim on it is still running.
+- **A strip can always be finished.** In every saved strip, each character is in one place, each object has one holder, and two panels in a row obey the strip's rule.
+- **The check is exact.** A panel is accepted just when its writer holds it, it uses the strip's cast, it has visible words, and the strip as it is then can still be finished. It's saved as it was sent, less any blank words. There are exact conditions too for starting a strip, claiming, rewording, clearing a place and putting a panel back.
+- **The advice is right.** Each list of what's unexplained is a shortest way across its gap, and no gap is left out. A step can be done now, or undone, just when the rule allows it and it shortens that way. The scene that a writer starts from fits, with the fewest changes.
+- **A panel has one holder,** and a writer holds one panel of a strip. A rival is refused for just 30 minutes from when the claim was made or last renewed, unless it's given back or freed.
+- **People's work stays theirs.** Only its holder writes a panel, and only its writer rewords it. Nobody edits a note, a written scene, or a strip's cast, rule or length. Only the host or staff retitle or delete a strip, or clear someone else's claim, panel or note.
+- **A request from an old screen removes no newer panel.** Taking out a panel goes ahead only if the request names that very panel, and deleting a strip only if it names every panel that's in the strip. A request about one panel changes no other.
+- **A panel that's taken out is kept** until its place is filled or its strip is deleted. Only whoever took it out can look it up or put it back, and it comes back exactly as it was.
+- **What's added is within bounds.** A new title, note or name is visible. A new strip's characters have different names, as do its places and its objects. Each new strip or note counts against a daily allowance.
 
-**The rules of the game** (share/)
-- **The check is exact.** A strip passes it just when its empty panels can be filled with at most one move or handover from each to the next, and if it's face to face, with no handover between two places. Looking at the nearest written panel on each side is enough to tell.
-- **What's listed as unexplained is right.** A writer's two lists go back to the nearest written panel and on to the next. A strip's list has every stretch of empty panels, once and in order. Doing a list's steps in order leads from one scene to the other within the strip's rule, and no shorter way exists. Unless the strip is face to face, it has every difference once, and nothing else.
-- **A step can be done now, or undone,** just when the rule allows that in the writer's scene and it leaves that side one change shorter.
-- **Whether a panel would have fitted if the strip weren't face to face** is worked out exactly. That its refusal then says so is only tested, as is what a host is told.
-- **The scene that's suggested to a writer fits** and keeps to the cast. None that fits is fewer changes from the nearest written panel before it.
-- **A new strip's characters** all have visible names, and no two have the same. That goes for its places and its objects too.
+The proofs take Stet's store, sign-in and clock on trust. The rules about changes say nothing of what an earlier build saved, so one of its panels may have only invisible words.
 
-**Every saved strip** (src/strip.stet and its proofs)
-- It can be finished under its own rule, its panels keep to the cast, and no object is in two places.
-- No panel has two holders, and no writer holds two of its panels.
-- Each written panel between the ends has text, though in one that an early build saved, that may be invisible.
-- If it's face to face, an object that changes hands from one written panel to the next goes between two characters who are in the same place in both.
-
-Starting a strip, claiming, writing, rewording, clearing and putting back are proved to keep those true. For any other code, they're checked at run time.
-
-**What a request does** (src/panels.stet and src/strips.stet)
-- **A strip is started just when** its title and names are allowed, its ends keep to the cast, it can be finished, and its host has started fewer than 100 that day. What's saved is what they sent, less any blank words.
-- **A claim is granted just when** the writer already holds that panel, or its place is free and they hold no other in the strip. A rival is refused for 30 minutes from then or from its last renewal, unless it is given back or freed, and for no longer.
-- **A panel is accepted just when** its writer holds it, it keeps to the cast, it has words, and it fits the strip as it is at that moment. What's saved is that scene and those words, less any that are blank, in that writer's name.
-- **A rewording is accepted just when** it's by the panel's writer, it doesn't clash with a change saved since they began, only the cast speaks, and the panel still has words or is an end. What's saved is those words, less any that are blank.
-- **Giving back or freeing a claim, or taking out a panel, is accepted just when** it's by its writer, the host or staff, it isn't an end, and the place still has the writer and the panel that they saw. It empties the place. If the place is already empty that's refused, except that giving back a claim of one's own succeeds and does nothing. That the page sends what it showed when the button was pressed is only tested.
-- **A panel is put back just when** the caller took it out and still could, it's the one that they asked for, its place is free, and it keeps to the cast, has words and fits. What's saved is exactly that panel, in that place, in its writer's name. A panel with words that's taken out and put straight back leaves the strip as it was.
-- **Someone is offered a panel to put back just when** they took it out, they still could, and its place is free.
-- **A panel that's been taken out can be looked up only for the person who took it out,** by any request, now or later (src/main.stet and src/access.stet). That its words reach nobody else in some other way, as by a copy or an answer to a guess, is only tested.
-- **Claiming, renewing, handing in, rewording, clearing and putting back change no other panel or claim,** in any strip.
-- **Deleting a strip** goes ahead only if the caller has named every panel that's written in it, and changes no other strip's panels or claims. Panels that were taken out of it go too, whoever could have put them back.
-- **Retitling** changes nothing in its strip but the title and the premise.
-- **The page is sent the panels and the rule that are saved,** and works out the same scenes from them.
-
-**No request, now or later, breaks these rules** (src/state.stet and src/strip_rules.stet). They cover changes, and say nothing of what another release saved.
-- A claim runs for 30 minutes from when it's made or renewed. Nobody takes it over before then, unless it's given back or freed.
-- Only its holder writes a panel, only its writer rewords it, and a written scene isn't edited. The only other way to fill a place is to put back the panel that the caller took out of it, while they still could and the place is free.
-- A panel that's taken out is kept as it was, for whoever took it out. It's forgotten just when its place is filled or its strip is deleted.
-- A strip's host, cast, rule and length never change, nor how things stand at its ends.
-- Only the host or staff retitle or delete a strip, or clear someone else's claim, panel or note.
-- A note is its author's, is never edited, and doesn't outlast its strip.
-- A title, a note, a member's name or a panel between the ends has visible text when it's added or changed.
-- No request leaves more strips or notes than there were without counting them against the caller's allowance for the day. That count can't be lowered, or taken past its limit. When it starts over is only tested.
-
-## What's checked at run time
-That only staff set someone else's name, and the limits on a cast's size and a text's length.
+The limits on a cast's size and a text's length are checked at run time, and so is the rule that only staff set someone else's name.
 
 ## What's only tested
-The page's screens, including the drawings, the script, that nothing typed in the form for a new strip is dropped unasked, that no field cuts what's typed in it, and that the editor keeps the field being typed in clear, and its verdict in view where there's room for both. That a strip from before face to face, or from before panels could be put back, opens as it was. The shelves, whose name and claim a slot is shown with, and the refusals' wording. That retitling, deleting and notes work for those who may. That a visitor sees no strips, and that only staff see email addresses.
+- Everything about how the page shows and acts on those rules is only tested. That includes the drawings, the script, the shelves, the names in credits, the wording of refusals, and that a button sends what the page showed.
+- So are three things that the proofs rest on: which characters count as visible, which names count as the same, and which roles count as staff.
+- Tests show that a visitor sees no strips, that only staff see email addresses, and that a taken-out panel's words don't leak by a copy or a guess.
+- They also show that retitling, deleting and notes work for those who may, that the allowance starts over each day, and that older data opens.
 
-src/relay.tests has three people work on a strip at random, and compares the server with a plain model after each step. share/way.tests compares the ways with a search that tries every change. Races, old screens, lost replies, crashes and restarts are tested in simulation. test/names.py has Chromium say where each letter is drawn, and checks that no member's name moves the text beside it on any screen. test/script_rows.py does the same for where a script's wrapped lines start, on screen and with the print styles.
+The tests compare the server with a plain model, and simulate races, lost replies and crashes. Layout is tested only in Chromium. Speed was measured by hand, and the editor's bar has been tried above a phone's keyboard only by hand, with a pretend one.
 
-Speed was measured by hand, with the largest cast: the verdict follows a press in about 20 ms, and a shelf of face-to-face strips opens as fast as one of others. Taking out the largest panel, or putting it back, takes the server under a millisecond. The verdict's bar is meant to rise above a phone's keyboard if that leaves room to type, which has only been tried by hand, with a pretend one.
+## Working on it
+    stet test --scripts    # needs Node 22.15 or later, and Python 3 and Chromium for a few tests
+    stet prove
 
-## Where things are
 - share/ has the rules of the game, which the page and the server both run. Start at scene.stet, way.stet and continuity.stet.
-- src/ is the server. strip.stet changes a strip, access.stet says who may, and state.stet holds every save to the rules. Its .tests files include those that drive the page.
-- site/src/ is the page, which starts in app.stet. art/ has the drawings.
+- src/ is the server. In it, strip.stet changes a strip, access.stet says who may, and state.stet holds every save to the rules. Its .tests files include those that drive the page.
+- site/src/ is the page, which starts in app.stet.
+- test/ has scripts that run the built server.
 
-Everyone who is signed in may read every strip and note, so the only private table is that of panels that were taken out. Their words stay on the server until the place is filled or the strip is deleted. A draft stays on its writer's device until it's handed in.
+[AGENTS.md](AGENTS.md) has the habits to keep, and says where the tests' helpers are.
 
-Anyone can join, unless share/joining.stet says otherwise. src/allowance.stet limits what each member adds in a day, to about 6 MB, but someone with many email addresses has an allowance for each. Staff invite and disable members, and admins give roles. Any admin can demote or disable another.
-
-The page uses Stet's look, icons, avatars, dialogs, menus, tabs, toasts, relative times and drafts. It leaves out extra/sortable, since a scene is a choice for each character and has no order to drag, and extra/data_table, since the shelves are pictures with nothing to sort by column.
+The page uses Stet's look, icons, avatars, dialogs, menus, tabs, toasts, relative times and drafts. It leaves out extra/sortable, since a scene has no order to drag, and extra/data_table, since the shelves are pictures with nothing to sort by column.
 
 ## Putting it online
-Stet's pages are experimental, and `stet doc KNOWN.pages` lists their known bugs.
+Stet's pages are experimental. Anyone who can reach the app can join it, unless you change share/joining.stet, and can then read every strip and note. A draft stays on its writer's device until it's handed in. Each member can add about 6 MB a day, but someone with many email addresses has that allowance for each. Staff invite and disable members, and admins give roles. Any admin can demote or disable another.
 
-For a hosting service, run `stet release --verify --target x86_64-linux-gnu` and then `stet deploy docker`, which adds a Dockerfile and out/backup. Ship everything in out/, and give it these settings. `stet doc DEPLOY BACKUPS` has the rest.
+For a hosting service, run `stet release --verify --target x86_64-linux-gnu` and then `stet deploy docker`, which adds a Dockerfile and out/backup. Ship everything in out/, and give it these settings.
 - HOST=0.0.0.0 serves other machines, and PORT is 8080 by default. HOSTS lists the names that people call it by, separated by commas, such as notes.example.com or a router's nas.lan or nas.fritz.box. The server refuses any other, apart from an address or a local name such as localhost.
 - STET_BEHIND_PROXY=https says that a proxy in front of it handles TLS. With no proxy, as on a local network, set it to `none`. Passwords and cookies then travel unencrypted.
 - DATA is the folder that it saves in, which has to be on a disk that lasts. After the first start, set DATA_THERE=1, so that it won't start empty if that disk is missing. Back it up with `out/backup --from FOLDER --to NEW_FOLDER`, and never with cp.
