@@ -68,7 +68,7 @@ The tests compare the server with a plain model, and simulate races, lost replie
 - share/ has the rules of the game, which the page and the server both run. Start at scene.stet, way.stet and continuity.stet.
 - src/ is the server. In it, strip.stet changes a strip, access.stet says who may, and state.stet holds every save to the rules. Its .tests files include those that drive the page.
 - site/src/ is the page, which starts in app.stet.
-- test/ has scripts that run the built server.
+- test/ has scripts that run the built server. Its play.sh starts Chromium through scripts/chromium.sh.
 
 [AGENTS.md](AGENTS.md) has the habits to keep, and says where the tests' helpers are.
 
